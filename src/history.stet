@@ -1,0 +1,74 @@
+// The plays so far, and the officer's results for them.
+import json { Json }
+import ./names { Name }
+import ./steady { Instant, Now }
+import ./wear { Effect }
+
+// A play with no result is forgotten once there have been this many since.
+const open_for_results = 500
+
+pub table Ending | label: Str      | was_heard: Bool {
+  finished       | "finished"      | true
+  stopped        | "stopped early" | true
+  withdrawn      | "never started" | false
+  failed         | "player failed" | false
+}
+
+pub data Play {
+  number: Int,
+  speaker: Name,
+  sound: Name,
+  began: Instant,
+  date: Moment,
+  ending: Ending? = none,
+  effect: Effect? = none,
+}
+
+pub type History { pub readonly plays: List<Play> = [], count: Size = 0 }
+
+pub History is Json
+
+pub type NoResult = unknown_play | not_heard
+
+pub fn History.new() -> History { History {} }
+
+// Returns the new play's number.
+pub fn History.add(edit self, speaker: Name, sound: Name, now: Now) -> Int {
+  @count += 1
+  @plays.push(Play { number: @count, speaker, sound, began: now.steady, date: now.wall })
+  @count
+}
+
+pub fn History.end_latest(edit self, ending: Ending) {
+  if edit @plays.last() is some(play) { play.ending = ending }
+}
+
+// A second result for the same play corrects the first.
+pub fn History.set_result(edit self, number: Int, effect: Effect) {
+  edit play = @plays.first_where(each => each.number == number) else fail NoResult.unknown_play
+  if play.ending is some(ending) and not ending.was_heard { fail NoResult.not_heard }
+  play.effect = effect
+}
+
+// Forgets the plays from before `oldest`, so that old results stop counting.
+pub fn History.forget(edit self, oldest: Instant) {
+  last_closed = @count - open_for_results
+  @plays.retain(play => {
+    is_wanted = play.effect is not none or play.number > last_closed
+    play.ending is none or (is_wanted and play.began >= oldest)
+  })
+}
+
+pub fn History.of_sound(self, sound: Str) -> List<Effect> {
+  @plays.filter_map(play => if play.sound == sound { play.effect } else { none })
+}
+
+pub fn History.of_speaker(self, speaker: Str) -> List<Effect> {
+  @plays.filter_map(play => if play.speaker == speaker { play.effect } else { none })
+}
+
+// If the sound is worn out, when it last failed.
+pub fn History.worn_out_at(self, sound: Str) -> Instant? {
+  if not wear.is_worn_out(@of_sound(sound)) { return none }
+  @plays.last_where(play => play.sound == sound and play.effect is not none)?.began
+}

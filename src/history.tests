@@ -1,0 +1,49 @@
+import ./helpers { after }
+
+fn History.play(edit self, sound: Name, at: Duration, ending: Ending = :finished) -> Int {
+  number = @add("north", sound, after(at))
+  @end_latest(ending)
+  number
+}
+
+test "results count in the order of their plays, and can be corrected" {
+  var history = History.new()
+  (first, other, second) =
+    (history.play("hawk", 1m), history.play("bang", 2m), history.play("hawk", 3m))
+  history.set_result(second, :worked)
+  history.set_result(other, :worked)
+  history.set_result(first, :worked)
+  history.set_result(first, :ignored)
+  expect history.of_sound("hawk") == [:ignored, :worked]
+  expect history.of_speaker("north") == [:ignored, :worked, :worked]
+}
+
+test "only a play that the birds could hear has a result" {
+  var history = History.new()
+  silent = history.play("hawk", 1m, each(Ending.failed, :withdrawn))
+  expect history.set_result(silent, :ignored) fails NoResult.not_heard
+  expect history.set_result(each(0, 2), :ignored) fails NoResult.unknown_play
+}
+
+test "a sound is worn out from its third failure in a row until it works" {
+  var history = History.new()
+  for minute in 1..=3 {
+    expect history.worn_out_at("hawk") is none
+    history.set_result(history.play("hawk", 1m * minute), :ignored)
+  }
+
+  latest = history.play("hawk", 9m)
+  expect history.worn_out_at("hawk") == 3m
+  history.set_result(latest, :worked)
+  expect history.worn_out_at("hawk") is none
+}
+
+test "a result outlasts the plays that have none, until it's too old" {
+  var history = History.new()
+  history.set_result(history.play("hawk", 1m), :worked)
+  for _ in 0..600 { _ = history.play("bang", 1h) }
+  history.forget(oldest: 1m)
+  expect history.plays.size == 501 and history.of_sound("hawk") == [:worked]
+  history.forget(oldest: 2m)
+  expect history.of_sound("hawk").is_empty()
+}

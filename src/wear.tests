@@ -1,0 +1,20 @@
+// + is a play that worked, and - is one that was ignored.
+fn effects(marks: Str) -> List<Effect> {
+  marks.bytes.map(mark => if mark == '+' { Effect.worked } else { Effect.ignored })
+}
+
+test "a recent result counts for more than an old one" {
+  expect weight(effects("--++")) > weight(effects(""))
+  expect weight(effects("")) > weight(effects("++--"))
+}
+
+test "a success is always favored over a failure" (before: List<Effect>) {
+  expect weight(before + [Effect.worked]) > weight(before + [Effect.ignored])
+}
+
+test "verdicts" {
+  expect verdict(effects(each("", "--"))) == :too_few_results
+  expect verdict(effects(each("+++", "++--", "------+++", "+++++++++-"))) == :working
+  expect verdict(effects(each("+--", "---+", "++++++-+-+"))) == :wearing_out
+  expect verdict(effects(each("---", "+++++++---"))) == :worn_out
+}
