@@ -1,4 +1,4 @@
-const example: [u8] = embed "../example/airfield.json"
+import ./helpers { example }
 
 // What's wrong with the example once one part of it has been replaced.
 fn fault(part: Str, by: Str) -> Text {

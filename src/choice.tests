@@ -1,0 +1,46 @@
+import ./helpers { after, example_field }
+
+test "gaps are spread over their whole range" {
+  var rng = random.new(1), minutes = Map<Int, Int>()
+  for _ in 0..4000 {
+    minutes.increment(draw_gap(Gap { min: 1m, max: 5m }, edit rng) / 1m)
+  }
+
+  for minute in 1..5 { expect 900 < minutes[minute] < 1100 }
+}
+
+test "a pair is repeated only if there's no other" {
+  field = example_field()
+  (speakers, sounds) = (field.speakers[..each(1, 2)], field.sounds[..each(1, 3)])
+  var rng = random.new(2), past = History.new(), pairs = List<Text>()
+  for _ in 0..100 {
+    chosen = draw(speakers, sounds, past, edit rng) else panic("there's a choice")
+    _ = past.add(chosen.speaker.name, chosen.sound.name, after(0s))
+    pairs.push("{chosen.speaker.name} {chosen.sound.name}")
+  }
+
+  choices = speakers.size * sounds.size
+  expect Set.of(pairs).size == choices
+  if choices > 1 {
+    expect every i in 1..100 { pairs[i] != pairs[i - 1] }
+  }
+}
+
+test "what worked is favored, and what didn't still gets a chance" {
+  field = example_field()
+  var rng = random.new(3), past = History.new(), counts = Map<Text, Int>()
+  for _ in 0..2 {
+    past.set_result(past.add("north-west", "falcon", after(0s)), :worked)
+    past.set_result(past.add("north-east", "bang", after(0s)), :ignored)
+  }
+
+  _ = past.add("north-fence", "gull-distress", after(0s))
+  for _ in 0..3000 {
+    chosen = draw(field.speakers, field.sounds, past, edit rng) else panic("there's a choice")
+    counts.increment(chosen.speaker.name)
+    counts.increment(chosen.sound.name)
+  }
+
+  expect counts["falcon"] > counts["lapwing-alarm"] > counts["bang"] > 0
+  expect counts["north-west"] > counts["south-west"] > counts["north-east"] > 0
+}
