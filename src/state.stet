@@ -1,0 +1,156 @@
+// All that the daemon knows, and the rules for when a play begins and when it has to stop.
+import json { Json }
+import random { Rng }
+import time
+import ./airfield { Airfield, Sound }
+import ./choice
+import ./flocks { Flocks }
+import ./geometry { Point }
+import ./history { Ending, History }
+import ./holds { Holds }
+import ./names { Name }
+import ./steady { Instant, Now }
+
+// How long a result counts for.
+const memory = 24h * 14
+
+pub type State {
+  pub holds: Holds,
+  pub flocks: Flocks,
+  pub history: History,
+  pub readonly playing: Playing?,
+  // When each sound last ended.
+  pub readonly last_heard: Map<Name, Instant>,
+}
+
+pub State is Json
+
+pub data Playing { number: Int, speaker: Name, at: Point, sound: Name, length: time.Milliseconds }
+
+// Why a turn wasn't used.
+pub table Skip | reason: Str {
+  held         | "a hold is in force"
+  playing      | "the last play hasn't ended"
+  no_speaker   | "no speaker is both safe and in reach"
+  no_sound     | "every sound is resting"
+}
+
+// Why a play has to stop.
+pub type Stop = held | unsafe_for(Name)
+
+pub type SoundState = ready | resting(left: Duration) | worn_out(left: Duration)
+
+pub fn State.new() -> State {
+  State {
+    holds: Holds.new(),
+    flocks: Map(),
+    history: History.new(),
+    playing: none,
+    last_heard: Map(),
+  }
+}
+
+spec fn State.has_rested(self, sound: Sound, now: Instant) -> Bool {
+  if @last_heard.get(sound.name) is some(ended) { now - ended >= sound.rest } else { true }
+}
+
+pub fn State.sound_state(self, field: Airfield, sound: Sound, now: Instant) -> SoundState {
+  claim if result is :ready { @has_rested(sound, now) }
+
+  rest = time_left(@last_heard.get(sound.name), sound.rest, now)
+  worn_rest = time_left(@history.worn_out_at(sound.name), field.worn_rest, now)
+  if worn_rest > 0s {
+    :worn_out(max(rest, worn_rest))
+  } else if rest > 0s {
+    :resting(rest)
+  } else {
+    :ready
+  }
+}
+
+fn time_left(since: Instant?, length: Duration, now: Instant) -> Duration {
+  if since is some(start) { length - (now - start) } else { 0s }
+}
+
+// Uses a turn: chooses what to play, and records it as playing.
+pub fn State.begin(edit self, field: Airfield, now: Now, edit rng: Rng) -> Playing {
+  claim if succeeds { not (old self).holds.is_held(field.quiet, now) }
+  claim if succeeds {
+    old @playing is none and @playing == result
+  } else {
+    @playing == old @playing
+  }
+
+  claim if succeeds {
+    field.speakers.any(speaker => speaker.name == result.speaker and speaker.at == result.at)
+      and flocks.is_safe(old @flocks, field.runway, result.at)
+  }
+
+  claim if succeeds {
+    field.sounds.any(
+      sound => sound.name == result.sound and (old self).has_rested(sound, now.steady)
+    )
+  }
+
+  claim identical(@last_heard, old @last_heard)
+
+  if not @holds.in_force(field.quiet, now).is_empty() { fail Skip.held }
+  if @playing is not none { fail Skip.playing }
+  speakers = field.speakers.filter(
+    speaker => flocks.speaker_state(@flocks, field, speaker, now.wall) is :ready
+  )
+  sounds = field.sounds.filter(sound => @sound_state(field, sound, now.steady) is :ready)
+  choice.Deterrent { speaker, sound } = choice.draw(speakers, sounds, @history, edit rng) else {
+    fail if speakers.is_empty() { Skip.no_speaker } else { Skip.no_sound }
+  }
+
+  number = @history.add(speaker.name, sound.name, now)
+  play = Playing {
+    number,
+    speaker: speaker.name,
+    at: speaker.at,
+    sound: sound.name,
+    length: sound.length,
+  }
+
+  @playing = play
+  play
+}
+
+// Why this play mustn't be heard now, if it mustn't.
+pub fn State.objection(self, play: Playing, field: Airfield, now: Now) -> Stop? {
+  claim (result is none)
+    == (not @holds.is_held(field.quiet, now) and flocks.is_safe(@flocks, field.runway, play.at))
+
+  if not @holds.in_force(field.quiet, now).is_empty() { return :held }
+  :unsafe_for(try flocks.endangered(@flocks, field.runway, play.at))
+}
+
+// Records that the play is over. Its sound's rest starts now, however little of it was heard.
+pub fn State.end(edit self, ending: Ending, now: Instant) {
+  claim @playing is none
+  claim every sound: Name {
+    @last_heard.get(sound)
+      == if (old @playing)?.sound == sound { now } else { (old @last_heard).get(sound) }
+  }
+
+  play = @playing.take() else return
+  @last_heard[play.sound] = now
+  @history.end_latest(ending)
+}
+
+pub fn State.forget_old_plays(edit self, field: Airfield, now: Instant) {
+  @history.forget(now - max(memory, field.worn_rest))
+}
+
+// Rule 3 in the spec's own words, for a speaker that `begin` chose or that `objection` let pass.
+pub proof fn no_flock_lies_between(state: State, field: Airfield, speaker: Point, name: Name) {
+  require flocks.is_safe(state.flocks, field.runway, speaker)
+  claim if state.flocks.get(name) is some(flock) {
+    not geometry.lies_between(flock.at, speaker, field.runway)
+  }
+
+  if state.flocks.get(name) is some(flock) {
+    geometry.driven_away_is_not_between(flock.at, speaker, field.runway)
+  }
+}

@@ -1,0 +1,65 @@
+import ./helpers { after, example_field }
+
+fn State.see(
+  edit self,
+  name: Name,
+  x: geometry.Coordinate,
+  y: geometry.Coordinate,
+  time: Duration,
+) {
+  @flocks[name] = flocks.Flock { at: Point { x, y }, seen: after(time).wall }
+}
+
+fn only_falcon() -> Airfield {
+  field = example_field()
+  Airfield { ..field, sounds: field.sounds.filter(sound => sound.name == "falcon") }
+}
+
+// Sees the gulls again, and takes a turn.
+fn State.turn(edit self, time: Duration) -> Playing {
+  var rng = random.new(1)
+  @see("gulls", 600, 250, time)
+  @begin(only_falcon(), after(time), edit rng)
+}
+
+test "nothing begins during a hold, or on top of another play" {
+  var state = State.new()
+  state.holds.add_movement("BA1")
+  expect state.turn(0s) fails Skip.held
+  _ = state.holds.clear_movement("BA1")
+  expect state.turn(14h) fails Skip.held  // It's 23:00.
+  expect state.turn(20h).number == 1
+  expect state.turn(21h) fails Skip.playing
+}
+
+test "a sound's rest is counted from when it ended" {
+  var state = State.new()
+  _ = state.turn(0s)
+  state.end(each(Ending.all), 15s)
+  expect state.turn(5m + 14s) fails Skip.no_sound
+  expect state.turn(5m + 15s).sound == "falcon"
+}
+
+test "a worn-out sound gets a long rest, then a trial, and another rest if that fails" {
+  var state = State.new()
+  for time in [0s, 10m, 20m, 6h + 20m] {
+    if time > 6h { expect state.turn(time - 1s) fails Skip.no_sound }
+    state.history.set_result(state.turn(time).number, :ignored)
+    state.end(:finished, time + 15s)
+  }
+
+  field = only_falcon()
+  expect state.sound_state(field, field.sounds[0], 7h + 20m) == :worn_out(5h)
+  state.forget_old_plays(field, 24h * 15)
+  expect state.history.plays.is_empty()
+}
+
+test "a new hold or a flock in the way objects to what's playing" {
+  var state = State.new()
+  play = state.turn(0s)
+  expect state.objection(play, only_falcon(), after(1s)) is none
+  state.see("rooks", 500, play.at.y / 2, 1s)
+  expect state.objection(play, only_falcon(), after(1s)) == :unsafe_for("rooks")
+  state.holds.keep_quiet(1m)
+  expect state.objection(play, only_falcon(), after(1s)) == :held
+}
