@@ -1,0 +1,104 @@
+// What the officer reads: how things stand now, and which deterrents are wearing out.
+import time
+import unicode
+import zone { Zone }
+import ./airfield { Airfield }
+import ./flocks
+import ./history { Play }
+import ./holds { Hold }
+import ./names { Name }
+import ./state { State }
+import ./steady { Now }
+import ./wear { Effect }
+
+const plays_shown = 10
+
+pub fn status(known: State, field: Airfield, local: Zone, now: Now) -> Text {
+  sightings = known.flocks.map((name, flock) => {
+    age = "seen {rounded(now.wall - flock.seen)} ago"
+    remark = if flock.is_fresh(field, now.wall) { "" } else { ", too long to play for" }
+    row([name, "at {flock.at.x} {flock.at.y}", age + remark])
+  })
+
+  speakers = field.speakers.map(speaker => {
+    row([
+      speaker.name,
+      match flocks.speaker_state(known.flocks, field, speaker, now.wall) {
+        :ready => "ready"
+        :unsafe_for(name) => "wouldn't drive {name} away from the runway"
+        :no_flock_in_reach => "no fresh sighting in reach"
+      },
+    ])
+  })
+
+  sounds = field.sounds.map(sound => { row([sound.name, sound_summary(known, field, sound, now)]) })
+
+  section("Holds", known.holds.in_force(field.quiet, now).map(hold => row([describe(hold)])))
+    + section("Flocks", sightings)
+    + section("Speakers", speakers)
+    + section("Sounds", sounds)
+    + section(
+      "Latest plays",
+      known.history.plays.last_items(plays_shown).map(play => play_row(play, local)),
+    )
+}
+
+pub fn describe(hold: Hold) -> Text {
+  match hold {
+    :movement(callsign) => "aircraft {callsign}"
+    :quiet(left) => "quiet for {rounded(left)} more"
+    :daily(period) => "daily quiet until {period.to}"
+  }
+}
+
+fn sound_summary(known: State, field: Airfield, sound: airfield.Sound, now: Now) -> Text {
+  if known.playing?.sound == sound.name { return "playing" }
+  match known.sound_state(field, sound, now.steady) {
+    :ready => "ready"
+    :resting(left) => "resting for {rounded(left)} more"
+    :worn_out(left) => "worn out, and resting for {rounded(left)} more"
+  }
+}
+
+fn play_row(play: Play, local: Zone) -> List<Text> {
+  row([
+    "{play.number}",
+    local.format("%b %d %H:%M:%S", play.date),
+    "{play.sound} on {play.speaker}",
+    play.ending?.label else "playing",
+    play.effect?.name else "",
+  ])
+}
+
+// The worst come first.
+pub fn wear_report(known: State, field: Airfield) -> Text {
+  sounds = field.sounds.map(sound => (sound.name, known.history.of_sound(sound.name)))
+  speakers = field.speakers.map(speaker => (speaker.name, known.history.of_speaker(speaker.name)))
+  wear_table("Sound", sounds) + "\n" + wear_table("Speaker", speakers)
+}
+
+fn wear_table(title: Str, results: [(Name, List<Effect>)]) -> Text {
+  var rows: List<List<Text>> = [row([title, "Verdict", "Worked lately", "Worked before"])]
+  for (name, effects) in results.sorted_by(
+    ((_, each)) => (Int(wear.verdict(each)), wear.weight(each))
+  ) {
+    (earlier, recent) = wear.split(effects)
+    rows.push(row([name, wear.verdict(effects).label, score(recent), score(earlier)]))
+  }
+
+  unicode.format_table(rows, [])
+}
+
+fn score(effects: [Effect]) -> Text {
+  if effects.is_empty() { "-" } else { "{wear.successes(effects)} of {effects.size}" }
+}
+
+fn row(cells: [Str]) -> List<Text> { cells.map(cell => copy cell) }
+
+fn section(title: Str, rows: [List<Text>]) -> Text {
+  if rows.is_empty() { return "{title}: none\n" }
+  "{title}:\n"
+    + unicode.format_table(rows, []).lines().map(line => "  {line.trim_end()}\n").join("")
+}
+
+fn rounded(length: Duration) -> Text { time.format_duration(length.round_up(1s)) }

@@ -1,0 +1,64 @@
+import random
+import ./geometry { Point }
+import ./helpers { after, example_field }
+
+test "the status says why each speaker and sound can or can't be used" {
+  field = example_field()
+  var known = State.new(), rng = random.new(1)
+  known.flocks["gulls"] = flocks.Flock { at: Point { x: 600, y: 250 }, seen: after(0s).wall }
+  known.flocks["rooks"] = flocks.Flock { at: Point { x: 1900, y: 30 }, seen: after(-1h).wall }
+  play = known.begin(Airfield { ..field, sounds: field.sounds[..1] }, after(1m), edit rng)
+  known.end(:stopped, 70s)
+  known.history.set_result(play.number, :worked)
+  known.holds.add_movement("BA123")
+  known.holds.keep_quiet(30m)
+  expect status(known, field, Zone.new_utc(), after(2m)) == """
+    Holds:
+      aircraft BA123
+      quiet for 28m0s more
+    Flocks:
+      gulls  at 600 250  seen 2m0s ago
+      rooks  at 1900 30  seen 1h2m0s ago, too long to play for
+    Speakers:
+      north-west   wouldn't drive rooks away from the runway
+      north-east   wouldn't drive rooks away from the runway
+      south-west   ready
+      south-east   no fresh sighting in reach
+      north-fence  wouldn't drive gulls away from the runway
+    Sounds:
+      gull-distress  resting for 9m10s more
+      lapwing-alarm  ready
+      falcon         ready
+      bang           ready
+    Latest plays:
+      1  Jan 01 09:01:00  gull-distress on south-west  stopped early  worked
+
+    """
+}
+
+fn State.note_results(edit self, speaker: Name, sound: Name, marks: Str) {
+  for mark in marks.bytes {
+    number = @history.add(speaker, sound, after(0s))
+    @history.set_result(number, if mark == '+' { :worked } else { :ignored })
+  }
+}
+
+test "the report puts what's wearing out first" {
+  field = example_field()
+  var known = State.new()
+  known.note_results("north-west", "gull-distress", "++-+")
+  known.note_results("north-east", "falcon", "++++-+--+")
+  known.note_results("north-east", "bang", "---")
+  expect wear_report(known, Airfield { ..field, speakers: field.speakers[..2] }) == """
+    Sound          Verdict          Worked lately  Worked before
+    bang           worn out         0 of 3         -
+    falcon         wearing out      2 of 5         4 of 4
+    lapwing-alarm  too few results  -              -
+    gull-distress  working          3 of 4         -
+
+    Speaker     Verdict   Worked lately  Worked before
+    north-east  worn out  1 of 5         5 of 7
+    north-west  working   3 of 4         -
+
+    """
+}
