@@ -28,7 +28,10 @@ pub type History { pub readonly plays: List<Play> = [], count: Size = 0 }
 
 pub History is Json
 
-pub type NoResult = unknown_play | not_heard
+pub table NoResult | reason: Str {
+  unknown_play     | "isn't on record"
+  not_heard        | "wasn't heard"
+}
 
 pub fn History.new() -> History { History {} }
 

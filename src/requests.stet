@@ -1,0 +1,100 @@
+// What the officer can tell the daemon. A connection carries one Request and then one Reply, each
+// as a line of JSON.
+import json { Json }
+import time
+import zone { Zone }
+import ./airfield { Airfield }
+import ./flocks { Flock }
+import ./geometry { Point }
+import ./names { Name }
+import ./reports
+import ./state { State }
+import ./steady { Now }
+import ./wear { Effect }
+
+pub type Request =
+  | sighting(flock: Name, at: Point)
+  | gone(flock: Name)
+  | result(play: Int, effect: Effect)
+  | movement(callsign: Name)
+  | clear(callsign: Name)
+  | quiet(length: time.Seconds)
+  | resume
+  | status
+  | report
+
+pub Request is Json
+
+pub type Reply = ok(Text) | error(Text)
+
+pub Reply is Json
+
+pub data Refused { reason: Text }
+
+pub fn Request.is_change(self) -> Bool { self is not :status | :report }
+
+// Carries out the request, and returns what to tell the officer.
+pub fn apply(request: Request, edit known: State, field: Airfield, local: Zone, now: Now) -> Text {
+  match request {
+    :sighting(flock, at) => {
+      known.flocks[flock] = Flock { at, seen: now.wall }
+      ready_speakers(known, field, now)
+    }
+    :gone(flock) => {
+      _ = known.flocks.swap_remove(flock) else fail Refused { reason: "no flock is called {flock}" }
+      "{flock} removed from the map\n"
+    }
+    :result(play, effect) => {
+      known.history.set_result(play, effect) catch e {
+        fail Refused { reason: "play {play} {e.reason}" }
+      }
+
+      "play {play}: {effect.name}\n"
+    }
+    :movement(callsign) => {
+      known.holds.add_movement(callsign)
+      holds_left(known, field, now)
+    }
+    :clear(callsign) => {
+      if not known.holds.clear_movement(callsign) {
+        fail Refused { reason: "there's no hold for {callsign}" }
+      }
+
+      holds_left(known, field, now)
+    }
+    :quiet(length) => {
+      if length < 1s {
+        fail Refused { reason: "a quiet period has to last at least a second" }
+      }
+
+      known.holds.keep_quiet(now.steady + length)
+      holds_left(known, field, now)
+    }
+    :resume => {
+      if not known.holds.end_quiet(now.steady) {
+        fail Refused { reason: "no quiet period of yours is running" }
+      }
+
+      holds_left(known, field, now)
+    }
+    :status => reports.status(known, field, local, now)
+    :report => reports.wear_report(known, field)
+  }
+}
+
+fn holds_left(known: State, field: Airfield, now: Now) -> Text {
+  holds = known.holds.in_force(field.quiet, now).map(reports.describe)
+  if holds.is_empty() { "no holds\n" } else { "holding: {holds.join(", ")}\n" }
+}
+
+fn ready_speakers(known: State, field: Airfield, now: Now) -> Text {
+  ready = field.speakers.filter(speaker => {
+    flocks.speaker_state(known.flocks, field, speaker, now.wall) is :ready
+  })
+
+  if ready.is_empty() {
+    return "no speaker is both safe and in reach: see the status\n"
+  }
+
+  "speakers ready: {ready.map(speaker => speaker.name).join(", ")}\n"
+}
