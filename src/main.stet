@@ -39,12 +39,14 @@ type Action =
   | report  // show which deterrents are wearing out
 
 data Serve {
-  state: cli.File?,    // the daemon's own folder (default: data)
-  airfield: cli.File,  // the map, the sounds and the daily quiet periods
+  state: cli.File?,     // the daemon's own folder (default: data)
+  airfield: cli.File,   // the map, the sounds and the daily quiet periods
+  player: cli.Setting,  // the speaker command, which is given SPEAKER SOUND SECONDS
 }
 
 Serve is cli.Cli {
   airfield as "--airfield FILE"
+  player as "--player PROGRAM"
   state as "--state FOLDER"
 }
 
@@ -63,7 +65,7 @@ fn serve(socket: Path, options: Serve) -> u8 {
   }
 
   _ = sockets.until_signal([:int, :term, :hup], 10s, () => {
-    daemon.run(daemon.Setup { socket, field, local })
+    daemon.run(daemon.Setup { socket, field, local, player: options.player })
   })
 
   0

@@ -1,12 +1,14 @@
 // These tests run the real daemon and its clients on a simulated machine, from 09:00 UTC.
+import exec { Script }
+import tasks
 import server/scenarios {
-  CommandResult, HostProcess, becomes_true, run_command, start_command, wait,
+  CommandResult, HostProcess, becomes_true, move_clock, run_command, start_command, wait,
 }
 import ./helpers { example }
 
 with scenarios
 
-const serve_command = "serve --airfield airfield.json"
+const serve_command = "serve --airfield airfield.json --player speak"
 
 fn start_daemon() -> HostProcess {
   process = start_command(serve_command)
@@ -73,5 +75,189 @@ test "a client says so if the daemon isn't there" {
     expect process.wait_for_exit(1s) == 0
     outcome = run_command("movement BA1")
     expect outcome.exit_code == 3 and outcome.stderr.contains("don't assume that it heard")
+  })
+}
+
+// Turns come every 2 to 4 s, and each sound lasts 3 s and rests for 20 s. Gulls at 500 200 lie
+// between the fence and the runway.
+const brisk = """
+  \{
+    "runway": \{ "from": \{ "x": 0, "y": 0 }, "to": \{ "x": 2000, "y": 0 } },
+    "speakers": [
+      \{ "name": "north", "at": \{ "x": 500, "y": 80 }, "reach": 500 },
+      \{ "name": "south", "at": \{ "x": 500, "y": -80 }, "reach": 500 },
+      \{ "name": "fence", "at": \{ "x": 500, "y": 400 }, "reach": 500 }
+    ],
+    "sounds": [
+      \{ "name": "hawk", "seconds": 3, "rest_seconds": 20 },
+      \{ "name": "bang", "seconds": 3, "rest_seconds": 20 }
+    ],
+    "quiet": [\{ "from": "12:00", "to": "13:00" }],
+    "gap": \{ "min_seconds": 2, "max_seconds": 4 },
+    "sighting_seconds": 86400
+  }
+  """
+
+// Runs a scene in which gulls have been reported, and the player follows this script.
+fn with_gulls(
+  scene: fn(HostProcess),
+  script: Script = Script { steps: [:sleep(3s)] },
+  field: Str = brisk,
+) {
+  with_daemon(process => {
+    Exec.register("speak", script)
+    _ = tell("sighting gulls 500 200")
+    scene(process)
+  }, field)
+}
+
+fn wait_for_play() {
+  before = Exec.calls.size
+  expect becomes_true(1m, () => Exec.calls.size > before)
+}
+
+fn is_silent_for(time: Duration) -> Bool {
+  before = Exec.calls.size
+  _ = tasks.sleep(time)
+  Exec.calls.size == before
+}
+
+// Watches for that long, and returns when each play started and what its sound was.
+fn listen(time: Duration) -> List<(MonotonicTime, Text)> {
+  var heard = List<(MonotonicTime, Text)>(), seen = Exec.calls.size
+  for _ in 0..time / 100ms {
+    _ = tasks.sleep(100ms)
+    for call in Exec.calls[seen..] { heard.push((Clock.monotonic(), call[2])) }
+    seen = Exec.calls.size
+  }
+
+  heard
+}
+
+test "plays vary, avoid the speaker behind the flock, and leave each sound its rest" {
+  with_gulls(_ => {
+    heard = listen(5m)
+    expect heard.size > 15
+    expect Set.of(Exec.calls.map(call => call[1])) == Set.of(["north", "south"])
+    expect Exec.calls.all(call => call[3] == "3")
+    for sound in ["hawk", "bang"] {
+      times = heard.filter(play => play.1 == sound).map(play => play.0)
+      gaps = List.filled_by(times.size - 1, i => times[i + 1] - times[i])
+      expect gaps.all(gap => gap >= 23s) and Set.of(gaps.map(gap => gap.ms())).size > 3
+    }
+  })
+}
+
+test "nothing plays once the flock has gone" {
+  with_gulls(_ => {
+    _ = tell("gone gulls")
+    expect is_silent_for(1m)
+  })
+}
+
+test "a hold stops the play before it's acknowledged, even one that ignores SIGTERM" {
+  ignores_signals = each(false, true)
+  with_gulls(
+    _ => {
+      wait_for_play()
+      _ = tell(each("movement BA1", "quiet 2m"))
+      expect Exec.signals.has(:term) and tell("status").contains("stopped early")
+      expect is_silent_for(100s)
+    },
+    Script { steps: [:sleep(3s)], ignores_signals },
+  )
+}
+
+test "a daily quiet period stops the play when it begins" {
+  with_gulls(_ => {
+    wait_for_play()
+    move_clock(3h)
+    wait(200ms)
+    expect Exec.signals.has(:term) and is_silent_for(1m)
+    move_clock(1h)
+    wait_for_play()
+  })
+}
+
+test "a flock that moves in front of the speaker stops the play" {
+  with_gulls(_ => {
+    wait_for_play()
+    y = if Exec.calls[0][1] == "north" { 40 } else { -40 }
+    _ = tell("sighting rooks 500 {y}")
+    expect Exec.signals.has(:term)
+    _ = listen(2m)
+    expect Exec.calls.size > 4 and Exec.calls[1..].all(call => call[1] != Exec.calls[0][1])
+  })
+}
+
+test "the plays that a long hold kept out aren't made up" {
+  with_gulls(
+    _ => {
+      _ = tell("movement BA1")
+      expect is_silent_for(5m)
+      _ = tell("clear BA1")
+      heard = listen(30s)
+      expect heard.size >= 7
+      expect every i in 1..heard.size { heard[i].0 - heard[i - 1].0 >= 2s }
+    },
+    Script {},
+    brisk.replace(`"rest_seconds": 20`, `"rest_seconds": 0`),
+  )
+}
+
+test "setting the date forward cuts short neither a rest nor a quiet period" {
+  with_gulls(_ => {
+    wait_for_play()
+    wait_for_play()
+    move_clock(1h)
+    expect is_silent_for(12s)
+    _ = tell("quiet 1m")
+    move_clock(1h)
+    expect is_silent_for(59s)
+    wait_for_play()
+  })
+}
+
+test "sounds that are ignored are rested, and reported" {
+  with_gulls(_ => {
+    for play in 1..=6 {
+      wait_for_play()
+      expect tell("result {play} ignored") == "play {play}: ignored\n"
+    }
+
+    expect is_silent_for(2m)
+    expect tell("report").contains("hawk   worn out  0 of 3")
+  })
+}
+
+test "a player that hangs is stopped" {
+  with_gulls(
+    _ => {
+      wait_for_play()
+      wait(4.5s)
+      expect Exec.signals.has(:term) and tell("status").contains("finished")
+      wait_for_play()
+    },
+    Script { steps: [:sleep(1h)] },
+  )
+}
+
+test "a player that fails is shown, and its play takes no result" {
+  with_gulls(
+    _ => {
+      wait(5s)
+      expect tell("status").contains("player failed")
+      expect run_command("result 1 ignored") == refusal("play 1 wasn't heard")
+    },
+    each(Script { code: 1 }, Script { runnable: false }),
+  )
+}
+
+test "several officers at once each keep their own hold" {
+  with_gulls(_ => {
+    wait_for_play()
+    _ = tasks.map_index(8, i => tell("movement F{i}"))
+    _ = tasks.map_index(7, i => tell("clear F{i}"))
+    expect tell("status").starts_with("Holds:\n  aircraft F7\nFlocks") and is_silent_for(1m)
   })
 }

@@ -15,7 +15,7 @@ wait_for() {
   exit 1
 }
 
-"$PROGRAM" serve --airfield "$example/airfield.json" 2> log &
+"$PROGRAM" serve --airfield "$example/airfield.json" --player "$example/speaker.sh" 2> log &
 daemon=$!
 trap 'kill $daemon 2> /dev/null || true' EXIT
 wait_for "$PROGRAM" status

@@ -1,0 +1,55 @@
+// Runs the operator's speaker command, one play at a time.
+import cli
+import exec { any_argument }
+import system
+import ./history { Ending }
+import ./state { Playing }
+
+// How long the command has to switch its speaker off, between SIGTERM and SIGKILL.
+const grace = 300ms
+
+pub type Player { program: cli.Setting, child: exec.Child? = none }
+
+pub fn Player.new(program: cli.Setting) -> Player { Player { program } }
+
+pub fn Player.is_running(self) -> Bool { @child is not none }
+
+// Returns false if the command couldn't be started.
+pub fn Player.start(edit self, play: Playing) -> Bool {
+  require not @is_running()
+
+  // In a tree, whatever the command starts is killed along with it, and when the daemon is killed.
+  options = exec.Start { output: :inherit, error: :inherit, group: :tree(0s) }
+  program = @program.setting()
+  seconds = play.length.round_up(1s).seconds()
+  match exec.start(
+    "{program} {any_argument(play.speaker)} {any_argument(play.sound)} {seconds}",
+    options,
+  ) {
+    :started(child) => @child = child
+    :not_runnable => Log.line("play {play.number}: the player isn't a program")
+    :failed(cause) => Log.line("play {play.number}: the player didn't start: {cause}")
+  }
+
+  @is_running()
+}
+
+// How the command ended, if it has just done so by itself.
+pub fn Player.collect(edit self) -> Ending? {
+  child = try @child
+  if not Exec.has_ended(child) { return none }
+  status = exec.wait_for_end(child)
+  if status is :timed_out { return none }
+  @child = none
+  if status is :exited(0) { :finished } else { :failed }
+}
+
+// Returns false if the command is still running even after SIGKILL, as when it's stuck in a driver.
+pub fn Player.stop(edit self) -> Bool {
+  claim result == not @is_running()
+
+  child = @child else return true
+  if exec.stop(child, :term, grace) is :timed_out { return false }
+  @child = none
+  true
+}
