@@ -12,7 +12,8 @@ import ./player { Player }
 import ./requests { Refused, Reply, Request }
 import ./state { State }
 import ./steady { Instant, Now, Reading }
-import ./switchboard { Switchboard }
+import ./storage { Saved }
+import ./switchboard { Caller, Switchboard }
 import ./turns { Turns }
 
 // How often a play is looked at, to see whether it has ended or a daily quiet period has begun.
@@ -21,7 +22,12 @@ const tick = 100ms
 // How long a player may run past its sound's length.
 const overrun = 1s
 
-pub data Setup { socket: Path, field: Airfield, local: Zone, player: cli.Setting }
+// A save that takes longer than this silences the player, since no hold can be heard meanwhile.
+const slow_save = 500ms
+
+const save_retry = 5s
+
+pub data Setup { socket: Path, file: Path, field: Airfield, local: Zone, player: cli.Setting }
 
 type Daemon {
   setup: Setup,
@@ -31,39 +37,65 @@ type Daemon {
   rng: Rng,
   board: Switchboard,
   player: Player,
-  // When the running player has to be stopped.
+  // When the play has to end, or to be given up if its player hasn't started.
   deadline: Instant = 0s,
+  is_saved: Bool = false,
+  // When the latest save ended, and whether it failed.
+  last_save: Instant = 0s,
+  is_disk_failing: Bool = false,
 }
 
 // Serves until the task is canceled.
 pub fn run(setup: Setup) {
-  var rng = random.new(Random.below(Int.max_value()))
-  clock = Reading { steady: 0s, uptime: uptime() }
-  turns = Turns.new(clock.steady, setup.field.gap, edit rng)
-  var daemon = Daemon {
-    setup,
-    known: State.new(),
-    clock,
-    turns,
-    rng,
-    board: Switchboard.listen(setup.socket),
-    player: Player.new(setup.player),
-  }
-
+  var daemon = Daemon.resume(setup)
+  daemon.save()
   Log.line("listening")
   while not tasks.is_canceled() { daemon.round() }
   daemon.stop_play(:stopped)
+  as_cleanup(() => daemon.save())
+}
+
+fn Daemon.resume(setup: Setup) -> Daemon {
+  saved = storage.load(setup.file)
+    else Saved { clock: Reading { steady: 0s, uptime: uptime() }, known: State.new() }
+
+  clock = saved.clock.advanced_to(uptime())
+  var rng = random.new(Random.below(Int.max_value()))
+  turns = Turns.new(clock.steady, setup.field.gap, edit rng)
+  board = Switchboard.listen(setup.socket)
+  var daemon = Daemon {
+    setup,
+    known: saved.known,
+    clock,
+    turns,
+    rng,
+    board,
+    player: Player.new(setup.player),
+  }
+
+  // A play that a crash interrupted may have been heard until just now.
+  daemon.end_play(:stopped)
+  daemon
 }
 
 fn Daemon.round(edit self) {
-  time = if @known.playing is none { @turns.due - @now().steady } else { tick }
-  @board.wait(time)
+  until_turn = @turns.due - @now().steady
+  @board.wait(
+    if @known.playing is not none {
+      tick
+    } else if @is_saved {
+      until_turn
+    } else {
+      min(until_turn, save_retry)
+    }
+  )
   if tasks.is_canceled() { return }
 
   // Requests come first, so that a hold that has arrived wins over a play that's due.
   @answer_requests()
   _ = @supervise()
   @take_turn()
+  @save_if_needed()
   @start_player()
 }
 
@@ -78,23 +110,79 @@ fn Daemon.now(edit self) -> Now {
   Now { steady: @clock.steady, wall, local: @setup.local.to_local(wall).time }
 }
 
-fn Daemon.answer_requests(edit self) {
-  while @board.next() is some((caller, request)) {
-    reply = @carry_out(request)
-    @board.reply(caller, reply)
-  }
+fn Daemon.save_if_needed(edit self) {
+  if @is_saved or (@is_disk_failing and @now().steady < @last_save + save_retry) { return }
+  @save() catch e { Log.line("can't save, so nothing will start: {e}") }
 }
 
-fn Daemon.carry_out(edit self, request: Request) -> Reply {
-  now = @now()
-  @known.forget_old_plays(@setup.field, now.steady)
-  answer = requests.apply(request, edit @known, @setup.field, @setup.local, now) catch Refused(e) {
-    return :error(e.reason)
+fn Daemon.save(edit self) {
+  _ = @now()
+  (file, saved) = (copy @setup.file, Saved { clock: @clock, known: @known })
+  (_, failure) = tasks.race(
+    () => @silence_after(slow_save),
+    () => {
+      storage.save(file, saved) catch e { return some(e) }
+      none
+    },
+  )
+
+  @last_save = @now().steady
+  @is_disk_failing = failure is not none
+  if failure is some(e) { fail e }
+
+  // If the play was silenced meanwhile, the file doesn't have its end yet.
+  @is_saved = @known.playing == saved.known.playing
+}
+
+// Only returns when it's canceled.
+fn Daemon.silence_after(edit self, time: Duration) {
+  if tasks.sleep(time) is :woke and @player.is_running() {
+    Log.line("the disk is slow, so the play has to stop")
+    @stop_play(:stopped)
   }
 
-  if not request.is_change() { return :ok(answer) }
+  _ = tasks.sleep(forever)
+}
+
+// Changes that arrive together share one save, and none is acknowledged before it.
+fn Daemon.answer_requests(edit self) {
+  var owed = List<(Caller, Reply)>()
+  while @board.next() is some((caller, request)) {
+    answer = @carry_out(request) catch Refused(e) {
+      @board.reply(caller, :error(e.reason))
+      continue
+    }
+
+    if request.is_change() {
+      owed.push((caller, @enforce(request, answer)))
+    } else {
+      @board.reply(caller, :ok(answer))
+    }
+  }
+
+  if owed.is_empty() { return }
+  @save() catch e {
+    for edit each in owed {
+      if each.1 is :ok(_) {
+        each.1 = :error("noted, but a restart would forget it, since saving failed: {e}")
+      }
+    }
+  }
+
+  for (caller, reply) in owed { @board.reply(caller, reply) }
+}
+
+fn Daemon.carry_out(edit self, request: Request) -> Text {
+  now = @now()
+  @known.forget_old_plays(@setup.field, now.steady)
+  requests.apply(request, edit @known, @setup.field, @setup.local, now)
+}
+
+// Acts on a change at once, without waiting for the disk.
+fn Daemon.enforce(edit self, change: Request, answer: Str) -> Reply {
+  @is_saved = false
   is_in_order = @supervise()
-  Log.line("told {json.encode(request)}")
+  Log.line("told {json.encode(change)}")
   if is_in_order {
     :ok(answer)
   } else {
@@ -117,7 +205,7 @@ fn Daemon.supervise(edit self) -> Bool {
       :held => Log.line("play {play.number}: a hold has begun")
       :unsafe_for(flock) => Log.line("play {play.number}: it isn't safe with {flock} there")
     }
-  } else if @player.is_running() and now.steady >= @deadline {
+  } else if now.steady >= @deadline {
     @stop_play(:finished)
   } else {
     return true
@@ -136,12 +224,14 @@ fn Daemon.end_play(edit self, ending: Ending) {
   number = @known.playing?.number else return
   now = @now()
   @known.end(ending, now.steady)
+  @is_saved = false
   Log.line("play {number}: {system.unquoted_line(ending.label)}")
 }
 
 fn Daemon.take_turn(edit self) {
   now = @now()
   if not @turns.arrives(now.steady, @setup.field.gap, edit @rng) { return }
+  if @is_disk_failing { return }
   @known.forget_old_plays(@setup.field, now.steady)
   play = @known.begin(@setup.field, now, edit @rng) catch skip {
     if @known.flocks.any((_, flock) => flock.is_fresh(@setup.field, now.wall)) {
@@ -151,13 +241,18 @@ fn Daemon.take_turn(edit self) {
     return
   }
 
+  @is_saved = false
+  @deadline = now.steady + turns.max_lateness
   Log.line("play {play.number}: {play.sound} on {play.speaker}")
 }
 
+// A play is saved before it's heard, so that a crash can't rob its sound of a rest. It then waits
+// for a tick, to let in any hold that arrived during the save.
 fn Daemon.start_player(edit self) {
   play = @known.playing else return
   now = @now()
-  if @player.is_running() or @known.objection(play, @setup.field, now) is not none { return }
+  is_cued = @is_saved and @last_save + tick <= now.steady < @deadline and not @player.is_running()
+  if not is_cued or @known.objection(play, @setup.field, now) is not none { return }
   @deadline = now.steady + play.length + overrun
   if not @player.start(play) { @end_play(:failed) }
 }

@@ -65,7 +65,13 @@ fn serve(socket: Path, options: Serve) -> u8 {
   }
 
   _ = sockets.until_signal([:int, :term, :hup], 10s, () => {
-    daemon.run(daemon.Setup { socket, field, local, player: options.player })
+    daemon.run(daemon.Setup {
+      socket,
+      file: "{folder}/state.json",
+      field,
+      local,
+      player: options.player,
+    })
   })
 
   0

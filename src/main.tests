@@ -2,7 +2,8 @@
 import exec { Script }
 import tasks
 import server/scenarios {
-  CommandResult, HostProcess, becomes_true, move_clock, run_command, start_command, wait,
+  CommandResult, HostProcess, becomes_true, main_host, move_clock, read_file, run_command,
+  set_disk_fault, start_command, wait, write_file,
 }
 import ./helpers { example }
 
@@ -259,5 +260,104 @@ test "several officers at once each keep their own hold" {
     _ = tasks.map_index(8, i => tell("movement F{i}"))
     _ = tasks.map_index(7, i => tell("clear F{i}"))
     expect tell("status").starts_with("Holds:\n  aircraft F7\nFlocks") and is_silent_for(1m)
+  })
+}
+
+type Outage = terminated | killed | power_cut
+
+fn restart(process: HostProcess, outage: Outage) {
+  match outage {
+    :terminated => process.signal(:term)
+    :killed => process.signal(:kill)
+    :power_cut => main_host().power_loss()
+  }
+
+  expect process.wait_for_exit(2s) is not none
+  if outage is :power_cut { main_host().start() }
+  _ = start_daemon()
+}
+
+test "holds, flocks and results outlast a restart" {
+  with_gulls(process => {
+    wait_for_play()
+    for command in ["result 1 worked", "movement BA1", "quiet 1h"] { _ = tell(command) }
+    restart(process, each(Outage.all))
+    status = tell("status")
+    for part in ["aircraft BA1", "quiet for", "gulls  at 500 200", "worked"] {
+      expect status.contains(part)
+    }
+
+    expect is_silent_for(1m)
+  })
+}
+
+test "a sound that was playing at a restart gets its whole rest, even if the date has changed" {
+  with_gulls(process => {
+    wait_for_play()
+    wait_for_play()
+    move_clock(1h)
+    restart(process, each(Outage.all))
+    interrupted = copy Exec.calls[1][2]
+    expect listen(19s).all(play => play.1 != interrupted)
+    expect listen(15s).any(play => play.1 == interrupted)
+  })
+}
+
+test "with a full disk a hold still works, and nothing starts until there's room" {
+  with_gulls(_ => {
+    wait_for_play()
+    set_disk_fault(:full)
+    outcome = run_command("movement BA1")
+    expect outcome.exit_code == 1 and outcome.stderr.contains("a restart would forget it")
+    expect Exec.signals.has(:term) and tell("status").contains("aircraft BA1")
+    expect run_command("clear BA1").exit_code == 1 and is_silent_for(1m)
+    set_disk_fault(:ok)
+    wait_for_play()
+  })
+}
+
+test "a slow disk can't keep a play going, since it would keep a hold out" {
+  with_gulls(_ => {
+    wait_for_play()
+    set_disk_fault(:slow(2s))
+    _ = start_command("sighting gulls 500 210")
+    wait(700ms)
+    expect Exec.signals.has(:term)
+  })
+}
+
+test "a hold that arrives while a play is being saved keeps it from starting" {
+  with_gulls(process => {
+    set_disk_fault(:slow(1s))
+    expect becomes_true(5s, () => process.stderr().contains("play 1:"))
+    _ = tell("movement BA1")
+    expect Exec.calls.is_empty() and tell("status").contains("never started")
+  })
+}
+
+test "a damaged state file stops the daemon, and is left as it is" {
+  with_daemon(process => {
+    process.signal(:term)
+    expect process.wait_for_exit(1s) == 0
+    write_file("data/state.json", `{"clock":`)
+    outcome = run_command(serve_command)
+    expect outcome.exit_code == 1 and outcome.stderr.contains("is damaged")
+    expect read_file("data/state.json") == `{"clock":`
+  })
+}
+
+test "whatever fails, a hold that was acknowledged is kept" {
+  with_daemon(process => {
+    var acknowledged = List<Int>()
+    simulate(() => {
+      codes = tasks.map_index(2, i => run_command("movement F{i}").exit_code)
+      for i, code in codes {
+        if code == 0 { acknowledged.push(i) }
+      }
+    })
+
+    restart(process, :power_cut)
+    status = tell("status")
+    for i in acknowledged { expect status.contains("aircraft F{i}") }
   })
 }

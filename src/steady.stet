@@ -10,13 +10,13 @@ pub type Instant = Milliseconds
 pub data Now { steady: Instant, wall: Moment, local: TimeOfDay }
 
 // The steady clock's time, and how long the machine had been up then.
-pub data Reading is Json { steady: Instant, uptime: Milliseconds }
+pub data Reading is Json { steady: Instant, uptime: Milliseconds } where uptime >= 0s
 
 // The reading at a later time, when the machine has been up for `uptime`. If it has rebooted, only
 // the time that has certainly passed is counted, so a reboot can lengthen a rest but not shorten
 // it.
 pub fn Reading.advanced_to(self, uptime: Duration) -> Reading {
-  require @uptime >= 0s, uptime >= 0s
+  require uptime >= 0s
 
   // It never runs backward, or faster than the machine's own clock.
   claim @steady <= result.steady <= @steady + uptime

@@ -5,7 +5,7 @@ import ./choice
 import ./steady { Instant }
 
 // A turn that's noticed later than this, as after the machine has slept, has been missed.
-const max_lateness = 5s
+pub const max_lateness = 5s
 
 pub type Turns { pub readonly due: Instant }
 
