@@ -47,6 +47,8 @@ type Daemon {
 
 // Serves until the task is canceled.
 pub fn run(setup: Setup) {
+  claim never uses Player.start except [Daemon.start_player]
+
   var daemon = Daemon.resume(setup)
   daemon.save()
   Log.line("listening")
@@ -192,6 +194,8 @@ fn Daemon.enforce(edit self, change: Request, answer: Str) -> Reply {
 
 // Ends the play if it's over, or mustn't go on. Returns false if its player wouldn't stop.
 fn Daemon.supervise(edit self) -> Bool {
+  claim if result and State.objection returned some(_) { not @player.is_running() }
+
   play = @known.playing else return true
   now = @now()
   if @player.collect() is some(ending) {
@@ -249,6 +253,10 @@ fn Daemon.take_turn(edit self) {
 // A play is saved before it's heard, so that a crash can't rob its sound of a rest. It then waits
 // for a tick, to let in any hold that arrived during the save.
 fn Daemon.start_player(edit self) {
+  claim before Player.start(_, started) {
+    last State.objection(_, checked, _, _) returned none and checked == started
+  }
+
   play = @known.playing else return
   now = @now()
   is_cued = @is_saved and @last_save + tick <= now.steady < @deadline and not @player.is_running()

@@ -18,12 +18,10 @@ fn start_daemon() -> HostProcess {
 }
 
 fn with_daemon(scene: fn(HostProcess), field: [u8] = example) {
-  scenarios.run(
-    main,
-    autostart: false,
-    files: [("airfield.json", field)],
-    () => scene(start_daemon()),
-  )
+  scenarios.run(main, autostart: false, files: [("airfield.json", field)], () => {
+    Exec.register("speak", Script {})
+    scene(start_daemon())
+  })
 }
 
 // Runs a command that has to succeed, and returns what it prints.

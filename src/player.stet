@@ -1,5 +1,6 @@
 // Runs the operator's speaker command, one play at a time.
 import cli
+import error
 import exec { any_argument }
 import system
 import ./history { Ending }
@@ -10,7 +11,14 @@ const grace = 300ms
 
 pub type Player { program: cli.Setting, child: exec.Child? = none }
 
-pub fn Player.new(program: cli.Setting) -> Player { Player { program } }
+// Fails now if the program is missing, and not when there are birds to scare.
+pub fn Player.new(program: cli.Setting) -> Player {
+  exec.check_exists("{program.setting()}") catch e {
+    fail error.other("can't run {program.text()}: {e}")
+  }
+
+  Player { program }
+}
 
 pub fn Player.is_running(self) -> Bool { @child is not none }
 
