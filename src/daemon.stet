@@ -184,7 +184,7 @@ fn Daemon.carry_out(edit self, request: Request) -> Text {
 fn Daemon.enforce(edit self, change: Request, answer: Str) -> Reply {
   @is_saved = false
   is_in_order = @supervise()
-  Log.line("told {json.encode(change)}")
+  Log.line("told {system.unquoted_line(json.encode(change))}")
   if is_in_order {
     :ok(answer)
   } else {

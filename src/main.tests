@@ -50,6 +50,7 @@ test "each change to the holds says which are left" {
 test "a sighting says which speakers can be used" {
   with_daemon(_ => {
     expect tell("sighting gulls 600 -250") == "speakers ready: north-west, south-west\n"
+    expect tell("sighting rooks 600 -2500").starts_with("no speaker")
     expect tell("sighting gulls 600 -2500").starts_with("no speaker")
     expect tell("gone gulls") == "gulls removed from the map\n"
   })

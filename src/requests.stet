@@ -38,7 +38,7 @@ pub fn apply(request: Request, edit known: State, field: Airfield, local: Zone, 
   match request {
     :sighting(flock, at) => {
       known.flocks[flock] = Flock { at, seen: now.wall }
-      ready_speakers(known, field, now)
+      speakers_for(at, known, field, now)
     }
     :gone(flock) => {
       _ = known.flocks.swap_remove(flock) else fail Refused { reason: "no flock is called {flock}" }
@@ -87,9 +87,10 @@ fn holds_left(known: State, field: Airfield, now: Now) -> Text {
   if holds.is_empty() { "no holds\n" } else { "holding: {holds.join(", ")}\n" }
 }
 
-fn ready_speakers(known: State, field: Airfield, now: Now) -> Text {
+fn speakers_for(flock: Point, known: State, field: Airfield, now: Now) -> Text {
   ready = field.speakers.filter(speaker => {
-    flocks.speaker_state(known.flocks, field, speaker, now.wall) is :ready
+    flock.is_within(speaker.reach, of: speaker.at)
+      and flocks.speaker_state(known.flocks, field, speaker, now.wall) is :ready
   })
 
   if ready.is_empty() {
