@@ -1,6 +1,5 @@
 // The event loop, which owns the state and the player.
 import cli
-import json
 import random { Rng }
 import system
 import tasks
@@ -184,7 +183,7 @@ fn Daemon.carry_out(edit self, request: Request) -> Text {
 fn Daemon.enforce(edit self, change: Request, answer: Str) -> Reply {
   @is_saved = false
   is_in_order = @supervise()
-  Log.line("told {system.unquoted_line(json.encode(change))}")
+  Log.line("told {system.unquoted_line(change.words())}")
   if is_in_order {
     :ok(answer)
   } else {

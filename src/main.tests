@@ -56,6 +56,15 @@ test "a sighting says which speakers can be used" {
   })
 }
 
+test "each change is logged" {
+  with_daemon(process => {
+    for command in ["sighting gulls 600 -250", "movement BA1", "quiet 1h0m0s", "clear BA1"] {
+      _ = tell(command)
+      expect process.stderr().ends_with("told {command}\n")
+    }
+  })
+}
+
 test "mistakes are refused" {
   with_daemon(_ => {
     expect run_command("clear BA1") == refusal("there's no hold for BA1")

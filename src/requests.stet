@@ -33,6 +33,21 @@ pub data Refused { reason: Text }
 
 pub fn Request.is_change(self) -> Bool { self is not :status | :report }
 
+// The request as the officer would type it.
+pub fn Request.words(self) -> Text {
+  match self {
+    :sighting(flock, at) => "sighting {flock} {at.x} {at.y}"
+    :gone(flock) => "gone {flock}"
+    :result(play, effect) => "result {play} {effect.name}"
+    :movement(callsign) => "movement {callsign}"
+    :clear(callsign) => "clear {callsign}"
+    :quiet(length) => "quiet {time.format_duration(length)}"
+    :resume => "resume"
+    :status => "status"
+    :report => "report"
+  }
+}
+
 // Carries out the request, and returns what to tell the officer.
 pub fn apply(request: Request, edit known: State, field: Airfield, local: Zone, now: Now) -> Text {
   match request {

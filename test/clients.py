@@ -52,6 +52,12 @@ def awkward_clients():
         client.shutdown(socket.SHUT_WR)
         assert b"newline" in client.recv(1000)
 
+    # A client that has finished sending still gets its reply.
+    with connect() as client:
+        client.sendall(b'{"movement": "BA1"}\n')
+        client.shutdown(socket.SHUT_WR)
+        assert b"holding" in client.recv(1000)
+
     # Clients that say nothing don't hold up the others, and are dropped.
     idle = [connect() for _ in range(100)]
     assert ask({"clear": "BA1"}) == "no holds\n"
