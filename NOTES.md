@@ -18,3 +18,34 @@
 4. Every sound gets its minimum rest, even if the daemon restarts or someone sets the clock.
 5. A play that was missed is never made up, so there's no burst of noise after a hold.
 6. Nothing that the daemon has acknowledged is lost in a crash or a power cut.
+
+## Other rules
+- One sound plays at a time. A turn that comes during a play or a hold, or when no speaker or sound is
+  ready, is lost. Turns keep coming during a hold, so one may by chance fall just after it.
+- A speaker is ready if it's safe, and a fresh sighting is within its reach. A flock that's right at a
+  speaker rules it out. One that's on the centre line may only be driven sideways.
+- Reporting a flock again moves it. A result doesn't remove it. Names are compared exactly, with case.
+- A sighting that makes the playing speaker unsafe stops the play.
+- A daily quiet period stops a play within about 0.1 s of its start. `resume` doesn't lift it.
+- A second `quiet` can lengthen the quiet period, but not shorten it.
+- The same sound on the same speaker never comes twice running, unless nothing else is ready. Repeating
+  just one of the two is half as likely as it would otherwise be.
+- Recent results count most. The best sound is at most ten times as likely as the worst, and so is the
+  best speaker.
+- With three or more results, a sound or speaker is *worn out* if the last three were ignored. It's
+  *wearing out* if under half of the last five worked, or if their share is 30 points below that of
+  three or more earlier ones.
+- A worn-out sound's long rest runs from its last ignored play. It then gets tried again, and one more
+  failure rests it again. A worn-out speaker is only less likely, since it may be the only safe one.
+- A result can be given or corrected for any of the last 500 plays, unless its player failed or never
+  started. It counts for 14 days, or for `worn_rest_seconds` if that's longer.
+- A sound rests after every play, even one that was cut short, failed or never started. After a crash,
+  the rest of the sound that was playing runs from the restart.
+- Rests and `quiet` don't count the time from the last save to a reboot, so a reboot can lengthen them.
+  Sightings age by the date.
+- A player that runs a second past its sound's length is stopped. If it can't be killed, the officer is
+  told, and nothing else plays.
+- While the state can't be saved, nothing starts. Requests still take effect, but answer with an error.
+  A save that takes over 0.5 s stops the play, since no hold can be heard meanwhile.
+- The daemon won't start with a damaged state file, or a player that can't be found.
+- A request may have 64 KiB. There may be 256 clients at once, and one that's silent for 5 s is dropped.
