@@ -83,16 +83,18 @@ proof fn average_is_not_driven_away(
   length = runway.from.to(runway.to)
   first = runway.from.to(flock)
   second = runway.to.to(flock)
-  prove s * flight.x == -a * first.x - b * second.x
-  prove s * flight.y == -a * first.y - b * second.y
-  prove s * flight.dot(first) == -a * first.dot(first) - b * first.dot(second)
-  prove s * flight.dot(second) == -a * first.dot(second) - b * second.dot(second)
-  prove s * length.cross(flight) == -(a + b) * length.cross(first)
-  prove first.dot(second) == first.dot(first) - length.dot(first)
-  prove first.dot(second) == second.dot(second) + length.dot(second)
-  prove first.dot(first) >= 0 and second.dot(second) >= 0
+
+  // The flight, in terms of where the flock is from each end.
+  prove s * flight.x == -a * first.x - b * second.x and s * flight.y == -a * first.y - b * second.y
+
+  // Beyond the first end.
   opposes(s, flight.dot(first), a, first.dot(first), b, first.dot(second))
+
+  // Beyond the second end.
+  prove s * flight.dot(second) == -a * first.dot(second) - b * second.dot(second)
   opposes(s, flight.dot(second), a, first.dot(second), b, second.dot(second))
+
+  // Alongside the runway.
   opposes(s, length.cross(flight), a, length.cross(first), b, length.cross(first))
 }
 
