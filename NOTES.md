@@ -47,5 +47,8 @@
   told, and nothing else plays.
 - While the state can't be saved, nothing starts. Requests still take effect, but answer with an error.
   A save that takes over 0.5 s stops the play, since no hold can be heard meanwhile.
+- The daemon doesn't wait for its log to be read, and carries on if the reader goes away. Up to 1 MB waits
+  for a pipe or a socket. Other lines are dropped, and a later line says how many. An unread log delays
+  the daemon's exit by some seconds, after the play has been stopped and the state saved.
 - The daemon won't start with a damaged state file, or a player that can't be found.
 - A request may have 64 KiB. There may be 256 clients at once, and one that's silent for 5 s is dropped.

@@ -3,9 +3,11 @@
 // `serve` runs the daemon, and each other command sends it one request.
 import cli
 import io
+import serving
 import settings
 import sockets
 import system
+import tasks
 import zone
 import ./airfield { Airfield }
 import ./client
@@ -64,6 +66,7 @@ fn serve(socket: Path, options: Serve) -> u8 {
     return io.report(1, "scare: another daemon is using {folder.display()}")
   }
 
+  _serving = unblock_log()
   _ = sockets.until_signal([:int, :term, :hup], 10s, () => {
     daemon.run(daemon.Setup {
       socket,
@@ -75,6 +78,14 @@ fn serve(socket: Path, options: Serve) -> u8 {
   })
 
   0
+}
+
+// While the result is kept, log lines that aren't read in time are dropped, so a stalled log can't
+// keep a hold out. Another task has to ask for that, since the children of the one that does lose
+// most of their environment and can't use sudo, and a player may need both.
+fn unblock_log() -> serving.Serving {
+  (_, begun) = tasks.all(() => {}, serving.begin)
+  begun
 }
 
 fn send(socket: Path, request: Request) -> u8 {

@@ -1,38 +1,10 @@
 #!/usr/bin/env python3
 """Tests the built program's socket with awkward clients, on an airfield far larger than a real one."""
-import json
-import os
 import socket
-import subprocess
 import time
 from concurrent.futures import ThreadPoolExecutor
 
-
-def connect():
-    client = socket.socket(socket.AF_UNIX)
-    client.connect("scare.sock")
-    client.settimeout(30)
-    return client
-
-
-def exchange(*pieces):
-    with connect() as client:
-        for piece in pieces[:-1]:
-            client.sendall(piece)
-            time.sleep(0.05)
-        client.sendall(pieces[-1])
-        return json.loads(client.makefile().readline())
-
-
-def ask(request):
-    return exchange(json.dumps(request).encode() + b"\n")["ok"]
-
-
-def wait_for(condition):
-    deadline = time.monotonic() + 30
-    while not condition():
-        assert time.monotonic() < deadline, "timed out"
-        time.sleep(0.05)
+from harness import AIRFIELD, ask, connect, exchange, serving, wait_for
 
 
 def logged(text):
@@ -84,20 +56,13 @@ def crowded_airfield():
     assert ask("report").count("too few results") == 1000
 
 
-with open("airfield.json", "w") as file:
-    json.dump({
-        "runway": {"from": {"x": 0, "y": 0}, "to": {"x": 2000, "y": 0}},
-        "speakers": [{"name": f"speaker{i}", "at": {"x": i * 4, "y": 80}, "reach": 500} for i in range(500)],
-        "sounds": [{"name": f"sound{i}", "seconds": 1, "rest_seconds": 60} for i in range(500)],
-        "gap": {"min_seconds": 1, "max_seconds": 2},
-    }, file)
+large = {
+    **AIRFIELD,
+    "speakers": [{"name": f"speaker{i}", "at": {"x": i * 4, "y": 80}, "reach": 500} for i in range(500)],
+    "sounds": [{"name": f"sound{i}", "seconds": 1, "rest_seconds": 60} for i in range(500)],
+}
 
-command = [os.environ["PROGRAM"], "serve", "--airfield", "airfield.json", "--player", "true"]
-daemon = subprocess.Popen(command, stderr=open("log", "w"))
-try:
+with serving(large, player="true", log=open("log", "w")):
     wait_for(lambda: logged("listening"))
     awkward_clients()
     crowded_airfield()
-finally:
-    daemon.terminate()
-assert daemon.wait() == 0

@@ -1,0 +1,90 @@
+"""What the Python scripts share. Each runs the built program, $PROGRAM, in an empty folder."""
+import contextlib
+import fcntl
+import json
+import os
+import shutil
+import signal
+import socket
+import subprocess
+import time
+from pathlib import Path
+
+PROGRAM = os.environ["PROGRAM"]
+
+AIRFIELD = {
+    "runway": {"from": {"x": 0, "y": 0}, "to": {"x": 2000, "y": 0}},
+    "speakers": [{"name": "verge", "at": {"x": 500, "y": 80}, "reach": 500}],
+    "sounds": [{"name": "hawk", "seconds": 60, "rest_seconds": 0}],
+    "gap": {"min_seconds": 1, "max_seconds": 2},
+}
+
+# It holds a lock for as long as it lives, and notes a variable that the daemon should pass on.
+PLAYER = """#!/bin/sh
+echo "$SOUND_CARD" > card
+exec flock sounding sleep "$3"
+"""
+
+
+def connect():
+    client = socket.socket(socket.AF_UNIX)
+    client.connect("scare.sock")
+    client.settimeout(30)
+    return client
+
+
+def exchange(*pieces):
+    with connect() as client:
+        for piece in pieces[:-1]:
+            client.sendall(piece)
+            time.sleep(0.05)
+        client.sendall(pieces[-1])
+        return json.loads(client.makefile().readline())
+
+
+def ask(request):
+    return exchange(json.dumps(request).encode() + b"\n")["ok"]
+
+
+def command(*words):
+    return subprocess.run([PROGRAM, *words], capture_output=True, text=True)
+
+
+def wait_for(condition):
+    deadline = time.monotonic() + 30
+    while not condition():
+        assert time.monotonic() < deadline, "timed out"
+        time.sleep(0.02)
+
+
+def is_sounding():
+    with open("sounding", "w") as lock:
+        try:
+            fcntl.flock(lock, fcntl.LOCK_EX | fcntl.LOCK_NB)
+        except BlockingIOError:
+            return True
+    return False
+
+
+@contextlib.contextmanager
+def serving(airfield=AIRFIELD, player="./player", log=None, stop=signal.SIGTERM, **variables):
+    """Runs a daemon that has no saved state, and then checks that it stops cleanly."""
+    shutil.rmtree("data", ignore_errors=True)
+    Path("airfield.json").write_text(json.dumps(airfield))
+    Path("player").write_text(PLAYER)
+    os.chmod("player", 0o755)
+    daemon = subprocess.Popen(
+        [PROGRAM, "serve", "--airfield", "airfield.json", "--player", player],
+        stderr=log,
+        env={**os.environ, **variables},
+        # Whatever runs the tests may be ignoring the signal, and the daemon would inherit that.
+        preexec_fn=lambda: signal.signal(stop, signal.SIG_DFL),
+    )
+    try:
+        wait_for(lambda: command("status").returncode == 0)
+        yield daemon
+        assert daemon.poll() is None, "the daemon has ended"
+        daemon.send_signal(stop)
+        assert daemon.wait(30) == 0
+    finally:
+        daemon.kill()

@@ -1,0 +1,87 @@
+#!/usr/bin/env python3
+"""Tests that nothing which stalls outside the built daemon keeps a hold from stopping the play."""
+import os
+import select
+import signal
+import socket
+import subprocess
+import time
+from concurrent.futures import ThreadPoolExecutor
+from pathlib import Path
+
+from harness import PROGRAM, ask, is_sounding, serving, wait_for
+
+
+def start_play():
+    ask({"sighting": ["gulls", {"x": 500, "y": 200}]})
+    wait_for(is_sounding)
+
+
+def hold_stops_play(obstacle):
+    assert is_sounding(), "the play ended before the hold"
+    began = time.monotonic()
+    hold = subprocess.Popen([PROGRAM, "movement", "A"], stdout=subprocess.DEVNULL)
+    wait_for(lambda: hold.poll() is not None or not is_sounding())
+    took = time.monotonic() - began
+    print(f"with {obstacle}, a hold took {took:.3f} s")
+    assert not is_sounding() and hold.wait() == 0 and took < 2
+
+
+def log_ends(kind):
+    if kind == "socket":
+        return [end.detach() for end in socket.socketpair()]
+    return os.openpty() if kind == "terminal" else os.pipe()
+
+
+def unread_log(kind):
+    reader, writer = log_ends(kind)
+    with serving(log=writer, SOUND_CARD="hw:1"):
+        start_play()
+        assert Path("card").read_text() == "hw:1\n", "the player lacks the daemon's variables"
+
+        # This is more than the system's buffer and the daemon's own can hold together.
+        with ThreadPoolExecutor(16) as pool:
+            list(pool.map(ask, [{"sighting": ["x" * 1000, {"x": 500, "y": 300}]}] * 1500))
+
+        # A slow disk may have ended the first play by now. If so, the next has to start.
+        start_play()
+        hold_stops_play(f"the log on an unread {kind}")
+
+        # The log carries on once it's read, and says that it has a gap.
+        log = bytearray()
+
+        def has_caught_up():
+            ask({"movement": "B"})
+            while select.select([reader], [], [], 0.1)[0]:
+                log.extend(os.read(reader, 1 << 16))
+            return b"told movement B" in log
+
+        wait_for(has_caught_up)
+        assert b"lines weren't written" in log
+
+
+def closed_log():
+    reader, writer = os.pipe()
+    with serving(log=writer):
+        os.close(reader)
+        start_play()
+        hold_stops_play("the log's reader gone")
+
+
+def log_that_is_always_full(stop):
+    _reader, writer = os.pipe()
+    while select.select([], [writer], [], 0)[1]:
+        os.write(writer, b"x" * select.PIPE_BUF)
+    with serving(log=writer, stop=stop):
+        start_play()
+        hold_stops_play("the log full from the start")
+        ask({"clear": "A"})
+        wait_for(is_sounding)
+    assert not is_sounding(), "the player outlived the daemon"
+
+
+for kind in ["pipe", "socket", "terminal"]:
+    unread_log(kind)
+closed_log()
+for stop in [signal.SIGTERM, signal.SIGINT, signal.SIGHUP]:
+    log_that_is_always_full(stop)
