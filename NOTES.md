@@ -52,3 +52,5 @@
   the daemon's exit by some seconds, after the play has been stopped and the state saved.
 - The daemon won't start with a damaged state file, or a player that can't be found.
 - A request may have 64 KiB. There may be 256 clients at once, and one that's silent for 5 s is dropped.
+  While all 256 places are taken, a client has only 50 ms to send its request, and 50 ms to take its
+  reply. So each 256 stalled clients that are ahead of a hold delay it by about 50 ms.

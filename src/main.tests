@@ -1,5 +1,6 @@
 // These tests run the real daemon and its clients on a simulated machine, from 09:00 UTC.
 import exec { Script }
+import net
 import tasks
 import server/scenarios {
   CommandResult, HostProcess, becomes_true, main_host, move_clock, read_file, run_command,
@@ -268,6 +269,30 @@ test "several officers at once each keep their own hold" {
     _ = tasks.map_index(8, i => tell("movement F{i}"))
     _ = tasks.map_index(7, i => tell("clear F{i}"))
     expect tell("status").starts_with("Holds:\n  aircraft F7\nFlocks") and is_silent_for(1m)
+  })
+}
+
+test "a hold stops the play at once, with more silent clients than there's room for" {
+  with_gulls(_ => {
+    wait_for_play()
+    var crowd = List<net.Conn>()
+    for _ in 0..300 { crowd.push(net.connect_at("scare.sock")) }
+    officer = start_command("movement BA1")
+    expect officer.wait_for_exit(200ms) == 0 and Exec.signals.has(:term)
+  })
+}
+
+test "a client that's slow to speak is waited for, while there's room" {
+  with_daemon(_ => {
+    // These take up no room, since they've gone.
+    for _ in 0..300 { _ = net.connect_at("scare.sock") }
+    wait(1s)
+
+    officer = net.connect_at("scare.sock")
+    wait(4s)
+    officer.add(`{"movement":"BA1"}` + "\n")
+    wait(100ms)
+    expect tell("status").contains("aircraft BA1")
   })
 }
 

@@ -88,3 +88,18 @@ def serving(airfield=AIRFIELD, player="./player", log=None, stop=signal.SIGTERM,
         assert daemon.wait(30) == 0
     finally:
         daemon.kill()
+
+
+def start_play():
+    ask({"sighting": ["gulls", {"x": 500, "y": 200}]})
+    wait_for(is_sounding)
+
+
+def hold_stops_play(obstacle):
+    assert is_sounding(), "the play ended before the hold"
+    began = time.monotonic()
+    hold = subprocess.Popen([PROGRAM, "movement", "A"], stdout=subprocess.DEVNULL)
+    wait_for(lambda: hold.poll() is not None or not is_sounding())
+    took = time.monotonic() - began
+    print(f"with {obstacle}, a hold took {took:.3f} s")
+    assert not is_sounding() and hold.wait() == 0 and took < 2

@@ -1,30 +1,13 @@
 #!/usr/bin/env python3
-"""Tests that nothing which stalls outside the built daemon keeps a hold from stopping the play."""
+"""Tests that a stalled log doesn't keep a hold from stopping the built daemon's play."""
 import os
 import select
 import signal
 import socket
-import subprocess
-import time
 from concurrent.futures import ThreadPoolExecutor
 from pathlib import Path
 
-from harness import PROGRAM, ask, is_sounding, serving, wait_for
-
-
-def start_play():
-    ask({"sighting": ["gulls", {"x": 500, "y": 200}]})
-    wait_for(is_sounding)
-
-
-def hold_stops_play(obstacle):
-    assert is_sounding(), "the play ended before the hold"
-    began = time.monotonic()
-    hold = subprocess.Popen([PROGRAM, "movement", "A"], stdout=subprocess.DEVNULL)
-    wait_for(lambda: hold.poll() is not None or not is_sounding())
-    took = time.monotonic() - began
-    print(f"with {obstacle}, a hold took {took:.3f} s")
-    assert not is_sounding() and hold.wait() == 0 and took < 2
+from harness import ask, hold_stops_play, is_sounding, serving, start_play, wait_for
 
 
 def log_ends(kind):
