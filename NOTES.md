@@ -27,6 +27,8 @@
 - Reporting a flock again moves it. A result doesn't remove it. Names are compared exactly, with case.
 - A sighting that makes the playing speaker unsafe stops the play.
 - A daily quiet period stops a play within about 0.1 s of its start. `resume` doesn't lift it.
+- A daily quiet period holds whenever the local clock shows a time in it. So the part that the clocks skip
+  in spring doesn't happen, and the part that they repeat in autumn happens twice.
 - A second `quiet` can lengthen the quiet period, but not shorten it.
 - The same sound on the same speaker never comes twice running, unless nothing else is ready. Repeating
   just one of the two is half as likely as it would otherwise be.
@@ -50,7 +52,7 @@
 - The daemon doesn't wait for its log to be read, and carries on if the reader goes away. Up to 1 MB waits
   for a pipe or a socket. Other lines are dropped, and a later line says how many. An unread log delays
   the daemon's exit by some seconds, after the play has been stopped and the state saved.
-- The daemon won't start with a damaged state file, or a player that can't be found.
+- The daemon won't start with a damaged state file, an unknown TZ, or a player that can't be found.
 - A request may have 64 KiB. There may be 256 clients at once, and one that's silent for 5 s is dropped.
   While all 256 places are taken, a client has only 50 ms to send its request, and 50 ms to take its
   reply. So each 256 stalled clients that are ahead of a hold delay it by about 50 ms.

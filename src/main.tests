@@ -2,9 +2,10 @@
 import exec { Script }
 import net
 import tasks
+import time as calendar
 import server/scenarios {
-  CommandResult, HostProcess, becomes_true, main_host, move_clock, read_file, run_command,
-  set_disk_fault, start_command, wait, write_file,
+  CommandResult, HostProcess, becomes_true, checkpoint, main_host, move_clock, read_file,
+  run_command, set_disk_fault, start_command, wait, write_file,
 }
 import ./helpers { example }
 
@@ -12,16 +13,17 @@ with scenarios
 
 const serve_command = "serve --airfield airfield.json --player speak"
 
-fn start_daemon() -> HostProcess {
-  process = start_command(serve_command)
+fn start_daemon(time_zone: Str? = none) -> HostProcess {
+  process =
+    start_command(if time_zone is some(tz) { "TZ={tz} {serve_command}" } else { serve_command })
   expect becomes_true(5s, () => process.stderr().contains("listening"))
   process
 }
 
-fn with_daemon(scene: fn(HostProcess), field: [u8] = example) {
+fn with_daemon(scene: fn(HostProcess), field: [u8] = example, time_zone: Str? = none) {
   scenarios.run(main, autostart: false, files: [("airfield.json", field)], () => {
     Exec.register("speak", Script {})
-    scene(start_daemon())
+    scene(start_daemon(time_zone))
   })
 }
 
@@ -186,6 +188,78 @@ test "a daily quiet period stops the play when it begins" {
     expect Exec.signals.has(:term) and is_silent_for(1m)
     move_clock(1h)
     wait_for_play()
+  })
+}
+
+// In 2027 the clocks go forward on March 28, and back on October 31, both at 01:00 UTC.
+const london = "GMT0BST,M3.5.0/1,M10.5.0"
+
+fn with_daily_quiet(time_zone: Str, from: Str, to: Str, scene: fn()) {
+  field = brisk.replace("12:00", from).replace("13:00", to).replace(`"seconds": 3`, `"seconds": 60`)
+  with_daemon(_ => {
+    Exec.register("speak", Script { steps: [:sleep(1m)] })
+    scene()
+  }, field, time_zone)
+}
+
+// Sets the date to 10 s before that moment, and reports gulls.
+fn approach(moment: Str) {
+  target = calendar.parse(moment) else panic("not a time")
+  move_clock(target - 10s - Moment.from_ms(checkpoint().at))
+  _ = tell("sighting gulls 500 200")
+}
+
+fn expect_quiet_begins(moment: Str) {
+  approach(moment)
+  wait(9.8s)
+  expect tell("status").contains("playing")
+  stops = Exec.signals.count(signal => signal is :term)
+  wait(400ms)
+  expect Exec.signals.count(signal => signal is :term) == stops + 1 and is_silent_for(30s)
+}
+
+fn expect_quiet_ends(moment: Str) {
+  approach(moment)
+  expect is_silent_for(9.8s) and not is_silent_for(5s)
+}
+
+test "a daily quiet period goes by the daemon's time zone" {
+  (time_zone, offset) = each(("IST-5:30", "+05:30"), ("HST10", "-10:00"))
+  with_daily_quiet(time_zone, "23:00", "05:00", () => {
+    expect_quiet_begins("2027-03-01T23:00:00{offset}")
+    expect_quiet_ends("2027-03-02T05:00:00{offset}")
+  })
+}
+
+test "a running daemon follows the clocks into summer time and out of it" {
+  with_daily_quiet(london, "23:00", "05:00", () => {
+    expect_quiet_begins("2027-03-27T23:00:00Z")
+    expect_quiet_ends("2027-03-28T04:00:00Z")
+    expect_quiet_begins("2027-03-28T22:00:00Z")
+    expect_quiet_ends("2027-10-31T05:00:00Z")
+    expect_quiet_begins("2027-10-31T23:00:00Z")
+  })
+}
+
+test "a quiet period whose start is skipped begins as the clocks go forward" {
+  with_daily_quiet(london, "01:30", "03:00", () => {
+    expect_quiet_begins("2027-03-28T01:00:00Z")
+    expect_quiet_ends("2027-03-28T02:00:00Z")
+  })
+}
+
+test "a quiet period comes again if the clocks go back into it" {
+  with_daily_quiet(london, "23:00", "01:30", () => {
+    expect_quiet_ends("2027-10-31T00:30:00Z")
+    expect_quiet_begins("2027-10-31T01:00:00Z")
+    expect_quiet_ends("2027-10-31T01:30:00Z")
+  })
+}
+
+test "an unknown time zone isn't taken for UTC" {
+  scenarios.run(main, autostart: false, files: [("airfield.json", example)], () => {
+    outcome = run_command("TZ=Europe/Lundon {serve_command}")
+    expect outcome.exit_code == 2 and outcome.stderr.contains("zone")
   })
 }
 
