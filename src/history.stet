@@ -46,6 +46,11 @@ pub fn History.end_latest(edit self, ending: Ending) {
   if edit @plays.last() is some(play) { play.ending = ending }
 }
 
+pub spec fn History.takes_result(self, number: Int) -> Bool {
+  at = @plays.find_where(play => play.number == number) else return false
+  @plays[at].ending is not some(:withdrawn | :failed)
+}
+
 // A second result for the same play corrects the first.
 pub fn History.set_result(edit self, number: Int, effect: Effect) {
   edit play = @plays.first_where(each => each.number == number) else fail NoResult.unknown_play

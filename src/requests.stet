@@ -50,6 +50,51 @@ pub fn Request.words(self) -> Text {
 
 // Carries out the request, and returns what to tell the officer.
 pub fn apply(request: Request, edit known: State, field: Airfield, local: Zone, now: Now) -> Text {
+  // Only `movement` begins an aircraft's hold, and only `clear` of that aircraft lifts it.
+  claim every callsign: Name {
+    known.holds.movements.has(callsign)
+      == (request == :movement(callsign)
+        or ((old known).holds.movements.has(callsign) and request != :clear(callsign)))
+  }
+
+  // Only `quiet` lengthens the quiet period, and only `resume` shortens it.
+  claim known.holds.quiet_until == match request {
+    :quiet(length) if length >= 1s => max((old known).holds.quiet_until, now.steady + length)
+    :resume => min((old known).holds.quiet_until, now.steady)
+    else => (old known).holds.quiet_until
+  }
+
+  // So no other request lets in a sound, at any time that was to be silent.
+  claim if request is not :clear(_) | :resume {
+    every later: Now {
+      if (old known).holds.is_held(field.quiet, later) { known.holds.is_held(field.quiet, later) }
+    }
+  }
+
+  // Only `gone`, or a new sighting of that flock, takes a flock from its place.
+  claim every name: Name {
+    match request {
+      :sighting(flock, at) if flock == name => known.flocks.get(name)
+        == Flock { at, seen: now.wall }
+      :gone(flock) if flock == name => not known.flocks.has(name)
+      else => known.flocks.get(name) == (old known).flocks.get(name)
+    }
+  }
+
+  // No request begins a play, or cuts a sound's minimum rest short.
+  claim known.playing == (old known).playing and identical(known.last_heard, (old known).last_heard)
+
+  // A refusal changes nothing, and these are the only reasons for one.
+  claim if fails { identical(known, old known) }
+  claim match request {
+    :sighting(_, _) | :movement(_) | :status | :report => succeeds
+    :gone(flock) => succeeds == (old known).flocks.has(flock)
+    :clear(callsign) => succeeds == (old known).holds.movements.has(callsign)
+    :quiet(length) => succeeds == (length >= 1s)
+    :resume => succeeds == (now.steady < (old known).holds.quiet_until)
+    :result(play, _) => succeeds == (old known).history.takes_result(play)
+  }
+
   match request {
     :sighting(flock, at) => {
       known.flocks[flock] = Flock { at, seen: now.wall }
