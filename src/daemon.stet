@@ -43,20 +43,71 @@ type Daemon {
   last_save: Instant = 0s,
   is_disk_failing: Bool = false,
 }
+  claim every method { identical(@setup.field, old @setup.field) }
+  // Only a turn sets the next turn, cues a play, or gives one more time to start.
+  claim every method except [round, take_turn] { @turns.due == old @turns.due }
+  claim every method except [round, take_turn] {
+    if @cued() is some(play) { (old self).cued() == play and @deadline == old @deadline }
+  }
+
+// The play that has been chosen, if its player has yet to start.
+spec fn Daemon.cued(self) -> state.Playing? {
+  if @player.is_running() { none } else { @known.playing }
+}
 
 // Serves until the task is canceled.
 pub fn run(setup: Setup) {
+  // Each start of the player has a turn of its own.
+  claim before Player.start { has_chosen_since_last_start() }
+
+  // It's for a play that has just been chosen, so one that couldn't start then never does.
+  claim before Player.start(_, play) {
+    last Daemon.now returned now and may_start_until(play, now.steady)
+  }
+
+  // There's no burst: no two plays are chosen closer together than the least gap.
+  claim before State.begin(_, _, now, _) { is_a_gap_after_each_choice(now.steady, setup.field.gap) }
+
+  claim never uses State.begin except [Daemon.take_turn]
+  claim never uses State.end except [Daemon.end_play]
   claim never uses Player.start except [Daemon.start_player]
 
   var daemon = Daemon.resume(setup)
   daemon.save()
   Log.line("listening")
-  while not tasks.is_canceled() { daemon.round() }
+  while not tasks.is_canceled() {
+    invariant daemon.setup.field.gap == setup.field.gap
+    invariant if daemon.cued() is some(play) {
+      has_chosen_since_last_start() and may_start_until(play, daemon.deadline)
+    }
+
+    invariant is_a_gap_after_each_choice(daemon.turns.due, setup.field.gap)
+
+    daemon.round()
+  }
+
   daemon.stop_play(:stopped)
   as_cleanup(() => daemon.save())
 }
 
+spec fn has_chosen_since_last_start() -> Bool {
+  after Player.start returned _ { State.begin returned _ }
+}
+
+spec fn may_start_until(play: state.Playing, time: Instant) -> Bool {
+  any State.begin(_, _, turn, _) returned chosen {
+    chosen == play and time <= turn.steady + turns.max_lateness
+  }
+}
+
+spec fn is_a_gap_after_each_choice(time: Instant, gap: airfield.Gap) -> Bool {
+  every State.begin(_, _, turn, _) returned _ { time >= turn.steady + gap.min }
+}
+
 fn Daemon.resume(setup: Setup) -> Daemon {
+  // A play that was cut off, or was about to start, isn't taken up again.
+  claim if succeeds { result.known.playing is none }
+
   saved = storage.load(setup.file)
     else Saved { clock: Reading { steady: 0s, uptime: uptime() }, known: State.new() }
 
@@ -80,6 +131,14 @@ fn Daemon.resume(setup: Setup) -> Daemon {
 }
 
 fn Daemon.round(edit self) {
+  claim @turns.due >= old @turns.due
+  claim is_a_gap_after_each_choice(@turns.due, @setup.field.gap)
+  claim if @cued() is some(play) {
+    Player.start never called
+      and (((old self).cued() == play and @deadline == old @deadline)
+        or may_start_until(play, @deadline))
+  }
+
   until_turn = @turns.due - @now().steady
   @board.wait(
     if @known.playing is not none {
@@ -106,6 +165,14 @@ fn uptime() -> Duration {
 }
 
 fn Daemon.now(edit self) -> Now {
+  // Every clock is read afresh.
+  claim last uptime returned up
+    and up >= 0s
+    and @clock == (old @clock).advanced_to(up)
+    and result.steady == @clock.steady
+  claim last Clock.now returned wall and result.wall == wall
+  claim result.local == @setup.local.to_local(result.wall).time
+
   @clock = @clock.advanced_to(uptime())
   wall = Clock.now()
   Now { steady: @clock.steady, wall, local: @setup.local.to_local(wall).time }
@@ -224,6 +291,10 @@ fn Daemon.stop_play(edit self, ending: Ending) {
 }
 
 fn Daemon.end_play(edit self, ending: Ending) {
+  // A rest runs from a time when the player had already ended.
+  proved require not @player.is_running()
+  claim before State.end(_, _, ended) { last Daemon.now returned now and ended == now.steady }
+
   number = @known.playing?.number else return
   now = @now()
   @known.end(ending, now.steady)
@@ -232,6 +303,30 @@ fn Daemon.end_play(edit self, ending: Ending) {
 }
 
 fn Daemon.take_turn(edit self) {
+  claim @turns.due >= old @turns.due
+  claim is_a_gap_after_each_choice(@turns.due, @setup.field.gap)
+  claim if @cued() is some(play) {
+    ((old self).cued() == play and @deadline == old @deadline) or may_start_until(play, @deadline)
+  }
+
+  // A play is only chosen at a turn, and from the present time and state.
+  claim before State.begin(known, field, now, _) {
+    last Daemon.now returned present
+      and now == present
+      and last Turns.arrives(_, at, gap, _) returned true
+      and at == now.steady
+      and gap == field.gap
+      and identical(field, old @setup.field)
+      and identical(known.holds, old @known.holds)
+      and identical(known.flocks, old @known.flocks)
+      and identical(known.last_heard, old @known.last_heard)
+      and known.playing == old @known.playing
+  }
+
+  // It doesn't wait, which would leave them out of date.
+  claim never uses tasks
+  claim never uses files
+
   now = @now()
   if not @turns.arrives(now.steady, @setup.field.gap, edit @rng) { return }
   if @is_disk_failing { return }
@@ -252,9 +347,21 @@ fn Daemon.take_turn(edit self) {
 // A play is saved before it's heard, so that a crash can't rob its sound of a rest. It then waits
 // for a tick, to let in any hold that arrived during the save.
 fn Daemon.start_player(edit self) {
+  claim if @cued() is not none { Player.start never called }
+
+  // The play is checked once more, against the present time and state.
   claim before Player.start(_, started) {
-    last State.objection(_, checked, _, _) returned none and checked == started
+    last State.objection(known, checked, field, now) returned none
+      and checked == started
+      and identical(known, old @known)
+      and identical(field, old @setup.field)
+      and last Daemon.now returned present
+      and now == present
   }
+
+  // It doesn't wait, which would leave them out of date.
+  claim never uses tasks except [Player.start]
+  claim never uses files except [Player.start]
 
   play = @known.playing else return
   now = @now()
