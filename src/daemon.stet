@@ -7,6 +7,7 @@ import unix
 import zone { Zone }
 import ./airfield { Airfield }
 import ./history { Ending }
+import ./names { Name }
 import ./player { Player }
 import ./requests { Refused, Reply, Request }
 import ./state { State }
@@ -44,6 +45,11 @@ type Daemon {
   is_disk_failing: Bool = false,
 }
   claim every method { identical(@setup.field, old @setup.field) }
+  // Only a request changes the holds or the flocks.
+  claim every method except [round, answer_requests, carry_out] {
+    identical(@known.holds, old @known.holds) and identical(@known.flocks, old @known.flocks)
+  }
+
   // Only a turn sets the next turn, cues a play, or gives one more time to start.
   claim every method except [round, take_turn] { @turns.due == old @turns.due }
   claim every method except [round, take_turn] {
@@ -104,7 +110,35 @@ spec fn is_a_gap_after_each_choice(time: Instant, gap: airfield.Gap) -> Bool {
   every State.begin(_, _, turn, _) returned _ { time >= turn.steady + gap.min }
 }
 
+// Whether a client has asked for each hold that was lifted, and each flock that left its place.
+spec fn is_lifted_only_as_asked(was: State, now: State) -> Bool {
+  (every callsign: Name {
+    not was.holds.movements.has(callsign)
+      or now.holds.movements.has(callsign)
+      or was_asked(:clear(callsign))
+  })
+    and (now.holds.quiet_until >= was.holds.quiet_until or was_asked(:resume))
+    and (every name: Name {
+      now.flocks.get(name) == was.flocks.get(name)
+        or was_asked(
+          if now.flocks.get(name) is some(flock) { :sighting(name, flock.at) } else { :gone(name) }
+        )
+    })
+}
+
+spec fn was_asked(request: Request) -> Bool {
+  any Switchboard.next returned some(call) { call.1 == request }
+}
+
 fn Daemon.resume(setup: Setup) -> Daemon {
+  claim if succeeds {
+    last storage.load returned found
+      and if found is some(saved) {
+        identical(result.known.holds, saved.known.holds)
+          and identical(result.known.flocks, saved.known.flocks)
+      }
+  }
+
   // A play that was cut off, or was about to start, isn't taken up again.
   claim if succeeds { result.known.playing is none }
 
@@ -131,6 +165,7 @@ fn Daemon.resume(setup: Setup) -> Daemon {
 }
 
 fn Daemon.round(edit self) {
+  claim is_lifted_only_as_asked(old @known, @known)
   claim @turns.due >= old @turns.due
   claim is_a_gap_after_each_choice(@turns.due, @setup.field.gap)
   claim if @cued() is some(play) {
@@ -214,8 +249,12 @@ fn Daemon.silence_after(edit self, time: Duration) {
 
 // Changes that arrive together share one save, and none is acknowledged before it.
 fn Daemon.answer_requests(edit self) {
+  claim is_lifted_only_as_asked(old @known, @known)
+
   var owed = List<(Caller, Reply)>()
   while @board.next() is some((caller, request)) {
+    invariant is_lifted_only_as_asked(old @known, @known)
+
     answer = @carry_out(request) catch Refused(e) {
       @board.reply(caller, :error(e.reason))
       continue
@@ -241,6 +280,15 @@ fn Daemon.answer_requests(edit self) {
 }
 
 fn Daemon.carry_out(edit self, request: Request) -> Text {
+  // A hold or a sighting goes into the daemon's own state, and a quiet period runs from the
+  // present.
+  claim last Daemon.now returned now and match request {
+    :movement(callsign) => @known.holds.movements.has(callsign)
+    :quiet(length) => fails or @known.holds.quiet_until >= now.steady + length
+    :sighting(flock, at) => @known.flocks.get(flock)?.at == at
+    else => true
+  }
+
   now = @now()
   @known.forget_old_plays(@setup.field, now.steady)
   requests.apply(request, edit @known, @setup.field, @setup.local, now)

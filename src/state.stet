@@ -22,6 +22,7 @@ pub type State {
   // When each sound last ended.
   pub readonly last_heard: Map<Name, Instant>,
 }
+  claim every method except [end] { identical(@last_heard, old @last_heard) }
 
 pub State is Json
 
