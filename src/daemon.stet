@@ -6,6 +6,7 @@ import tasks
 import unix
 import zone { Zone }
 import ./airfield { Airfield }
+import ./flocks
 import ./history { Ending }
 import ./names { Name }
 import ./player { Player }
@@ -44,6 +45,8 @@ type Daemon {
   last_save: Instant = 0s,
   is_disk_failing: Bool = false,
 }
+  // No player runs unwatched.
+  claim if @player.is_running() { @known.playing is not none }
   claim every method { identical(@setup.field, old @setup.field) }
   // Only a request changes the holds or the flocks.
   claim every method except [round, answer_requests, carry_out] {
@@ -59,6 +62,15 @@ type Daemon {
 // The play that has been chosen, if its player has yet to start.
 spec fn Daemon.cued(self) -> state.Playing? {
   if @player.is_running() { none } else { @known.playing }
+}
+
+// Whether the player has ended, or else may be heard at the time that was last read.
+spec fn Daemon.is_in_order(self) -> Bool {
+  not @player.is_running()
+    or (last Daemon.now returned now
+      and @known.playing is some(play)
+      and not @known.holds.is_held(@setup.field.quiet, now)
+      and flocks.is_safe(@known.flocks, @setup.field.runway, play.at))
 }
 
 // Serves until the task is canceled.
@@ -119,15 +131,25 @@ spec fn is_lifted_only_as_asked(was: State, now: State) -> Bool {
   })
     and (now.holds.quiet_until >= was.holds.quiet_until or was_asked(:resume))
     and (every name: Name {
-      now.flocks.get(name) == was.flocks.get(name)
-        or was_asked(
-          if now.flocks.get(name) is some(flock) { :sighting(name, flock.at) } else { :gone(name) }
-        )
+      now.flocks.get(name) == was.flocks.get(name) or was_asked(report_of(name, now))
     })
+}
+
+// The request that would leave this flock as it is.
+spec fn report_of(name: Name, known: State) -> Request {
+  if known.flocks.get(name) is some(flock) { :sighting(name, flock.at) } else { :gone(name) }
 }
 
 spec fn was_asked(request: Request) -> Bool {
   any Switchboard.next returned some(call) { call.1 == request }
+}
+
+spec fn is_asking_question(caller: Caller) -> Bool {
+  last Switchboard.next returned some(call) and call.0 == caller and call.1 is :status | :report
+}
+
+spec fn was_enforced(reply: Reply) -> Bool {
+  any Daemon.enforce returned enforced { enforced == reply }
 }
 
 fn Daemon.resume(setup: Setup) -> Daemon {
@@ -172,6 +194,20 @@ fn Daemon.round(edit self) {
     Player.start never called
       and (((old self).cued() == play and @deadline == old @deadline)
         or may_start_until(play, @deadline))
+  }
+
+  claim before State.begin(_, _, now, _) {
+    now.steady >= old @turns.due and State.begin never called
+  }
+
+  claim before Player.start {
+    Player.start never called and ((old self).cued() is not none or State.begin returned _)
+  }
+
+  claim before Player.start(_, play) {
+    last Daemon.now returned now
+      and (((old self).cued() == play and now.steady < old @deadline)
+        or may_start_until(play, now.steady))
   }
 
   until_turn = @turns.due - @now().steady
@@ -219,6 +255,10 @@ fn Daemon.save_if_needed(edit self) {
 }
 
 fn Daemon.save(edit self) {
+  claim if succeeds {
+    any storage.save(_, saved) returned _ { identical(saved.known, old @known) }
+  }
+
   _ = @now()
   (file, saved) = (copy @setup.file, Saved { clock: @clock, known: @known })
   (_, failure) = tasks.race(
@@ -249,10 +289,18 @@ fn Daemon.silence_after(edit self, time: Duration) {
 
 // Changes that arrive together share one save, and none is acknowledged before it.
 fn Daemon.answer_requests(edit self) {
+  // A change is only acknowledged once it has been enforced, and then saved.
+  claim before Switchboard.reply(_, to, reply) {
+    reply is :error(_)
+      or is_asking_question(to)
+      or (was_enforced(reply) and after Daemon.carry_out returned _ { Daemon.save returned _ })
+  }
+
   claim is_lifted_only_as_asked(old @known, @known)
 
   var owed = List<(Caller, Reply)>()
   while @board.next() is some((caller, request)) {
+    invariant every each in owed { was_enforced(each.1) }
     invariant is_lifted_only_as_asked(old @known, @known)
 
     answer = @carry_out(request) catch Refused(e) {
@@ -280,6 +328,17 @@ fn Daemon.answer_requests(edit self) {
 }
 
 fn Daemon.carry_out(edit self, request: Request) -> Text {
+  claim every callsign: Name {
+    if (old @known).holds.movements.has(callsign) {
+      @known.holds.movements.has(callsign) or request == :clear(callsign)
+    }
+  }
+
+  claim @known.holds.quiet_until >= old @known.holds.quiet_until or request is :resume
+  claim every name: Name {
+    @known.flocks.get(name) == (old @known).flocks.get(name) or request == report_of(name, @known)
+  }
+
   // A hold or a sighting goes into the daemon's own state, and a quiet period runs from the
   // present.
   claim last Daemon.now returned now and match request {
@@ -296,6 +355,9 @@ fn Daemon.carry_out(edit self, request: Request) -> Text {
 
 // Acts on a change at once, without waiting for the disk.
 fn Daemon.enforce(edit self, change: Request, answer: Str) -> Reply {
+  // No change is acknowledged while the player sounds in a hold, or with a flock in its way.
+  claim if result is :ok(_) { @is_in_order() } else { Player.stop returned false }
+
   @is_saved = false
   is_in_order = @supervise()
   Log.line("told {system.unquoted_line(change.words())}")
@@ -308,6 +370,7 @@ fn Daemon.enforce(edit self, change: Request, answer: Str) -> Reply {
 
 // Ends the play if it's over, or mustn't go on. Returns false if its player wouldn't stop.
 fn Daemon.supervise(edit self) -> Bool {
+  claim if result { @is_in_order() } else { Player.stop returned false }
   claim if result and State.objection returned some(_) { not @player.is_running() }
 
   play = @known.playing else return true
@@ -396,6 +459,13 @@ fn Daemon.take_turn(edit self) {
 // for a tick, to let in any hold that arrived during the save.
 fn Daemon.start_player(edit self) {
   claim if @cued() is not none { Player.start never called }
+
+  claim before Player.start(_, play) {
+    (old self).cued() == play
+      and Player.start never called
+      and last Daemon.now returned now
+      and now.steady < old @deadline
+  }
 
   // The play is checked once more, against the present time and state.
   claim before Player.start(_, started) {

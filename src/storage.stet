@@ -17,4 +17,8 @@ pub fn load(file: Path) -> Saved? {
   }
 }
 
-pub fn save(file: Path, saved: Saved) { io.save(file, json.encode(saved)) }
+pub fn save(file: Path, saved: Saved) {
+  claim if succeeds { io.save(durable: true) returned _ }
+
+  io.save(file, json.encode(saved))
+}
