@@ -372,7 +372,7 @@ test "a client that's slow to speak is waited for, while there's room" {
 
 type Outage = terminated | killed | power_cut
 
-fn restart(process: HostProcess, outage: Outage) {
+fn restart(process: HostProcess, outage: Outage, down_for: Duration = 0s) {
   match outage {
     :terminated => process.signal(:term)
     :killed => process.signal(:kill)
@@ -380,6 +380,7 @@ fn restart(process: HostProcess, outage: Outage) {
   }
 
   expect process.wait_for_exit(2s) is not none
+  if down_for > 0s { wait(down_for) }
   if outage is :power_cut { main_host().start() }
   _ = start_daemon()
 }
@@ -407,6 +408,45 @@ test "a sound that was playing at a restart gets its whole rest, even if the dat
     interrupted = copy Exec.calls[1][2]
     expect listen(19s).all(play => play.1 != interrupted)
     expect listen(15s).any(play => play.1 == interrupted)
+  })
+}
+
+// With sounds that end at once and need no rest, only the turns keep plays apart. The scene begins
+// between two turns, or when a play has been chosen and is about to start.
+fn with_nothing_but_gaps(is_cued: Bool, scene: fn(HostProcess)) {
+  with_gulls(
+    process => {
+      wait_for_play()
+      wait(1s)
+      while is_cued and not process.stderr().contains("play 2:") { _ = tasks.sleep(20ms) }
+      scene(process)
+    },
+    Script {},
+    brisk.replace(`"rest_seconds": 20`, `"rest_seconds": 0`),
+  )
+}
+
+// Nothing has played since the first play. The next is a whole gap away, and so is each after it.
+fn expect_no_burst() {
+  expect Exec.calls.size == 1 and is_silent_for(1.9s)
+  heard = listen(30s)
+  expect heard.size >= 7
+  expect every i in 1..heard.size { heard[i].0 - heard[i - 1].0 >= 2s }
+}
+
+test "the plays that a paused daemon missed aren't made up" {
+  with_nothing_but_gaps(each(false, true), _ => {
+    length = each(10s, 5m)
+    main_host().pause(length)
+    _ = tasks.sleep(length)
+    expect_no_burst()
+  })
+}
+
+test "the plays that were missed while the daemon was down aren't made up" {
+  with_nothing_but_gaps(each(false, true), process => {
+    restart(process, each(Outage.all), down_for: 1h)
+    expect_no_burst()
   })
 }
 

@@ -1,0 +1,31 @@
+#!/usr/bin/env python3
+"""Tests that the built daemon doesn't make up the plays that it missed under SIGSTOP."""
+import signal
+import time
+from pathlib import Path
+
+from harness import ask, serving, wait_for
+
+# This player notes when it started, and ends at once, so only the turns keep plays apart.
+Path("brief").write_text("#!/bin/sh\ncat /proc/uptime >> starts\n")
+Path("brief").chmod(0o755)
+Path("starts").touch()
+
+
+def times_in(file):
+    return [float(line.split()[0]) for line in Path(file).read_text().splitlines()]
+
+
+with serving(player="./brief") as daemon:
+    ask({"sighting": ["gulls", {"x": 500, "y": 200}]})
+    wait_for(lambda: times_in("starts"))
+    daemon.send_signal(signal.SIGSTOP)
+    time.sleep(15)
+    before = len(times_in("starts"))
+    [woke] = times_in("/proc/uptime")
+    daemon.send_signal(signal.SIGCONT)
+    wait_for(lambda: len(times_in("starts")) >= before + 4)
+
+# A gap is at least a second. A busy machine can only make a play later.
+for gaps, start in enumerate(times_in("starts")[before:], 1):
+    assert start >= woke + gaps, f"play {gaps} came {start - woke:.2f} s after the pause"
