@@ -1,6 +1,7 @@
 // These tests run the real daemon and its clients on a simulated machine, from 09:00 UTC.
 import exec { Script }
 import net
+import sockets
 import tasks
 import time as calendar
 import server/scenarios {
@@ -324,6 +325,38 @@ test "a player that hangs is stopped" {
     },
     Script { steps: [:sleep(1h)] },
   )
+}
+
+test "a hold isn't acknowledged if the player isn't seen to end, but it's kept" {
+  with_gulls(_ => {
+    wait_for_play()
+
+    // Neither SIGTERM nor SIGKILL seems to work.
+    for _ in 0..2 { Exec.wait.answer_next(:timed_out) }
+    expect run_command("movement BA1")
+      == refusal("noted, but the player won't stop, and may still be heard")
+    expect is_silent_for(1m)
+    status = tell("status")
+    expect status.contains("aircraft BA1") and not status.contains("playing")
+  })
+}
+
+test "neither end of the socket trusts another user" {
+  with_daemon(_ => {
+    _ = tell("movement BA1")
+    stranger = sockets.Credentials { process: 1, user: 4321, group: 4321 }
+
+    Sockets.peer_credentials.answer_next(:known(stranger))
+    intruder = net.connect_at("scare.sock")
+    intruder.add(`{"clear":"BA1"}` + "\n")
+    wait(1s)
+    expect tell("status").contains("aircraft BA1")
+
+    _impostor = net.listen_at("other.sock")
+    Sockets.peer_credentials.answer_next(:known(stranger))
+    outcome = run_command("--socket other.sock movement BA2")
+    expect outcome.exit_code == 3 and outcome.stderr.contains("belongs to another user")
+  })
 }
 
 test "a player that fails is shown, and its play takes no result" {
