@@ -1,5 +1,6 @@
 // The event loop, which owns the state and the player.
 import cli
+import cores
 import random { Rng }
 import system
 import tasks
@@ -264,7 +265,8 @@ fn Daemon.save(edit self) {
   (_, failure) = tasks.race(
     () => @silence_after(slow_save),
     () => {
-      storage.save(file, saved) catch e { return some(e) }
+      // Otherwise only the syncs let the other side run, and a disk may hang at any call.
+      cores.without_blocking(() => storage.save(file, saved)) catch e { return some(e) }
       none
     },
   )

@@ -506,6 +506,20 @@ test "a slow disk can't keep a play going, since it would keep a hold out" {
   })
 }
 
+test "nor can a disk that has hung, and the hold is taken once it answers" {
+  with_gulls(_ => {
+    wait_for_play()
+    set_disk_fault(:stalled("data"))
+    _ = start_command("sighting gulls 500 210")
+    wait(100ms)
+    officer = start_command("movement BA1")
+    wait(600ms)
+    expect Exec.signals.has(:term) and officer.exit_code() is none
+    set_disk_fault(:ok)
+    expect officer.wait_for_exit(1s) == 0 and is_silent_for(1m)
+  })
+}
+
 test "a hold that arrives while a play is being saved keeps it from starting" {
   with_gulls(process => {
     set_disk_fault(:slow(1s))
