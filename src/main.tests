@@ -405,7 +405,7 @@ test "a client that's slow to speak is waited for, while there's room" {
 
 type Outage = terminated | killed | power_cut
 
-fn restart(process: HostProcess, outage: Outage, down_for: Duration = 0s) {
+fn restart(process: HostProcess, outage: Outage, down_for: Duration = 0s) -> HostProcess {
   match outage {
     :terminated => process.signal(:term)
     :killed => process.signal(:kill)
@@ -415,14 +415,14 @@ fn restart(process: HostProcess, outage: Outage, down_for: Duration = 0s) {
   expect process.wait_for_exit(2s) is not none
   if down_for > 0s { wait(down_for) }
   if outage is :power_cut { main_host().start() }
-  _ = start_daemon()
+  start_daemon()
 }
 
 test "holds, flocks and results outlast a restart" {
   with_gulls(process => {
     wait_for_play()
     for command in ["result 1 worked", "movement BA1", "quiet 1h"] { _ = tell(command) }
-    restart(process, each(Outage.all))
+    _ = restart(process, each(Outage.all))
     status = tell("status")
     for part in ["aircraft BA1", "quiet for", "gulls  at 500 200", "worked"] {
       expect status.contains(part)
@@ -437,7 +437,7 @@ test "a sound that was playing at a restart gets its whole rest, even if the dat
     wait_for_play()
     wait_for_play()
     move_clock(1h)
-    restart(process, each(Outage.all))
+    _ = restart(process, each(Outage.all))
     interrupted = copy Exec.calls[1][2]
     expect listen(19s).all(play => play.1 != interrupted)
     expect listen(15s).any(play => play.1 == interrupted)
@@ -478,7 +478,7 @@ test "the plays that a paused daemon missed aren't made up" {
 
 test "the plays that were missed while the daemon was down aren't made up" {
   with_nothing_but_gaps(each(false, true), process => {
-    restart(process, each(Outage.all), down_for: 1h)
+    _ = restart(process, each(Outage.all), down_for: 1h)
     expect_no_burst()
   })
 }
@@ -550,8 +550,114 @@ test "whatever fails, a hold that was acknowledged is kept" {
       }
     })
 
-    restart(process, :power_cut)
+    _ = restart(process, :power_cut)
     status = tell("status")
     for i in acknowledged { expect status.contains("aircraft F{i}") }
+  })
+}
+
+type Aircraft = ba1 | ei2
+
+// Rooks to the north or the south lie between that speaker and the runway.
+type Side = north | south
+
+type Step =
+  | movement(Aircraft)
+  | clear(Aircraft)
+  | quiet
+  | resume
+  | rooks(Side?)
+  | outage(Outage)
+  | listen
+
+type Steps = List<Step> where it.size <= 12
+
+// What the officer has said and heard, kept without any of the daemon's code.
+type Officer {
+  aircraft: Set<Aircraft> = Set(),
+  quiet_until: MonotonicTime,
+  rooks: Side? = none,
+  plays_heard: Size = 0,
+  last_start: Map<Text, MonotonicTime> = Map(),
+}
+
+fn Officer.wants_silence(self) -> Bool {
+  not @aircraft.is_empty() or Clock.monotonic() < @quiet_until
+}
+
+// This lasts long enough for any sound to end and rest, and for a turn to come.
+fn Officer.listen(edit self) {
+  is_play_due = not @wants_silence()
+  earlier = copy self
+  for _ in 0..56 {
+    _ = tasks.sleep(500ms)
+    @check_new_plays(earlier)
+  }
+
+  if is_play_due { expect @plays_heard > earlier.plays_heard }
+}
+
+fn Officer.allows(self, speaker: Str) -> Bool {
+  not @wants_silence() and speaker != "fence" and @rooks?.name != speaker
+}
+
+// `earlier` is the officer before the latest step. A play may start while a request is on its way,
+// and then has to have been stopped by the time that it's answered.
+fn Officer.check_new_plays(edit self, earlier: Officer) {
+  for call in Exec.calls[@plays_heard..] {
+    (speaker, sound) = (call[1], call[2])
+    if not @allows(speaker) {
+      expect earlier.allows(speaker) and not tell("status").contains("on {speaker}  playing")
+    }
+
+    if @last_start.get(sound) is some(start) { expect Clock.monotonic() - start >= 19.5s }
+    @last_start[sound] = Clock.monotonic()
+  }
+
+  @plays_heard = Exec.calls.size
+}
+
+test "whatever the officer says, and despite restarts, plays come and keep the rules" (
+  steps: Steps,
+) {
+  set_time_limit(120s)
+  with_gulls(first => {
+    var process = first, officer = Officer { quiet_until: Clock.monotonic() }
+    for step in steps {
+      earlier = copy officer
+      match step {
+        :movement(callsign) => {
+          _ = tell("movement {callsign.name}")
+          officer.aircraft.add(callsign)
+        }
+        :clear(callsign) => {
+          was_held = officer.aircraft.swap_remove(callsign)
+          expect run_command("clear {callsign.name}").exit_code == if was_held { 0 } else { 1 }
+        }
+        :quiet => {
+          officer.quiet_until = Clock.monotonic() + 40s
+          _ = tell("quiet 40s")
+        }
+        :resume => if Clock.monotonic() < officer.quiet_until {
+          _ = tell("resume")
+          officer.quiet_until = Clock.monotonic()
+        }
+        :rooks(side) => {
+          match side {
+            some(:north) => _ = tell("sighting rooks 500 40")
+            some(:south) => _ = tell("sighting rooks 500 -40")
+            none => if officer.rooks is not none { _ = tell("gone rooks") }
+          }
+
+          officer.rooks = side
+        }
+        :outage(outage) => process = restart(process, outage)
+        :listen => officer.listen()
+      }
+
+      officer.check_new_plays(earlier)
+    }
+
+    officer.listen()
   })
 }
