@@ -379,13 +379,14 @@ test "several officers at once each keep their own hold" {
   })
 }
 
-test "a hold stops the play at once, with more silent clients than there's room for" {
+test "a hold gets through at once, with more silent clients than there's room for" {
+  is_playing = each(true, false)
   with_gulls(_ => {
-    wait_for_play()
+    if is_playing { wait_for_play() }
     var crowd = List<net.Conn>()
     for _ in 0..300 { crowd.push(net.connect_at("scare.sock")) }
     officer = start_command("movement BA1")
-    expect officer.wait_for_exit(200ms) == 0 and Exec.signals.has(:term)
+    expect officer.wait_for_exit(200ms) == 0 and Exec.signals.has(:term) == is_playing
   })
 }
 
@@ -397,6 +398,7 @@ test "a client that's slow to speak is waited for, while there's room" {
 
     officer = net.connect_at("scare.sock")
     wait(4s)
+    _ = tell("status")
     officer.add(`{"movement":"BA1"}` + "\n")
     wait(100ms)
     expect tell("status").contains("aircraft BA1")
@@ -442,6 +444,23 @@ test "a sound that was playing at a restart gets its whole rest, even if the dat
     expect listen(19s).all(play => play.1 != interrupted)
     expect listen(15s).any(play => play.1 == interrupted)
   })
+}
+
+test "a daemon that's asked to stop lets the player switch its speaker off" {
+  with_gulls(process => {
+    wait_for_play()
+    process.signal(each(:term, :int, :hup))
+    expect process.wait_for_exit(1s) == 0 and Exec.signals.first() == :term
+  })
+}
+
+test "a play's end is saved without waiting for a request" {
+  with_gulls(process => {
+    wait_for_play()
+    wait(500ms)
+    _ = restart(process, :killed)
+    expect tell("status").contains("finished")
+  }, Script {})
 }
 
 // With sounds that end at once and need no rest, only the turns keep plays apart. The scene begins
@@ -493,6 +512,13 @@ test "with a full disk a hold still works, and nothing starts until there's room
     expect run_command("clear BA1").exit_code == 1 and is_silent_for(1m)
     set_disk_fault(:ok)
     wait_for_play()
+  })
+}
+
+test "a play that can't be saved doesn't start, since a crash would then cost its sound a rest" {
+  with_gulls(_ => {
+    set_disk_fault(:full)
+    expect is_silent_for(1m) and tell("status").contains("never started")
   })
 }
 
