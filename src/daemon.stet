@@ -90,6 +90,7 @@ pub fn run(setup: Setup) {
   claim never uses State.begin except [Daemon.take_turn]
   claim never uses State.end except [Daemon.end_play]
   claim never uses Player.start except [Daemon.start_player]
+  claim never uses Switchboard.reply except [Daemon.answer_requests]
 
   var daemon = Daemon.resume(setup)
   daemon.save()
@@ -113,10 +114,9 @@ spec fn has_chosen_since_last_start() -> Bool {
   after Player.start returned _ { State.begin returned _ }
 }
 
+// Whether this play was chosen, and at most 5 s before that time.
 spec fn may_start_until(play: state.Playing, time: Instant) -> Bool {
-  any State.begin(_, _, turn, _) returned chosen {
-    chosen == play and time <= turn.steady + turns.max_lateness
-  }
+  any State.begin(_, _, turn, _) returned chosen { chosen == play and time <= turn.steady + 5s }
 }
 
 spec fn is_a_gap_after_each_choice(time: Instant, gap: airfield.Gap) -> Bool {
@@ -154,6 +154,7 @@ spec fn was_enforced(reply: Reply) -> Bool {
 }
 
 fn Daemon.resume(setup: Setup) -> Daemon {
+  // A restart lifts no hold, and moves no flock.
   claim if succeeds {
     last storage.load returned found
       and if found is some(saved) {
@@ -189,6 +190,8 @@ fn Daemon.resume(setup: Setup) -> Daemon {
 
 fn Daemon.round(edit self) {
   claim is_lifted_only_as_asked(old @known, @known)
+
+  // These are one round's share of what `run` claims.
   claim @turns.due >= old @turns.due
   claim is_a_gap_after_each_choice(@turns.due, @setup.field.gap)
   claim if @cued() is some(play) {
@@ -330,6 +333,7 @@ fn Daemon.answer_requests(edit self) {
 }
 
 fn Daemon.carry_out(edit self, request: Request) -> Text {
+  // These are one request's share of is_lifted_only_as_asked.
   claim every callsign: Name {
     if (old @known).holds.movements.has(callsign) {
       @known.holds.movements.has(callsign) or request == :clear(callsign)

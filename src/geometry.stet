@@ -92,6 +92,8 @@ proof fn average_is_not_driven_away(
 
   // Beyond the second end.
   prove s * flight.dot(second) == -a * first.dot(second) - b * second.dot(second)
+
+  // As at the first end, that gives the product the wrong sign.
   opposes(s, flight.dot(second), a, first.dot(second), b, second.dot(second))
 
   // Alongside the runway.

@@ -18,6 +18,7 @@ pub fn Turns.new(now: Instant, gap: Gap, edit rng: Rng) -> Turns {
 // Whether it's time for a turn. Asking uses it up.
 pub fn Turns.arrives(edit self, now: Instant, gap: Gap, edit rng: Rng) -> Bool {
   claim result == (old @due <= now <= old @due + max_lateness)
+  claim if now > old @due + 5s { not result }
 
   // No turn is owed: the next is a whole gap from now, however many were missed.
   claim if now < old @due { @due == old @due } else { now + gap.min <= @due <= now + gap.max }
