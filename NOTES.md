@@ -10,6 +10,8 @@
   speakers until the officer says that the flock has gone.
 - **Does an aircraft movement end by itself?** No. A late aircraft is still coming, so its hold lasts
   until it's released.
+- **May the log have gaps?** Yes. If it isn't read in time, lines are lost, so that holds aren't kept
+  waiting. It's therefore not a full record of what the officer said.
 
 ## Rules that must always hold
 1. Nothing starts to play during a hold: an aircraft movement, or a quiet period.
