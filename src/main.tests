@@ -1,5 +1,6 @@
 // These tests run the real daemon and its clients on a simulated machine, from 09:00 UTC.
 import exec { Script }
+import json
 import net
 import sockets
 import tasks
@@ -552,6 +553,21 @@ test "a hold that arrives while a play is being saved keeps it from starting" {
     expect becomes_true(5s, () => process.stderr().contains("play 1:"))
     _ = tell("movement BA1")
     expect Exec.calls.is_empty() and tell("status").contains("never started")
+  })
+}
+
+// Sends a request, and doesn't wait for its reply.
+fn post(request: Request) -> net.Conn {
+  connection = net.connect_at("scare.sock")
+  connection.add("{json.encode(request)}\n")
+  connection
+}
+
+test "a hold that's waiting in the socket keeps a play from starting" {
+  with_nothing_but_gaps(true, _ => {
+    main_host().pause(2s)
+    _officer = post(:movement("BA1"))
+    expect is_silent_for(10s) and tell("status").contains("never started")
   })
 }
 
