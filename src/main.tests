@@ -571,6 +571,34 @@ test "a hold that's waiting in the socket keeps a play from starting" {
   })
 }
 
+type Delay = paused | slow_save
+
+test "whatever delays the daemon, nothing starts after a request that forbids it was sent" {
+  set_time_limit(120s)
+  (delay, crowd_size) = (each(Delay.all), each(0, 255, 800))
+  request = each(Request.movement("BA1"), :quiet(1h), :sighting("rooks", Point { x: 500, y: 40 }))
+  with_gulls(
+    process => {
+      while not process.stderr().contains("play 1:") { _ = tasks.sleep(20ms) }
+      match delay {
+        :paused => main_host().pause(1s)
+        :slow_save => {
+          set_disk_fault(:slow(500ms))
+          _ = start_command("sighting gulls 500 210")
+          _ = tasks.sleep(50ms)
+        }
+      }
+
+      var crowd = List<net.Conn>()
+      for _ in 0..crowd_size { crowd.push(net.connect_at("scare.sock")) }
+      _officer = post(request)
+      wait(10s)
+      expect Exec.calls.is_empty()
+    },
+    field: brisk.replace(`"y": -80`, `"y": 90`),
+  )
+}
+
 test "a damaged state file stops the daemon, and is left as it is" {
   with_daemon(process => {
     process.signal(:term)
