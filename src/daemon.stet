@@ -215,7 +215,7 @@ fn Daemon.round(edit self) {
   }
 
   until_turn = @turns.due - @now().steady
-  @board.wait(
+  has_heard_all = @board.wait(
     if @known.playing is not none {
       tick
     } else if @is_saved {
@@ -231,7 +231,7 @@ fn Daemon.round(edit self) {
   _ = @supervise()
   @take_turn()
   @save_if_needed()
-  @start_player()
+  if has_heard_all { @start_player() }
 }
 
 // Unlike Clock.monotonic, this counts the time that the machine spends asleep.

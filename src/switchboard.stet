@@ -17,49 +17,70 @@ const limits = conns.Limits {
 // again to take its reply. The next one may have a hold.
 const patience_when_full = 50ms
 
+// A client is accepted by one poll and read by the next, so `wait` polls until nobody is new. This
+// keeps a stream of new clients from delaying the requests that it has already.
+const max_polls = 4
+
 const max_request_bytes = 1 << 16
 
 pub type Caller = distinct Int
+
+type Message = request(Request) | malformed(reason: Text)
 
 pub type Switchboard {
   listener: net.Conn,
   clients: Conns<Caller>,
   // What has come so far from each client whose request isn't complete.
   partial: Map<Caller, List<u8>> = Map(),
+  complete: Deque<(Caller, Message)> = Deque(),
   // When each client connected, or was replied to. One that's owed a reply isn't here.
   awaited_since: Map<Caller, MonotonicTime> = Map(),
-  // When `wait` last returned. A client isn't blamed for the time that the daemon has taken since.
-  last_checked: MonotonicTime,
   connected: Int = 0,
   accepted: Int = 0,
 }
 
 pub fn Switchboard.listen(socket: Path) -> Switchboard {
-  Switchboard {
-    listener: net.listen_at(socket),
-    clients: Conns<Caller>.new(limits),
-    last_checked: Clock.monotonic(),
-  }
+  Switchboard { listener: net.listen_at(socket), clients: Conns<Caller>.new(limits) }
 }
 
 // Sends the replies that are waiting, and returns when a client does something or the time is up.
-pub fn Switchboard.wait(edit self, time: Duration) {
-  longest = if @is_full() { min(time, patience_when_full) } else { time }
-  tasks.limit_waits(longest, () => @clients.wait_and_accept([@listener.id()]))
-  @last_checked = Clock.monotonic()
+// Returns false if a request that had already been sent may still be unread.
+pub fn Switchboard.wait(edit self, time: Duration) -> Bool {
+  @poll(if @is_full() { min(time, patience_when_full) } else { time })
+
+  woke = Clock.monotonic()
+  for _ in 0..max_polls {
+    (had_room, accepted) = (not @is_full(), @accepted)
+    @poll(0s)
+    if had_room and @accepted == accepted { return true }
+  }
+
+  if @is_full() { @drop_stalled(woke) }
+  false
 }
 
 // The next request that `wait` completed. Its caller is owed a reply.
 pub fn Switchboard.next(edit self) -> (Caller, Request)? {
+  while @complete.pop_front() is some((caller, message)) {
+    match message {
+      :request(request) => return (caller, request)
+      :malformed(reason) => @reply(caller, :error(reason))
+    }
+  }
+
+  none
+}
+
+fn Switchboard.poll(edit self, time: Duration) {
+  tasks.limit_waits(time, () => @clients.wait_and_accept([@listener.id()]))
   while @clients.next() is some(event) {
     match take event {
       :accepted(connection, _) => @accept(connection)
-      :data(caller, bytes) => if @receive(caller, bytes) is some(request) {
-        _ = @awaited_since.swap_remove(caller)
-        return (caller, request)
+      :data(caller, bytes) => if @receive(caller, bytes) is some(message) {
+        @finish(caller, message)
       }
       :read_closed(caller) => if @partial.has(caller) {
-        @reply(caller, :error("a request has to end with a newline"))
+        @finish(caller, :malformed("a request has to end with a newline"))
       }
       :closed(caller, _) => {
         @forget(caller)
@@ -68,22 +89,18 @@ pub fn Switchboard.next(edit self) -> (Caller, Request)? {
       :writable(_) => {}
     }
   }
-
-  if @is_full() { @drop_stalled() }
-  none
 }
 
 // A client that has gone doesn't get its reply, but what it asked for stays done.
 pub fn Switchboard.reply(edit self, caller: Caller, reply: Reply) {
-  _ = @partial.swap_remove(caller)
   _ = @clients.send(caller, "{json.encode(reply)}\n")
   @clients.close(caller)
   if @clients.has(caller) { @awaited_since[caller] = Clock.monotonic() }
 }
 
 fn Switchboard.accept(edit self, take connection: net.Conn) {
-  if not peers.is_same_user(connection) { return }
   @accepted += 1
+  if not peers.is_same_user(connection) { return }
   caller = Caller(@accepted)
   if not @clients.add(caller, connection) { return }
   @connected += 1
@@ -93,12 +110,18 @@ fn Switchboard.accept(edit self, take connection: net.Conn) {
 
 fn Switchboard.is_full(self) -> Bool { @connected >= limits.max_connections }
 
-fn Switchboard.drop_stalled(edit self) {
+// Every client has been polled since `polled`, so none is blamed for time that the daemon took.
+fn Switchboard.drop_stalled(edit self, polled: MonotonicTime) {
   for caller, since in copy @awaited_since {
-    if @last_checked - since < patience_when_full { continue }
+    if polled - since < patience_when_full { continue }
     @forget(caller)
     @clients.abort(caller)
   }
+}
+
+fn Switchboard.finish(edit self, caller: Caller, take message: Message) {
+  @forget(caller)
+  @complete.push_back((caller, message))
 }
 
 fn Switchboard.forget(edit self, caller: Caller) {
@@ -106,22 +129,19 @@ fn Switchboard.forget(edit self, caller: Caller) {
   _ = @awaited_since.swap_remove(caller)
 }
 
-fn Switchboard.receive(edit self, caller: Caller, bytes: [u8]) -> Request? {
+fn Switchboard.receive(edit self, caller: Caller, bytes: [u8]) -> Message? {
   var received = try @partial.swap_remove(caller)
   received.extend(bytes)
   (line, rest) = received.cut('\n')
-  if line.size > max_request_bytes {
-    @reply(caller, :error("the request is too long"))
-    return none
-  }
-
+  if line.size > max_request_bytes { return :malformed("the request is too long") }
   if rest is none {
     @partial[caller] = received
     return none
   }
 
-  json.decode_strict<Request>(line) catch e {
-    @reply(caller, :error("that isn't a request: {e}"))
-    return none
+  request = json.decode_strict<Request>(line) catch e {
+    return :malformed("that isn't a request: {e}")
   }
+
+  :request(request)
 }
