@@ -599,6 +599,17 @@ test "whatever delays the daemon, nothing starts after a request that forbids it
   )
 }
 
+test "a flock that's reported many times a second is still scared" {
+  with_gulls(_ => {
+    for _ in 0..100 {
+      _radar = post(:sighting("gulls", Point { x: 500, y: 200 }))
+      _ = tasks.sleep(70ms)
+    }
+
+    expect not Exec.calls.is_empty()
+  })
+}
+
 test "a damaged state file stops the daemon, and is left as it is" {
   with_daemon(process => {
     process.signal(:term)
