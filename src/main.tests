@@ -610,6 +610,22 @@ test "a flock that's reported many times a second is still scared" {
   })
 }
 
+test "no stream of harmless requests keeps a play from starting" {
+  set_time_limit(120s)
+  (interval, disk) = (each(20ms, 90ms, 300ms), each(scenarios.DiskFault.ok, :slow(50ms)))
+  request = each(Request.sighting("rooks", Point { x: 500, y: 300 }), :gone("crows"), :status)
+  with_gulls(process => {
+    set_disk_fault(disk)
+    while not process.stderr().contains("play 1:") { _ = tasks.sleep(20ms) }
+    for _ in 0..1s / interval {
+      _client = post(request)
+      _ = tasks.sleep(interval)
+    }
+
+    expect Exec.calls.size == 1 and Exec.signals.is_empty()
+  })
+}
+
 test "a damaged state file stops the daemon, and is left as it is" {
   with_daemon(process => {
     process.signal(:term)
