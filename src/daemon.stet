@@ -50,7 +50,7 @@ type Daemon {
   claim if @player.is_running() { @known.playing is not none }
   claim every method { identical(@setup.field, old @setup.field) }
   // Only a request changes the holds or the flocks.
-  claim every method except [round, answer_requests, carry_out] {
+  claim every method except [round, hear_requests, carry_out] {
     identical(@known.holds, old @known.holds) and identical(@known.flocks, old @known.flocks)
   }
 
@@ -84,13 +84,16 @@ pub fn run(setup: Setup) {
     last Daemon.now returned now and may_start_until(play, now.steady)
   }
 
+  // A play is saved before it's heard, so that a crash can't rob its sound of a rest.
+  claim before Player.start(_, play) { was_saved(play) }
+
   // There's no burst: no two plays are chosen closer together than the least gap.
   claim before State.begin(_, _, now, _) { is_a_gap_after_each_choice(now.steady, setup.field.gap) }
 
   claim never uses State.begin except [Daemon.take_turn]
   claim never uses State.end except [Daemon.end_play]
   claim never uses Player.start except [Daemon.start_player]
-  claim never uses Switchboard.reply except [Daemon.answer_requests]
+  claim never uses Switchboard.reply except [Daemon.round]
 
   var daemon = Daemon.resume(setup)
   daemon.save()
@@ -101,6 +104,7 @@ pub fn run(setup: Setup) {
       has_chosen_since_last_start() and may_start_until(play, daemon.deadline)
     }
 
+    invariant if daemon.cued() is some(play) { daemon.is_disk_failing or was_saved(play) }
     invariant is_a_gap_after_each_choice(daemon.turns.due, setup.field.gap)
 
     daemon.round()
@@ -117,6 +121,10 @@ spec fn has_chosen_since_last_start() -> Bool {
 // Whether this play was chosen, and at most 5 s before that time.
 spec fn may_start_until(play: state.Playing, time: Instant) -> Bool {
   any State.begin(_, _, turn, _) returned chosen { chosen == play and time <= turn.steady + 5s }
+}
+
+spec fn was_saved(play: state.Playing) -> Bool {
+  any storage.save(_, saved) returned _ { saved.known.playing == play }
 }
 
 spec fn is_a_gap_after_each_choice(time: Instant, gap: airfield.Gap) -> Bool {
@@ -191,27 +199,40 @@ fn Daemon.resume(setup: Setup) -> Daemon {
 fn Daemon.round(edit self) {
   claim is_lifted_only_as_asked(old @known, @known)
 
+  // A change is only acknowledged once it has been enforced, and then saved.
+  claim before Switchboard.reply(_, to, reply) {
+    reply is :error(_)
+      or is_asking_question(to)
+      or (was_enforced(reply) and after Daemon.carry_out returned _ { Daemon.save returned _ })
+  }
+
+  // The player only starts once every waiting request has been read, and with no save since.
+  claim before Player.start {
+    last Switchboard.wait returned true and Daemon.save never called
+  }
+
   // These are one round's share of what `run` claims.
   claim @turns.due >= old @turns.due
   claim is_a_gap_after_each_choice(@turns.due, @setup.field.gap)
   claim if @cued() is some(play) {
-    Player.start never called
-      and (((old self).cued() == play and @deadline == old @deadline)
-        or may_start_until(play, @deadline))
+    (Player.start never called and (old self).cued() == play and @deadline == old @deadline)
+      or (has_chosen_since_last_start() and may_start_until(play, @deadline))
   }
 
   claim before State.begin(_, _, now, _) {
     now.steady >= old @turns.due and State.begin never called
   }
 
-  claim before Player.start {
-    Player.start never called and ((old self).cued() is not none or State.begin returned _)
+  claim if @cued() is some(play) and not @is_disk_failing {
+    was_saved(play) or ((old self).cued() == play and not old @is_disk_failing)
   }
 
   claim before Player.start(_, play) {
-    last Daemon.now returned now
-      and (((old self).cued() == play and now.steady < old @deadline)
-        or may_start_until(play, now.steady))
+    Player.start never called
+      and (old self).cued() == play
+      and not old @is_disk_failing
+      and last Daemon.now returned now
+      and now.steady < old @deadline
   }
 
   until_turn = @turns.due - @now().steady
@@ -226,12 +247,14 @@ fn Daemon.round(edit self) {
   )
   if tasks.is_canceled() { return }
 
-  // Requests come first, so that a hold that has arrived wins over a play that's due.
-  @answer_requests()
+  // Requests come first, so that a hold that has arrived wins over a play that's due. The player
+  // starts before anything is saved, since another hold could arrive during a save.
+  owed = @hear_requests()
   _ = @supervise()
+  if has_heard_all { @start_player() }
+  @acknowledge(owed)
   @take_turn()
   @save_if_needed()
-  if has_heard_all { @start_player() }
 }
 
 // Unlike Clock.monotonic, this counts the time that the machine spends asleep.
@@ -254,6 +277,10 @@ fn Daemon.now(edit self) -> Now {
 }
 
 fn Daemon.save_if_needed(edit self) {
+  claim if @cued() is some(play) and not @is_disk_failing {
+    was_saved(play) or (old @is_saved and not old @is_disk_failing)
+  }
+
   if @is_saved or (@is_disk_failing and @now().steady < @last_save + save_retry) { return }
   @save() catch e { Log.line("can't save, so nothing will start: {e}") }
 }
@@ -262,6 +289,9 @@ fn Daemon.save(edit self) {
   claim if succeeds {
     any storage.save(_, saved) returned _ { identical(saved.known, old @known) }
   }
+
+  claim @is_disk_failing == fails
+  claim if succeeds and @cued() is some(play) { was_saved(play) }
 
   _ = @now()
   (file, saved) = (copy @setup.file, Saved { clock: @clock, known: @known })
@@ -292,15 +322,10 @@ fn Daemon.silence_after(edit self, time: Duration) {
   _ = tasks.sleep(forever)
 }
 
-// Changes that arrive together share one save, and none is acknowledged before it.
-fn Daemon.answer_requests(edit self) {
-  // A change is only acknowledged once it has been enforced, and then saved.
-  claim before Switchboard.reply(_, to, reply) {
-    reply is :error(_)
-      or is_asking_question(to)
-      or (was_enforced(reply) and after Daemon.carry_out returned _ { Daemon.save returned _ })
-  }
-
+// Carries out the requests that have come, and returns the replies that have to wait for a save.
+fn Daemon.hear_requests(edit self) -> List<(Caller, Reply)> {
+  claim before Switchboard.reply(_, to, reply) { reply is :error(_) or is_asking_question(to) }
+  claim every each in result { was_enforced(each.1) }
   claim is_lifted_only_as_asked(old @known, @known)
 
   var owed = List<(Caller, Reply)>()
@@ -318,6 +343,15 @@ fn Daemon.answer_requests(edit self) {
     } else {
       @board.reply(caller, :ok(answer))
     }
+  }
+
+  owed
+}
+
+// Changes that arrive together share one save.
+fn Daemon.acknowledge(edit self, take owed: List<(Caller, Reply)>) {
+  claim if @cued() is some(play) and not @is_disk_failing {
+    was_saved(play) or not old @is_disk_failing
   }
 
   if owed.is_empty() { return }
@@ -426,6 +460,8 @@ fn Daemon.take_turn(edit self) {
     ((old self).cued() == play and @deadline == old @deadline) or may_start_until(play, @deadline)
   }
 
+  claim @cued() == (old self).cued() or not @is_saved
+
   // A play is only chosen at a turn, and from the present time and state.
   claim before State.begin(known, field, now, _) {
     last Daemon.now returned present
@@ -461,8 +497,7 @@ fn Daemon.take_turn(edit self) {
   Log.line("play {play.number}: {play.sound} on {play.speaker}")
 }
 
-// A play is saved before it's heard, so that a crash can't rob its sound of a rest. It then waits
-// for a tick, to let in any hold that arrived during the save.
+// Starts the play that an earlier round chose, if it could be saved.
 fn Daemon.start_player(edit self) {
   claim if @cued() is not none { Player.start never called }
 
@@ -489,7 +524,7 @@ fn Daemon.start_player(edit self) {
 
   play = @known.playing else return
   now = @now()
-  is_cued = @is_saved and @last_save + tick <= now.steady < @deadline and not @player.is_running()
+  is_cued = not @is_disk_failing and now.steady < @deadline and not @player.is_running()
   if not is_cued or @known.objection(play, @setup.field, now) is not none { return }
   @deadline = now.steady + play.length + overrun
   if not @player.start(play) { @end_play(:failed) }
