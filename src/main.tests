@@ -626,6 +626,16 @@ test "no stream of harmless requests keeps a play from starting" {
   })
 }
 
+test "a hold doesn't wait for a save of each change that's ahead of it" {
+  with_gulls(_ => {
+    wait_for_play()
+    set_disk_fault(:slow(50ms))
+    for _ in 0..100 { _ = post(:sighting("gulls", Point { x: 500, y: 200 })) }
+    officer = start_command("movement BA1")
+    expect officer.wait_for_exit(500ms) == 0 and Exec.signals.has(:term)
+  })
+}
+
 test "a damaged state file stops the daemon, and is left as it is" {
   with_daemon(process => {
     process.signal(:term)
