@@ -610,19 +610,26 @@ test "a flock that's reported many times a second is still scared" {
   })
 }
 
-test "no stream of harmless requests keeps a play from starting" {
+fn keep_posting(request: Request, interval: Duration, time: Duration) {
+  for _ in 0..time / interval {
+    _client = post(request)
+    _ = tasks.sleep(interval)
+  }
+}
+
+test "no stream of harmless requests keeps a play from starting, or a hold from stopping it" {
   set_time_limit(120s)
-  (interval, disk) = (each(20ms, 90ms, 300ms), each(scenarios.DiskFault.ok, :slow(50ms)))
+  (interval, disk) = (each(10ms, 20ms, 90ms, 300ms), each(scenarios.DiskFault.ok, :slow(50ms)))
   request = each(Request.sighting("rooks", Point { x: 500, y: 300 }), :gone("crows"), :status)
   with_gulls(process => {
     set_disk_fault(disk)
     while not process.stderr().contains("play 1:") { _ = tasks.sleep(20ms) }
-    for _ in 0..1s / interval {
-      _client = post(request)
-      _ = tasks.sleep(interval)
-    }
-
+    keep_posting(request, interval, time: 1s)
     expect Exec.calls.size == 1 and Exec.signals.is_empty()
+
+    _officer = post(:movement("BA1"))
+    keep_posting(request, interval, time: 300ms)
+    expect Exec.signals.has(:term)
   })
 }
 
