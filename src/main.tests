@@ -579,11 +579,11 @@ test "whatever delays the daemon, nothing starts after a request that forbids it
   request = each(Request.movement("BA1"), :quiet(1h), :sighting("rooks", Point { x: 500, y: 40 }))
   with_gulls(
     process => {
+      if delay is :slow_save { set_disk_fault(:slow(500ms)) }
       while not process.stderr().contains("play 1:") { _ = tasks.sleep(20ms) }
       match delay {
         :paused => main_host().pause(1s)
         :slow_save => {
-          set_disk_fault(:slow(500ms))
           _ = start_command("sighting gulls 500 210")
           _ = tasks.sleep(50ms)
         }
