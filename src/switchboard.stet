@@ -17,10 +17,6 @@ const limits = conns.Limits {
 // again to take its reply. The next one may have a hold.
 const patience_when_full = 50ms
 
-// A client is accepted by one poll and read by the next, so `wait` polls until nobody is new. This
-// keeps a stream of new clients from delaying the requests that it has already.
-const max_polls = 4
-
 const max_request_bytes = 1 << 16
 
 pub type Caller = distinct Int
@@ -48,11 +44,14 @@ pub fn Switchboard.listen(socket: Path) -> Switchboard {
 pub fn Switchboard.wait(edit self, time: Duration) -> Bool {
   @poll(if @is_full() { min(time, patience_when_full) } else { time })
 
+  // A poll accepts one client, and the next poll reads it. So go on until nobody is new, but not
+  // forever, or a stream of clients that hang up would delay the requests that have been read.
   woke = Clock.monotonic()
-  for _ in 0..max_polls {
+  for _ in 0..limits.max_connections {
     (had_room, accepted) = (not @is_full(), @accepted)
     @poll(0s)
     if had_room and @accepted == accepted { return true }
+    if @is_full() { break }
   }
 
   if @is_full() { @drop_stalled(woke) }
