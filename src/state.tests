@@ -54,6 +54,18 @@ test "a worn-out sound gets a long rest, then a trial, and another rest if that 
   expect state.history.plays.is_empty()
 }
 
+test "a long rest isn't cut short when the first of its three results gets old" {
+  field = Airfield { ..only_falcon(), worn_rest: 24h * 14 }
+  var state = State.new()
+  for day in [0, 6, 12] {
+    state.history.set_result(state.turn(24h * day).number, :ignored)
+    state.end(:finished, 24h * day + 15s)
+  }
+
+  state.forget_old_plays(field, 24h * 15)
+  expect state.sound_state(field, field.sounds[0], 24h * 15) == :worn_out(24h * 11)
+}
+
 test "a new hold or a flock in the way objects to what's playing" {
   var state = State.new()
   play = state.turn(0s)
