@@ -66,6 +66,25 @@ test "a long rest isn't cut short when the first of its three results gets old" 
   expect state.sound_state(field, field.sounds[0], 24h * 15) == :worn_out(24h * 11)
 }
 
+test "forgetting never ends a rest, and leaves nothing once the rest is over" {
+  field = Airfield { ..only_falcon(), worn_rest: each(6h, 24h * 3, 24h * 14, 24h * 30) }
+  (count, spacing) = (each(2..=5), each(24h, 24h * 7, 24h * 20))
+  var state = State.new()
+  for play in 1..=count {
+    state.history.set_result(state.turn(spacing * play).number, :ignored)
+    state.end(:finished, spacing * play)
+  }
+
+  remembered = copy state
+  for hours in 0..24 * 31 by 5 {
+    (sound, now) = (field.sounds[0], spacing * count + 1h * hours)
+    state.forget_old_plays(field, now)
+    expect state.sound_state(field, sound, now) == remembered.sound_state(field, sound, now)
+  }
+
+  expect state.history.plays.is_empty()
+}
+
 test "a new hold or a flock in the way objects to what's playing" {
   var state = State.new()
   play = state.turn(0s)
