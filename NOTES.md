@@ -42,7 +42,8 @@
 - A worn-out sound's long rest runs from its last ignored play. It then gets tried again, and one more
   failure rests it again. A worn-out speaker is only less likely, since it may be the only safe one.
 - A result can be given or corrected for any of the last 500 plays, unless its player failed or never
-  started. It counts for 14 days, or for `worn_rest_seconds` if that's longer.
+  started. It counts for 14 days, or for `worn_rest_seconds` if that's longer, and a worn-out sound keeps
+  all its results until its long rest is over.
 - A sound rests after every play, even one that was cut short, failed or never started. After a crash,
   the rest of the sound that was playing runs from the restart.
 - Rests and `quiet` don't count the time from the last save to a reboot, so a reboot can lengthen them.

@@ -58,12 +58,16 @@ pub fn History.set_result(edit self, number: Int, effect: Effect) {
   play.effect = effect
 }
 
-// Forgets the plays from before `oldest`, so that old results stop counting.
-pub fn History.forget(edit self, oldest: Instant) {
+// Forgets the plays from before `oldest`, so that old results stop counting. A sound that wore out
+// after `rested` keeps its own, since they're the only record that it's still resting.
+pub fn History.forget(edit self, oldest: Instant, rested: Instant) {
+  var resting = Set.of(@plays.filter(play => play.began < oldest).map(play => play.sound))
+  resting.retain(sound => @worn_out_at(sound) is some(worn) and worn > rested)
+
   last_closed = @count - open_for_results
   @plays.retain(play => {
     is_wanted = play.effect is not none or play.number > last_closed
-    play.ending is none or (is_wanted and play.began >= oldest)
+    play.ending is none or (is_wanted and (play.began >= oldest or resting.has(play.sound)))
   })
 }
 

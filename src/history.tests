@@ -42,8 +42,8 @@ test "a result outlasts the plays that have none, until it's too old" {
   var history = History.new()
   history.set_result(history.play("hawk", 1m), :worked)
   for _ in 0..600 { _ = history.play("bang", 1h) }
-  history.forget(oldest: 1m)
+  history.forget(oldest: 1m, rested: 1h)
   expect history.plays.size == 501 and history.of_sound("hawk") == [:worked]
-  history.forget(oldest: 2m)
+  history.forget(oldest: 2m, rested: 1h)
   expect history.of_sound("hawk").is_empty()
 }

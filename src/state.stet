@@ -141,7 +141,7 @@ pub fn State.end(edit self, ending: Ending, now: Instant) {
 }
 
 pub fn State.forget_old_plays(edit self, field: Airfield, now: Instant) {
-  @history.forget(now - max(memory, field.worn_rest))
+  @history.forget(oldest: now - max(memory, field.worn_rest), rested: now - field.worn_rest)
 }
 
 // Rule 3 in the spec's own words, for a speaker that `begin` chose or that `objection` let pass.
