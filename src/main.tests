@@ -371,6 +371,18 @@ test "a player that fails is shown, and its play takes no result" {
   )
 }
 
+test "a result that's given before the player fails doesn't count against the sound" {
+  with_gulls(
+    _ => {
+      wait_for_play()
+      _ = tell("result 1 ignored")
+      wait(3s)
+      expect tell("status").contains("player failed") and not tell("report").contains("0 of 1")
+    },
+    Script { steps: [:sleep(2s)], code: 1 },
+  )
+}
+
 test "several officers at once each keep their own hold" {
   with_gulls(_ => {
     wait_for_play()
