@@ -25,6 +25,25 @@ test "only a play that the birds could hear has a result" {
   expect history.set_result(each(0, 2), :ignored) fails NoResult.unknown_play
 }
 
+data Trial { ending: Ending, effect: Effect, is_reported_early: Bool }
+
+test "only what the birds heard counts, whenever its result is given" (trials: List<Trial>) {
+  var history = History.new(), heard = History.new()
+  for minute, trial in trials {
+    number = history.add("north", "hawk", after(1m * minute))
+    if trial.is_reported_early { history.set_result(number, trial.effect) }
+    history.end_latest(trial.ending)
+    if trial.ending is :finished | :stopped {
+      if not trial.is_reported_early { history.set_result(number, trial.effect) }
+      heard.set_result(heard.play("hawk", 1m * minute), trial.effect)
+    }
+  }
+
+  expect history.of_sound("hawk") == heard.of_sound("hawk")
+  expect history.of_speaker("north") == heard.of_speaker("north")
+  expect history.worn_out_at("hawk") == heard.worn_out_at("hawk")
+}
+
 test "a sound is worn out from its third failure in a row until it works" {
   var history = History.new()
   for minute in 1..=3 {
