@@ -24,6 +24,11 @@ pub data Play {
   effect: Effect? = none,
 }
 
+// A result may be given before a play has ended, and it doesn't count if that then wasn't heard.
+fn Play.counted_effect(self) -> Effect? {
+  if @ending?.was_heard == false { none } else { @effect }
+}
+
 pub type History { pub readonly plays: List<Play> = [], count: Size = 0 }
 
 pub History is Json
@@ -72,15 +77,15 @@ pub fn History.forget(edit self, oldest: Instant, rested: Instant) {
 }
 
 pub fn History.of_sound(self, sound: Str) -> List<Effect> {
-  @plays.filter_map(play => if play.sound == sound { play.effect } else { none })
+  @plays.filter_map(play => if play.sound == sound { play.counted_effect() } else { none })
 }
 
 pub fn History.of_speaker(self, speaker: Str) -> List<Effect> {
-  @plays.filter_map(play => if play.speaker == speaker { play.effect } else { none })
+  @plays.filter_map(play => if play.speaker == speaker { play.counted_effect() } else { none })
 }
 
 // If the sound is worn out, when it last failed.
 pub fn History.worn_out_at(self, sound: Str) -> Instant? {
   if not wear.is_worn_out(@of_sound(sound)) { return none }
-  @plays.last_where(play => play.sound == sound and play.effect is not none)?.began
+  @plays.last_where(play => play.sound == sound and play.counted_effect() is not none)?.began
 }
