@@ -26,6 +26,19 @@ test "a pair is repeated only if there's no other" {
   }
 }
 
+test "a play that wasn't heard doesn't count as a change from the one before" {
+  field = example_field()
+  var rng = random.new(4), past = History.new()
+  _ = past.add("north-west", "falcon", after(0s))
+  past.end_latest(:finished)
+  _ = past.add("north-east", "bang", after(1m))
+  past.end_latest(each(history.Ending.failed, :withdrawn))
+  for _ in 0..100 {
+    chosen = draw(field.speakers, field.sounds, past, edit rng) else panic("there's a choice")
+    expect chosen.speaker.name != "north-west" or chosen.sound.name != "falcon"
+  }
+}
+
 test "what worked is favored, and what didn't still gets a chance" {
   field = example_field()
   var rng = random.new(3), past = History.new(), counts = Map<Text, Int>()
