@@ -39,6 +39,30 @@ test "a play that wasn't heard doesn't count as a change from the one before" {
   }
 }
 
+test "whatever fails or is withdrawn, the birds are still scared, and in a new way each time" {
+  field = example_field()
+  (working, broken, sounds) = (each(1, 2), each(0..=3), field.sounds[..each(1, 2)])
+  speakers = field.speakers[..working + broken]
+  var rng = random.new(5), past = History.new(), heard = List<Deterrent>()
+  for _ in 0..200 {
+    chosen = draw(speakers, sounds, past, edit rng) else panic("there's a choice")
+    _ = past.add(chosen.speaker.name, chosen.sound.name, after(0s))
+    if rng.below(4) == 0 {
+      past.end_latest(:withdrawn)
+    } else if speakers[working..].has(chosen.speaker) {
+      past.end_latest(:failed)
+    } else {
+      past.end_latest(if rng.below(2) == 0 { :finished } else { :stopped })
+      heard.push(chosen)
+    }
+  }
+
+  expect heard.size >= 30
+  if working * sounds.size > 1 {
+    expect every i in 1..heard.size { heard[i] != heard[i - 1] }
+  }
+}
+
 test "what worked is favored, and what didn't still gets a chance" {
   field = example_field()
   var rng = random.new(3), past = History.new(), counts = Map<Text, Int>()
