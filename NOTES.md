@@ -32,8 +32,9 @@
 - A daily quiet period holds whenever the local clock shows a time in it. So the part that the clocks skip
   in spring doesn't happen, and the part that they repeat in autumn happens twice.
 - A second `quiet` can lengthen the quiet period, but not shorten it.
-- The same sound on the same speaker never comes twice running, unless nothing else is ready. Repeating
-  just one of the two is half as likely as it would otherwise be.
+- The birds never hear the same sound on the same speaker twice running, unless every other pair that's
+  ready has failed in between. Repeating just one of the two is half as likely as it would otherwise be.
+  A pair whose player failed is the last resort, until something has been heard.
 - Recent results count most. The best sound is at most ten times as likely as the worst, and so is the
   best speaker.
 - With three or more results, a sound or speaker is *worn out* if the last three were ignored. It's

@@ -24,9 +24,11 @@ pub data Play {
   effect: Effect? = none,
 }
 
+fn Play.was_silent(self) -> Bool { @ending is some(ending) and not ending.was_heard }
+
 // A result may be given before a play has ended, and it doesn't count if that then wasn't heard.
 fn Play.counted_effect(self) -> Effect? {
-  if @ending?.was_heard == false { none } else { @effect }
+  if @was_silent() { none } else { @effect }
 }
 
 pub type History { pub readonly plays: List<Play> = [], count: Size = 0 }
@@ -59,7 +61,7 @@ pub spec fn History.takes_result(self, number: Int) -> Bool {
 // A second result for the same play corrects the first.
 pub fn History.set_result(edit self, number: Int, effect: Effect) {
   edit play = @plays.first_where(each => each.number == number) else fail NoResult.unknown_play
-  if play.ending is some(ending) and not ending.was_heard { fail NoResult.not_heard }
+  if play.was_silent() { fail NoResult.not_heard }
   play.effect = effect
 }
 
@@ -74,6 +76,13 @@ pub fn History.forget(edit self, oldest: Instant, rested: Instant) {
     is_wanted = play.effect is not none or play.number > last_closed
     play.ending is none or (is_wanted and (play.began >= oldest or resting.has(play.sound)))
   })
+}
+
+pub fn History.last_heard(self) -> Play? { @plays.last_where(play => not play.was_silent()) }
+
+pub fn History.failures_since_heard(self) -> List<Play> {
+  heard = @last_heard()?.number else 0
+  @plays.filter(play => play.number > heard and play.ending is some(:failed))
 }
 
 pub fn History.of_sound(self, sound: Str) -> List<Effect> {
