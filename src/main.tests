@@ -5,11 +5,14 @@ import net
 import sockets
 import tasks
 import time as calendar
+import unix
 import server/scenarios {
   CommandResult, HostProcess, becomes_true, checkpoint, main_host, move_clock, read_file,
   run_command, set_disk_fault, start_command, wait, write_file,
 }
 import ./helpers { example }
+import ./steady { Reading }
+import ./storage { Saved }
 
 with scenarios
 
@@ -418,19 +421,29 @@ test "a client that's slow to speak is waited for, while there's room" {
   })
 }
 
-type Outage = terminated | killed | power_cut
+type Outage = terminated | killed | power_cut | rebooted
 
 fn restart(process: HostProcess, outage: Outage, down_for: Duration = 0s) -> HostProcess {
   match outage {
     :terminated => process.signal(:term)
     :killed => process.signal(:kill)
-    :power_cut => main_host().power_loss()
+    :power_cut | :rebooted => main_host().power_loss()
   }
 
   expect process.wait_for_exit(2s) is not none
   if down_for > 0s { wait(down_for) }
-  if outage is :power_cut { main_host().start() }
+  if outage is :power_cut | :rebooted { main_host().start() }
+  if outage is :rebooted { lose_time_since_save() }
   start_daemon()
+}
+
+// A simulated machine's uptime runs on through a power cut, but a real one's starts again. At worst
+// it's back where it was at the last save, so that no time seems to have passed.
+fn lose_time_since_save() {
+  saved = json.decode<Saved>(read_file("data/state.json") else panic("the daemon has run"))
+  uptime = Duration.from_ms(Process.read_clock(:since_boot) / 1_000_000)
+  clock = Reading { ..saved.clock, uptime }
+  write_file("data/state.json", json.encode(Saved { ..saved, clock }))
 }
 
 test "holds, flocks and results outlast a restart" {
@@ -456,6 +469,15 @@ test "a sound that was playing at a restart gets its whole rest, even if the dat
     interrupted = copy Exec.calls[1][2]
     expect listen(19s).all(play => play.1 != interrupted)
     expect listen(15s).any(play => play.1 == interrupted)
+  })
+}
+
+test "a quiet period that's long over doesn't come back after a reboot" {
+  with_daemon(process => {
+    _ = tell("quiet 1h")
+    _ = tasks.sleep(2h)
+    _ = restart(process, :rebooted)
+    expect tell("status").starts_with("Holds: none")
   })
 }
 
