@@ -481,6 +481,25 @@ test "a quiet period that's long over doesn't come back after a reboot" {
   })
 }
 
+test "no outage adds more than a minute or so to a quiet period or a rest" {
+  (is_rest, outage, at) = (each(false, true), each(Outage.all), each(4m, 9m + 50s))
+  with_gulls(
+    process => {
+      if is_rest {
+        wait_for_play()
+        wait_for_play()
+      } else {
+        _ = tell("quiet 10m")
+      }
+
+      expect is_silent_for(at)
+      _ = restart(process, outage)
+      expect not is_silent_for(10m - at + 70s)
+    },
+    field: brisk.replace(`"rest_seconds": 20`, `"rest_seconds": 600`),
+  )
+}
+
 test "a daemon that's asked to stop lets the player switch its speaker off" {
   with_gulls(process => {
     wait_for_play()
