@@ -47,8 +47,8 @@
   all its results until its long rest is over.
 - A sound rests after every play, even one that was cut short, failed or never started. After a crash,
   the rest of the sound that was playing runs from the restart.
-- Rests and `quiet` don't count the time from the last save to a reboot, so a reboot can lengthen them.
-  Sightings age by the date.
+- A reboot can lengthen rests and `quiet` by the time from the last save to the daemon's next start.
+  Between plays, the state is saved every minute. Sightings age by the date.
 - A player that runs a second past its sound's length is stopped. If it can't be killed, the officer is
   told, and nothing else plays.
 - While the state can't be saved, nothing starts. Requests still take effect, but answer with an error.

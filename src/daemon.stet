@@ -29,6 +29,9 @@ const slow_save = 500ms
 
 const save_retry = 5s
 
+// A reboot loses the time since the latest save, so the clock is saved this often between plays.
+const clock_save = 1m
+
 pub data Setup { socket: Path, file: Path, field: Airfield, local: Zone, player: cli.Setting }
 
 type Daemon {
@@ -235,16 +238,8 @@ fn Daemon.round(edit self) {
       and now.steady < old @deadline
   }
 
-  until_turn = @turns.due - @now().steady
-  has_heard_all = @board.wait(
-    if @known.playing is not none {
-      tick
-    } else if @is_saved {
-      until_turn
-    } else {
-      min(until_turn, save_retry)
-    }
-  )
+  idle_time = min(@turns.due, @next_save()) - @now().steady
+  has_heard_all = @board.wait(if @known.playing is none { idle_time } else { tick })
   if tasks.is_canceled() { return }
 
   // Requests come first, so that a hold that has arrived wins over a play that's due. The player
@@ -276,12 +271,18 @@ fn Daemon.now(edit self) -> Now {
   Now { steady: @clock.steady, wall, local: @setup.local.to_local(wall).time }
 }
 
+fn Daemon.next_save(self) -> Instant {
+  if @is_disk_failing { return @last_save + save_retry }
+  if not @is_saved { return @clock.steady }
+  if @known.playing is none { @last_save + clock_save } else { forever }
+}
+
 fn Daemon.save_if_needed(edit self) {
   claim if @cued() is some(play) and not @is_disk_failing {
     was_saved(play) or (old @is_saved and not old @is_disk_failing)
   }
 
-  if @is_saved or (@is_disk_failing and @now().steady < @last_save + save_retry) { return }
+  if @now().steady < @next_save() { return }
   @save() catch e { Log.line("can't save, so nothing will start: {e}") }
 }
 
