@@ -3,12 +3,22 @@
 import os
 from pathlib import Path
 
-from harness import serving, start_play
+from harness import hold_stops_play, log_ends, serving, start_play
 
-Path("chatty").write_text('#!/bin/sh\necho "Playing $2" >&2\nexec ./player "$@"\n')
+# It fills each stream before it plays, and then never stops printing.
+Path("chatty").write_text("""#!/bin/sh -e
+seq 50000
+seq 50000 >&2
+yes &
+exec ./player "$@"
+""")
 Path("chatty").chmod(0o755)
 
-reader, writer = os.pipe()
-with serving(player="./chatty", log=writer):
-    os.close(reader)
-    start_play()
+for kind in ["pipe", "socket", "terminal"]:
+    for state in ["unread", "closed"]:
+        reader, writer = log_ends(kind)
+        with serving(player="./chatty", log=writer), open(reader) as log:
+            if state == "closed":
+                log.close()
+            start_play()
+            hold_stops_play(f"a player that prints, and the {kind} {state}")

@@ -66,6 +66,12 @@ def is_sounding():
     return False
 
 
+def log_ends(kind):
+    if kind == "socket":
+        return [end.detach() for end in socket.socketpair()]
+    return os.openpty() if kind == "terminal" else os.pipe()
+
+
 @contextlib.contextmanager
 def serving(airfield=AIRFIELD, player="./player", log=None, stop=signal.SIGTERM, **variables):
     """Runs a daemon that has no saved state, and then checks that it stops cleanly."""
@@ -75,6 +81,7 @@ def serving(airfield=AIRFIELD, player="./player", log=None, stop=signal.SIGTERM,
     os.chmod("player", 0o755)
     daemon = subprocess.Popen(
         [PROGRAM, "serve", "--airfield", "airfield.json", "--player", player],
+        stdout=log,
         stderr=log,
         env={**os.environ, **variables},
         # Whatever runs the tests may be ignoring the signal, and the daemon would inherit that.

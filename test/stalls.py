@@ -3,17 +3,10 @@
 import os
 import select
 import signal
-import socket
 from concurrent.futures import ThreadPoolExecutor
 from pathlib import Path
 
-from harness import ask, hold_stops_play, is_sounding, serving, start_play, wait_for
-
-
-def log_ends(kind):
-    if kind == "socket":
-        return [end.detach() for end in socket.socketpair()]
-    return os.openpty() if kind == "terminal" else os.pipe()
+from harness import ask, hold_stops_play, is_sounding, log_ends, serving, start_play, wait_for
 
 
 def unread_log(kind):
