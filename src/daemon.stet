@@ -248,6 +248,7 @@ fn Daemon.round(edit self) {
   _ = @supervise()
   if has_heard_all { @start_player() }
   @acknowledge(owed)
+  @player.log_output()
   @take_turn()
   @save_if_needed()
 }

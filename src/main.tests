@@ -319,6 +319,19 @@ test "sounds that are ignored are rested, and reported" {
   })
 }
 
+test "what the player prints is logged, however it ends" {
+  (length, code) = each((0s, 0), (1s, 1), (1h, 0))
+  with_gulls(
+    process => {
+      wait_for_play()
+      wait(5s)
+      expect process.stderr().contains("player: one\n")
+      expect process.stderr().contains("player: two\n")
+    },
+    Script { steps: [:stdout("one\n"), :stderr("two"), :sleep(length)], code },
+  )
+}
+
 test "a player that hangs is stopped" {
   with_gulls(
     _ => {
