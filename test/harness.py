@@ -72,6 +72,13 @@ def log_ends(kind):
     return os.openpty() if kind == "terminal" else os.pipe()
 
 
+def become_job():
+    """Gives signals their usual effects, whatever the runner of the tests has done with them."""
+    os.setpgid(0, 0)
+    for number in signal.valid_signals() - {signal.SIGKILL, signal.SIGSTOP}:
+        signal.signal(number, signal.SIG_DFL)
+
+
 @contextlib.contextmanager
 def serving(airfield=AIRFIELD, player="./player", log=None, stop=signal.SIGTERM, **variables):
     """Runs a daemon that has no saved state, and then checks that it stops cleanly."""
@@ -84,8 +91,7 @@ def serving(airfield=AIRFIELD, player="./player", log=None, stop=signal.SIGTERM,
         stdout=log,
         stderr=log,
         env={**os.environ, **variables},
-        # Whatever runs the tests may be ignoring the signal, and the daemon would inherit that.
-        preexec_fn=lambda: signal.signal(stop, signal.SIG_DFL),
+        preexec_fn=become_job,
     )
     try:
         wait_for(lambda: command("status").returncode == 0)
