@@ -80,8 +80,8 @@ def become_job():
 
 
 @contextlib.contextmanager
-def serving(airfield=AIRFIELD, player="./player", log=None, stop=signal.SIGTERM, **variables):
-    """Runs a daemon that has no saved state, and then checks that it stops cleanly."""
+def running(airfield=AIRFIELD, player="./player", log=None, **variables):
+    """Runs a daemon that has no saved state."""
     shutil.rmtree("data", ignore_errors=True)
     Path("airfield.json").write_text(json.dumps(airfield))
     Path("player").write_text(PLAYER)
@@ -96,11 +96,18 @@ def serving(airfield=AIRFIELD, player="./player", log=None, stop=signal.SIGTERM,
     try:
         wait_for(lambda: command("status").returncode == 0)
         yield daemon
+    finally:
+        daemon.kill()
+
+
+@contextlib.contextmanager
+def serving(*arguments, stop=signal.SIGTERM, **options):
+    """Runs such a daemon, and then checks that it stops cleanly."""
+    with running(*arguments, **options) as daemon:
+        yield daemon
         assert daemon.poll() is None, "the daemon has ended"
         daemon.send_signal(stop)
         assert daemon.wait(30) == 0
-    finally:
-        daemon.kill()
 
 
 def start_play():
