@@ -66,15 +66,12 @@ fn serve(socket: Path, options: Serve) -> u8 {
     return io.report(1, "scare: another daemon is using {folder.display()}")
   }
 
+  setup = daemon.Setup { socket, file: "{folder}/state.json", field, local, player: options.player }
   _serving = unblock_log()
-  _ = sockets.until_signal([:int, :term, :hup], 10s, () => {
-    daemon.run(daemon.Setup {
-      socket,
-      file: "{folder}/state.json",
-      field,
-      local,
-      player: options.player,
-    })
+
+  // Ctrl-Z is ignored, since it would suspend the daemon and leave the player sounding.
+  sockets.receive_signals([:tstp], _ => {
+    _ = sockets.until_signal([:int, :term, :hup], 10s, () => daemon.run(setup))
   })
 
   0
