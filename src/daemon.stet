@@ -96,6 +96,7 @@ pub fn run(setup: Setup) {
   claim never uses State.begin except [Daemon.take_turn]
   claim never uses State.end except [Daemon.end_play]
   claim never uses Player.start except [Daemon.start_player]
+  claim never uses Exec.spawn except [Player.start]
   claim never uses Switchboard.reply except [Daemon.round]
 
   var daemon = Daemon.resume(setup)
@@ -171,6 +172,21 @@ fn Daemon.resume(setup: Setup) -> Daemon {
       and if found is some(saved) {
         identical(result.known.holds, saved.known.holds)
           and identical(result.known.flocks, saved.known.flocks)
+      }
+  }
+
+  // It keeps each sound's recorded end, and the sound that was playing ends now.
+  claim if succeeds {
+    last storage.load returned found
+      and if found is some(saved) {
+        every sound: Name {
+          result.known.last_heard.get(sound)
+            == if saved.known.playing?.sound == sound {
+              result.clock.steady
+            } else {
+              saved.known.last_heard.get(sound)
+            }
+        }
       }
   }
 
