@@ -13,7 +13,9 @@ const grace = 300ms
 // This is all that a pipe holds.
 const max_output_bytes = 1 << 16
 
-pub type Player { program: cli.Setting, child: exec.Child? = none, output: net.ConnId? = none }
+pub type Player { program: cli.Setting, running: Running? = none }
+
+type Running { child: exec.Child, output: net.ConnId }
 
 // Fails now if the program is missing, and not when there are birds to scare.
 pub fn Player.new(program: cli.Setting) -> Player {
@@ -24,7 +26,7 @@ pub fn Player.new(program: cli.Setting) -> Player {
   Player { program }
 }
 
-pub fn Player.is_running(self) -> Bool { @child is not none }
+pub fn Player.is_running(self) -> Bool { @running is not none }
 
 // Returns false if the command couldn't be started.
 pub fn Player.start(edit self, play: Playing) -> Bool {
@@ -41,8 +43,8 @@ pub fn Player.start(edit self, play: Playing) -> Bool {
     options,
   ) {
     :started(child) => {
-      @output = Exec.stream(child, :output)
-      @child = child
+      output = Exec.stream(child, :output) else panic("its output is a pipe")
+      @running = Running { child, output }
     }
     :not_runnable => Log.line("play {play.number}: the player isn't a program")
     :failed(cause) => Log.line("play {play.number}: the player didn't start: {cause}")
@@ -53,35 +55,43 @@ pub fn Player.start(edit self, play: Playing) -> Bool {
 
 // Logs what the command has printed so far, without waiting for more.
 pub fn Player.log_output(self) {
-  pipe = @output else return
-  var printed = List<u8>()
-  printed.reserve(max_output_bytes)
-  _ = Net.read_some(pipe, edit printed, max_output_bytes)
-  for line in printed.utf8_lossy().lines() { Log.line("player: {system.unquoted_line(line)}") }
+  if @running is some(running) { _ = running.log_output() }
 }
 
-// How the command ended, if it has just done so by itself.
+// How the command ended, if it has just done so.
 pub fn Player.collect(edit self) -> Ending? {
-  child = try @child
-  if not Exec.has_ended(child) { return none }
-  status = exec.wait_for_end(child)
-  if status is :timed_out { return none }
-  @release()
-  if status is :exited(0) { :finished } else { :failed }
+  running = try @running
+  if not Exec.has_ended(running.child) or running.has_strays() { return none }
+  ending: Ending = match exec.wait_for_end(running.child) {
+    :timed_out => return none
+    :gone => :stopped  // `stop` ended the command, but not its strays.
+    :exited(0) => :finished
+    else => :failed
+  }
+
+  @running = none
+  ending
 }
 
 // Returns false if the command is still running even after SIGKILL, as when it's stuck in a driver.
 pub fn Player.stop(edit self) -> Bool {
   claim result == not @is_running()
 
-  child = @child else return true
-  if exec.stop(child, :term, grace) is :timed_out { return false }
-  @release()
+  running = @running else return true
+  if exec.stop(running.child, :term, grace) is :timed_out or running.has_strays() { return false }
+  @running = none
   true
 }
 
-fn Player.release(edit self) {
-  @log_output()
-  @output = none
-  @child = none
+// A tree also ends if its tracker is killed, or gives up on a process that it may not kill. Such a
+// stray may still be sounding, and shows itself by keeping the pipe open once that's been emptied.
+fn Running.has_strays(self) -> Bool { @log_output() and @log_output() }
+
+// Returns false once all of it has been read, and no process has the pipe open.
+fn Running.log_output(self) -> Bool {
+  var printed = List<u8>()
+  printed.reserve(max_output_bytes)
+  is_open = Net.read_some(@output, edit printed, max_output_bytes) is :ok(_)
+  for line in printed.utf8_lossy().lines() { Log.line("player: {system.unquoted_line(line)}") }
+  is_open
 }
