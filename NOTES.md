@@ -12,6 +12,13 @@
   until it's released.
 - **May the log have gaps?** Yes. If it isn't read in time, lines are lost, so that holds aren't kept
   waiting. It's therefore not a full record of what the officer said.
+- **Must a play stop even if the daemon itself is stuck?** Today it may run to its end, in the cases
+  that README.md lists, and the hold isn't acknowledged. The alternative is a second process that stops
+  the player whenever it doesn't hear from the daemon.
+- **Should plays go on if the socket's file is removed?** They do, though no hold can reach the daemon.
+  It could instead look for its socket before each play.
+- **Does a real speaker fall silent when its player is killed?** That's assumed. If the daemon crashes,
+  the player gets no SIGTERM, so one that has to switch a relay off would leave it on.
 
 ## Rules that must always hold
 1. Nothing starts to play during a hold: an aircraft movement, or a quiet period.
@@ -49,8 +56,8 @@
   the rest of the sound that was playing runs from the restart.
 - A reboot can lengthen rests and `quiet` by the time from the last save to the daemon's next start.
   Between plays, the state is saved every minute. Sightings age by the date.
-- A player that runs a second past its sound's length is stopped. If it can't be killed, the officer is
-  told, and nothing else plays.
+- A player that runs a second past its sound's length is stopped. If it can't be killed, or leaves a
+  process that has its output open, the officer is told, and nothing else plays.
 - While the state can't be saved, nothing starts. Requests still take effect, but answer with an error.
   A save that takes over 0.5 s stops the play, since no hold can be heard meanwhile.
 - The daemon doesn't wait for its log to be read, and carries on if the reader goes away. Up to 1 MB waits
@@ -59,4 +66,7 @@
 - The daemon won't start with a damaged state file, an unknown TZ, or a player that can't be found.
 - A request may have 64 KiB. There may be 256 clients at once, and one that's silent for 5 s is dropped.
   While all 256 places are taken, a client has only 50 ms to send its request, and 50 ms to take its
-  reply. So each 256 stalled clients that are ahead of a hold delay it by about 50 ms.
+  reply. So each 256 stalled clients that are ahead of a hold delay it by about 50 ms. Nothing starts
+  while they're all taken.
+- Only the first line on a connection is read. Requests on connections that are open at the same time may
+  be carried out in either order, so wait for one reply before sending what must follow it.
