@@ -756,6 +756,8 @@ type Steps = List<Step> where it.size <= 12
 type Officer {
   aircraft: Set<Aircraft> = Set(),
   quiet_until: MonotonicTime,
+  // Each reboot may add a minute to a quiet period, so no play is owed before this.
+  excused_until: MonotonicTime,
   rooks: Side? = none,
   plays_heard: Size = 0,
   last_start: Map<Text, MonotonicTime> = Map(),
@@ -767,7 +769,7 @@ fn Officer.wants_silence(self) -> Bool {
 
 // This lasts long enough for any sound to end and rest, and for a turn to come.
 fn Officer.listen(edit self) {
-  is_play_due = not @wants_silence()
+  is_play_due = not @wants_silence() and Clock.monotonic() >= @excused_until
   earlier = copy self
   for _ in 0..56 {
     _ = tasks.sleep(500ms)
@@ -802,7 +804,8 @@ test "whatever the officer says, and despite restarts, plays come and keep the r
 ) {
   set_time_limit(120s)
   with_gulls(first => {
-    var process = first, officer = Officer { quiet_until: Clock.monotonic() }
+    began = Clock.monotonic()
+    var process = first, officer = Officer { quiet_until: began, excused_until: began - 1m }
     for step in steps {
       earlier = copy officer
       match step {
@@ -816,10 +819,12 @@ test "whatever the officer says, and despite restarts, plays come and keep the r
         }
         :quiet => {
           officer.quiet_until = Clock.monotonic() + 40s
+          officer.excused_until = max(officer.excused_until, officer.quiet_until)
           _ = tell("quiet 40s")
         }
         :resume => if Clock.monotonic() < officer.quiet_until {
           _ = tell("resume")
+          officer.excused_until = began - 1m
           officer.quiet_until = Clock.monotonic()
         }
         :rooks(side) => {
@@ -831,7 +836,13 @@ test "whatever the officer says, and despite restarts, plays come and keep the r
 
           officer.rooks = side
         }
-        :outage(outage) => process = restart(process, outage)
+        :outage(outage) => {
+          if outage is :rebooted and Clock.monotonic() < officer.excused_until + 1m {
+            officer.excused_until += 1m
+          }
+
+          process = restart(process, outage)
+        }
         :listen => officer.listen()
       }
 
