@@ -8,7 +8,7 @@ import time as calendar
 import unix
 import server/scenarios {
   CommandResult, HostProcess, becomes_true, checkpoint, main_host, move_clock, read_file,
-  run_command, set_disk_fault, start_command, wait, write_file,
+  remove_file, run_command, set_disk_fault, start_command, wait, write_file,
 }
 import ./helpers { example }
 import ./steady { Reading }
@@ -706,6 +706,17 @@ test "a hold doesn't wait for a save of each change that's ahead of it" {
     for _ in 0..100 { _ = post(:sighting("gulls", Point { x: 500, y: 200 })) }
     officer = start_command("movement BA1")
     expect officer.wait_for_exit(500ms) == 0 and Exec.signals.has(:term)
+  })
+}
+
+test "the daemon falls silent and exits if its socket's file is removed" {
+  with_gulls(process => {
+    wait_for_play()
+    remove_file("scare.sock")
+    expect process.wait_for_exit(1s) == 1 and Exec.signals.has(:term) and is_silent_for(1m)
+    _ = start_daemon()
+    status = tell("status")
+    expect status.contains("gulls  at 500 200") and status.contains("stopped early")
   })
 }
 
