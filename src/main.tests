@@ -720,6 +720,15 @@ test "the daemon falls silent and exits if its socket's file is removed" {
   })
 }
 
+test "nothing starts once the socket is lost, whenever that happens" {
+  (is_cued, delay) = each((true, 0s), (false, 0s), (false, 300ms), (false, 600ms))
+  with_nothing_but_gaps(is_cued, process => {
+    _ = tasks.sleep(delay)
+    remove_file("scare.sock")
+    expect is_silent_for(5s) and process.exit_code() == 1
+  })
+}
+
 test "a damaged state file stops the daemon, and is left as it is" {
   with_daemon(process => {
     process.signal(:term)

@@ -3,11 +3,14 @@ import contextlib
 import fcntl
 import json
 import os
+import select
 import shutil
 import signal
 import socket
 import subprocess
+import tempfile
 import time
+from concurrent.futures import ProcessPoolExecutor
 from pathlib import Path
 
 PROGRAM = os.environ["PROGRAM"]
@@ -24,6 +27,36 @@ PLAYER = """#!/bin/sh
 echo "$SOUND_CARD" > card
 exec flock sounding sleep "$3"
 """
+
+# It switches a relay, which is the file `on`, and takes 0.1 s to switch it off. It leaves a process
+# that only the kill can end.
+RELAY = """#!/bin/sh
+trap 'echo off; sleep 0.1; rm on; exit' TERM
+echo >> starts
+: > on
+(trap '' TERM; exec setsid flock sounding sleep "$3") &
+wait
+rm on
+"""
+
+
+def write_script(name, text):
+    Path(name).write_text(text)
+    Path(name).chmod(0o755)
+    return f"./{name}"
+
+
+def try_each(check, cases):
+    """Tries the cases side by side, each in a folder of its own."""
+    with ProcessPoolExecutor(4) as pool:
+        runs = [pool.submit(try_in, tempfile.mkdtemp(dir=os.getcwd()), check, case) for case in cases]
+    failures = [f"{case}: {run.exception()!r}" for case, run in zip(cases, runs) if run.exception()]
+    assert not failures, "\n".join([f"{len(failures)} of {len(cases)} cases failed", *failures])
+
+
+def try_in(folder, check, case):
+    os.chdir(folder)
+    check(*case)
 
 
 def connect():
@@ -50,10 +83,10 @@ def command(*words):
     return subprocess.run([PROGRAM, *words], capture_output=True, text=True)
 
 
-def wait_for(condition):
-    deadline = time.monotonic() + 30
+def wait_for(condition, seconds=30, complaint="timed out"):
+    deadline = time.monotonic() + seconds
     while not condition():
-        assert time.monotonic() < deadline, "timed out"
+        assert time.monotonic() < deadline, complaint
         time.sleep(0.02)
 
 
@@ -66,10 +99,25 @@ def is_sounding():
     return False
 
 
+def is_switched_off():
+    return not Path("on").exists() and not is_sounding()
+
+
+def count_starts():
+    return Path("starts").read_text().count("\n") if Path("starts").exists() else 0
+
+
 def log_ends(kind):
     if kind == "socket":
         return [end.detach() for end in socket.socketpair()]
     return os.openpty() if kind == "terminal" else os.pipe()
+
+
+def full_pipe():
+    _reader, writer = os.pipe()
+    while select.select([], [writer], [], 0)[1]:
+        os.write(writer, b"x" * select.PIPE_BUF)
+    return writer
 
 
 def become_job():
@@ -84,8 +132,7 @@ def running(airfield=AIRFIELD, player="./player", log=None, **variables):
     """Runs a daemon that has no saved state."""
     shutil.rmtree("data", ignore_errors=True)
     Path("airfield.json").write_text(json.dumps(airfield))
-    Path("player").write_text(PLAYER)
-    os.chmod("player", 0o755)
+    write_script("player", PLAYER)
     daemon = subprocess.Popen(
         [PROGRAM, "serve", "--airfield", "airfield.json", "--player", player],
         stdout=log,

@@ -6,7 +6,7 @@ import signal
 from concurrent.futures import ThreadPoolExecutor
 from pathlib import Path
 
-from harness import ask, hold_stops_play, is_sounding, log_ends, serving, start_play, wait_for
+from harness import ask, full_pipe, hold_stops_play, is_sounding, log_ends, serving, start_play, wait_for
 
 
 def unread_log(kind):
@@ -45,10 +45,7 @@ def closed_log():
 
 
 def log_that_is_always_full(stop):
-    _reader, writer = os.pipe()
-    while select.select([], [writer], [], 0)[1]:
-        os.write(writer, b"x" * select.PIPE_BUF)
-    with serving(log=writer, stop=stop):
+    with serving(log=full_pipe(), stop=stop):
         start_play()
         hold_stops_play("the log full from the start")
         ask({"clear": "A"})
