@@ -21,6 +21,9 @@ import ./turns { Turns }
 // How often a play is looked at, to see whether it has ended or a daily quiet period has begun.
 const tick = 100ms
 
+// How often the socket's path is looked at between plays.
+const idle_tick = 1s
+
 // How long a player may run past its sound's length.
 const overrun = 1s
 
@@ -48,6 +51,7 @@ type Daemon {
   // When the latest save ended, and whether it failed.
   last_save: Instant = 0s,
   is_disk_failing: Bool = false,
+  has_socket: Bool = true,
 }
   // No player runs unwatched.
   claim if @player.is_running() { @known.playing is not none }
@@ -77,8 +81,10 @@ spec fn Daemon.is_in_order(self) -> Bool {
       and flocks.is_safe(@known.flocks, @setup.field.runway, play.at))
 }
 
-// Serves until the task is canceled.
-pub fn run(setup: Setup) {
+pub type Exit = canceled | lost_socket
+
+// Serves until the task is canceled, or no hold can reach the daemon any more.
+pub fn run(setup: Setup) -> Exit {
   // Each start of the player has a turn of its own.
   claim before Player.start { has_chosen_since_last_start() }
 
@@ -102,7 +108,7 @@ pub fn run(setup: Setup) {
   var daemon = Daemon.resume(setup)
   daemon.save()
   Log.line("listening")
-  while not tasks.is_canceled() {
+  while daemon.has_socket and not tasks.is_canceled() {
     invariant daemon.setup.field.gap == setup.field.gap
     invariant if daemon.cued() is some(play) {
       has_chosen_since_last_start() and may_start_until(play, daemon.deadline)
@@ -115,7 +121,12 @@ pub fn run(setup: Setup) {
   }
 
   daemon.stop_play(:stopped)
+  if not daemon.has_socket {
+    Log.line("{setup.socket.display()} no longer leads to this daemon, so no hold can reach it")
+  }
+
   as_cleanup(() => daemon.save())
+  if daemon.has_socket { :canceled } else { :lost_socket }
 }
 
 spec fn has_chosen_since_last_start() -> Bool {
@@ -230,6 +241,9 @@ fn Daemon.round(edit self) {
     last Switchboard.wait returned true and Daemon.save never called
   }
 
+  // Nor does it start unless the socket's path has just been found to lead here.
+  claim before Player.start { last Switchboard.is_reachable returned true }
+
   // These are one round's share of what `run` claims.
   claim @turns.due >= old @turns.due
   claim is_a_gap_after_each_choice(@turns.due, @setup.field.gap)
@@ -254,9 +268,11 @@ fn Daemon.round(edit self) {
       and now.steady < old @deadline
   }
 
-  idle_time = min(@turns.due, @next_save()) - @now().steady
+  idle_time = min(idle_tick, min(@turns.due, @next_save()) - @now().steady)
   has_heard_all = @board.wait(if @known.playing is none { idle_time } else { tick })
   if tasks.is_canceled() { return }
+  @has_socket = @board.is_reachable()
+  if not @has_socket { return }
 
   // Requests come first, so that a hold that has arrived wins over a play that's due. The player
   // starts before anything is saved, since another hold could arrive during a save.

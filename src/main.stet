@@ -2,7 +2,9 @@
 //
 // `serve` runs the daemon, and each other command sends it one request.
 import cli
+import exec
 import io
+import net
 import serving
 import settings
 import sockets
@@ -67,14 +69,23 @@ fn serve(socket: Path, options: Serve) -> u8 {
   }
 
   setup = daemon.Setup { socket, file: "{folder}/state.json", field, local, player: options.player }
+  match run_daemon(setup) {
+    :canceled => 0
+    :lost_socket => {
+      // An unread log would put off the exit, and so the restart, by another 5 s.
+      if Exec.standard_stream(:error) is :ok(log) { Net.close(log) }
+      1
+    }
+  }
+}
+
+fn run_daemon(setup: daemon.Setup) -> daemon.Exit {
   _serving = unblock_log()
 
   // Ctrl-Z is ignored, since it would suspend the daemon and leave the player sounding.
   sockets.receive_signals([:tstp], _ => {
-    _ = sockets.until_signal([:int, :term, :hup], 10s, () => daemon.run(setup))
+    sockets.until_signal([:int, :term, :hup], 10s, () => daemon.run(setup)).0
   })
-
-  0
 }
 
 // While the result is kept, log lines that aren't read in time are dropped, so a stalled log can't

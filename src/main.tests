@@ -1,5 +1,6 @@
 // These tests run the real daemon and its clients on a simulated machine, from 09:00 UTC.
 import exec { Script }
+import file_details
 import json
 import net
 import sockets
@@ -712,7 +713,7 @@ test "a hold doesn't wait for a save of each change that's ahead of it" {
 test "the daemon falls silent and exits if its socket's file is removed" {
   with_gulls(process => {
     wait_for_play()
-    remove_file("scare.sock")
+    main_host().run_function(() => io.remove("scare.sock"))
     expect process.wait_for_exit(1s) == 1 and Exec.signals.has(:term) and is_silent_for(1m)
     _ = start_daemon()
     status = tell("status")
@@ -724,8 +725,17 @@ test "nothing starts once the socket is lost, whenever that happens" {
   (is_cued, delay) = each((true, 0s), (false, 0s), (false, 300ms), (false, 600ms))
   with_nothing_but_gaps(is_cued, process => {
     _ = tasks.sleep(delay)
-    remove_file("scare.sock")
+    main_host().run_function(() => io.remove("scare.sock"))
     expect is_silent_for(5s) and process.exit_code() == 1
+  })
+}
+
+test "a socket that its user may no longer write to is lost, unless that's root" {
+  with_daemon(process => {
+    main_host().run_function(() => file_details.chmod("scare.sock", 0o500))
+    expect process.wait_for_exit(5s) is none
+    Process.user.answer_next(1000)
+    expect process.wait_for_exit(5s) == 1
   })
 }
 

@@ -1,8 +1,12 @@
 // The daemon's end of the socket. It gathers each client's request without waiting for any client.
 import conns { Conns }
+import file_details
+import io
 import json
 import net
+import system
 import tasks
+import unix
 import ./peers
 import ./requests { Reply, Request }
 
@@ -25,6 +29,9 @@ type Message = request(Request) | malformed(reason: Text)
 
 pub type Switchboard {
   listener: net.Conn,
+  socket: Path,
+  // The file that listening made there. No other can get its inode while the listener is open.
+  file: unix.Metadata,
   clients: Conns<Caller>,
   // What has come so far from each client whose request isn't complete.
   partial: Map<Caller, List<u8>> = Map(),
@@ -36,8 +43,18 @@ pub type Switchboard {
 }
 
 pub fn Switchboard.listen(socket: Path) -> Switchboard {
-  Switchboard { listener: net.listen_at(socket), clients: Conns<Caller>.new(limits) }
+  listener = net.listen_at(socket)
+  file = file_details.metadata(socket, follow: true) else fail io.error(socket, :missing)
+  Switchboard { listener, socket, file, clients: Conns<Caller>.new(limits) }
 }
+
+// Whether the socket's path still leads here. A client can't use one that can't be looked up.
+pub fn Switchboard.is_reachable(self) -> Bool {
+  found = file_details.metadata(@socket, follow: true) catch _ { return false }
+  found is some(file) and file.is_same_file(@file) and may_connect(file)
+}
+
+fn may_connect(socket: unix.Metadata) -> Bool { (socket.mode & 0o200) != 0 or Process.user() == 0 }
 
 // Sends the replies that are waiting, and returns when a client does something or the time is up.
 // Returns false if a request that had already been sent may still be unread.
