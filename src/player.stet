@@ -15,7 +15,7 @@ const max_output_bytes = 1 << 16
 
 pub type Player { program: cli.Setting, running: Running? = none }
 
-type Running { child: exec.Child, output: net.ConnId }
+type Running { child: exec.Child, output: net.Conn }
 
 // Fails now if the program is missing, and not when there are birds to scare.
 pub fn Player.new(program: cli.Setting) -> Player {
@@ -32,20 +32,32 @@ pub fn Player.is_running(self) -> Bool { @running is not none }
 pub fn Player.start(edit self, play: Playing) -> Bool {
   require not @is_running()
 
-  // In a tree, whatever the command starts is killed along with it, and when the daemon is killed.
   // It doesn't share the daemon's streams, since a stalled or closed one would keep it from
   // playing.
-  options = exec.Start { output: :pipe, error: :same_as_output, group: :tree(0s) }
+  :ok(output, writer) = Exec.pipe() else {
+    Log.line("play {play.number}: the player didn't start: no pipe could be made")
+    return false
+  }
+
+  // In a tree, whatever the command starts is stopped along with it, and when the daemon dies. It
+  // holds both ends of the pipe, or a print would then kill it before it had switched off.
+  options = exec.Start {
+    output: :conn(writer.id()),
+    error: :same_as_output,
+    extra_fds: [output.id()],
+    input_permit: exec.any_input(),
+    group: :tree(0s),
+    parent_death_signal: :term,
+    ends_group: :after(grace),
+  }
+
   program = @program.setting()
   seconds = play.length.round_up(1s).seconds()
   match exec.start(
     "{program} {any_argument(play.speaker)} {any_argument(play.sound)} {seconds}",
     options,
   ) {
-    :started(child) => {
-      output = Exec.stream(child, :output) else panic("its output is a pipe")
-      @running = Running { child, output }
-    }
+    :started(child) => @running = Running { child, output }
     :not_runnable => Log.line("play {play.number}: the player isn't a program")
     :failed(cause) => Log.line("play {play.number}: the player didn't start: {cause}")
   }
