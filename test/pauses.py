@@ -1,10 +1,10 @@
 #!/usr/bin/env python3
-"""Tests that the built daemon doesn't make up the plays that it missed under SIGSTOP."""
+"""Tests that SIGSTOP ends the built daemon's play, and that the plays it missed aren't made up."""
 import signal
 import time
 from pathlib import Path
 
-from harness import ask, serving, wait_for
+from harness import RELAY, ask, count_starts, is_switched_off, serving, start_play, wait_for, write_script
 
 # This player notes when it started, and ends at once, so only the turns keep plays apart.
 Path("brief").write_text("#!/bin/sh\ncat /proc/uptime >> starts\n")
@@ -29,3 +29,15 @@ with serving(player="./brief") as daemon:
 # A gap is at least a second. A busy machine can only make a play later.
 for gaps, start in enumerate(times_in("starts")[before:], 1):
     assert start >= woke + gaps, f"play {gaps} came {start - woke:.2f} s after the pause"
+
+Path("starts").unlink()
+with serving(player=write_script("relay", RELAY)) as daemon:
+    start_play()
+    daemon.send_signal(signal.SIGSTOP)
+    paused = time.monotonic()
+    wait_for(is_switched_off, 2, "the play went on")
+    time.sleep(paused + 10 - time.monotonic())
+    woke = time.monotonic()
+    daemon.send_signal(signal.SIGCONT)
+    wait_for(lambda: count_starts() == 2)
+    assert time.monotonic() >= woke + 1 and "stopped early" in ask("status")
