@@ -333,6 +333,18 @@ test "what the player prints is logged, however it ends" {
   )
 }
 
+test "a healthy daemon's long play runs to its end, with no request meanwhile" {
+  with_gulls(
+    _ => {
+      wait_for_play()
+      wait(40.5s)
+      expect Exec.signals.is_empty() and tell("status").contains("finished")
+    },
+    Script { steps: [:sleep(40s)] },
+    brisk.replace(`"seconds": 3`, `"seconds": 40`),
+  )
+}
+
 test "a player that hangs is stopped" {
   with_gulls(
     _ => {
