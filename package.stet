@@ -5,4 +5,4 @@ limits src/main.stet
   may connect to $--socket, ./scare.sock
   may listen on $--socket, ./scare.sock
   may edit $--state, data
-  may run $--player *
+  may run $--player *, /proc/self/exe *, $SCARE_WATCHDOG_PLAYER *

@@ -273,6 +273,7 @@ fn Daemon.round(edit self) {
   if tasks.is_canceled() { return }
   @has_socket = @board.is_reachable()
   if not @has_socket { return }
+  @player.keep_alive()
 
   // Requests come first, so that a hold that has arrived wins over a play that's due. The player
   // starts before anything is saved, since another hold could arrive during a save.

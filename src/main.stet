@@ -10,6 +10,7 @@ import settings
 import sockets
 import system
 import tasks
+import unix
 import zone
 import ./airfield { Airfield }
 import ./client
@@ -17,6 +18,7 @@ import ./daemon
 import ./geometry { Coordinate, Point }
 import ./names { Name }
 import ./requests { Request }
+import ./watchdog
 import ./wear { Effect }
 
 // Varies an airfield's bird deterrents, so that the birds don't get used to them.
@@ -110,6 +112,7 @@ fn send(socket: Path, request: Request) -> u8 {
 }
 
 fn main() -> u8 {
+  if Process.program_name() is :ok(name) and name == watchdog.name { return watchdog.run() }
   options = cli.read<Options>("scare") catch e { return cli.report(e) }
   socket = options.socket?.path() else "scare.sock"
   match options.action {

@@ -27,7 +27,8 @@ fn start_daemon(time_zone: Str? = none) -> HostProcess {
 }
 
 fn with_daemon(scene: fn(HostProcess), field: [u8] = example, time_zone: Str? = none) {
-  scenarios.run(main, autostart: false, files: [("airfield.json", field)], () => {
+  files: [(Str, [u8])] = [("airfield.json", field)]
+  scenarios.run(main, autostart: false, files: files, other_programs: _ => watchdog.run(), () => {
     Exec.register("speak", Script {})
     scene(start_daemon(time_zone))
   })
@@ -129,24 +130,27 @@ fn with_gulls(
   }, field)
 }
 
+// The command line of each start of the player.
+fn plays() -> List<List<Text>> { Exec.calls.filter(call => call[0] == "speak") }
+
 fn wait_for_play() {
-  before = Exec.calls.size
-  expect becomes_true(1m, () => Exec.calls.size > before)
+  before = plays().size
+  expect becomes_true(1m, () => plays().size > before)
 }
 
 fn is_silent_for(time: Duration) -> Bool {
-  before = Exec.calls.size
+  before = plays().size
   _ = tasks.sleep(time)
-  Exec.calls.size == before
+  plays().size == before
 }
 
 // Watches for that long, and returns when each play started and what its sound was.
 fn listen(time: Duration) -> List<(MonotonicTime, Text)> {
-  var heard = List<(MonotonicTime, Text)>(), seen = Exec.calls.size
+  var heard = List<(MonotonicTime, Text)>(), seen = plays().size
   for _ in 0..time / 100ms {
     _ = tasks.sleep(100ms)
-    for call in Exec.calls[seen..] { heard.push((Clock.monotonic(), call[2])) }
-    seen = Exec.calls.size
+    for call in plays()[seen..] { heard.push((Clock.monotonic(), call[2])) }
+    seen = plays().size
   }
 
   heard
@@ -156,8 +160,8 @@ test "plays vary, avoid the speaker behind the flock, and leave each sound its r
   with_gulls(_ => {
     heard = listen(5m)
     expect heard.size > 15
-    expect Set.of(Exec.calls.map(call => call[1])) == Set.of(["north", "south"])
-    expect Exec.calls.all(call => call[3] == "3")
+    expect Set.of(plays().map(call => call[1])) == Set.of(["north", "south"])
+    expect plays().all(call => call[3] == "3")
     for sound in ["hawk", "bang"] {
       times = heard.filter(play => play.1 == sound).map(play => play.0)
       gaps = List.filled_by(times.size - 1, i => times[i + 1] - times[i])
@@ -272,11 +276,11 @@ test "an unknown time zone isn't taken for UTC" {
 test "a flock that moves in front of the speaker stops the play" {
   with_gulls(_ => {
     wait_for_play()
-    y = if Exec.calls[0][1] == "north" { 40 } else { -40 }
+    y = if plays()[0][1] == "north" { 40 } else { -40 }
     _ = tell("sighting rooks 500 {y}")
     expect Exec.signals.has(:term)
     _ = listen(2m)
-    expect Exec.calls.size > 4 and Exec.calls[1..].all(call => call[1] != Exec.calls[0][1])
+    expect plays().size > 4 and plays()[1..].all(call => call[1] != plays()[0][1])
   })
 }
 
@@ -492,7 +496,7 @@ test "a sound that was playing at a restart gets its whole rest, even if the dat
     wait_for_play()
     move_clock(1h)
     _ = restart(process, each(Outage.all))
-    interrupted = copy Exec.calls[1][2]
+    interrupted = copy plays()[1][2]
     expect listen(19s).all(play => play.1 != interrupted)
     expect listen(15s).any(play => play.1 == interrupted)
   })
@@ -530,7 +534,8 @@ test "a daemon that's asked to stop lets the player switch its speaker off" {
   with_gulls(process => {
     wait_for_play()
     process.signal(each(:term, :int, :hup))
-    expect process.wait_for_exit(1s) == 0 and Exec.signals.first() == :term
+    expect process.wait_for_exit(1s) == 0
+      and Exec.signals.first_where(kind => kind is not :cont) == :term
   })
 }
 
@@ -560,7 +565,7 @@ fn with_nothing_but_gaps(is_cued: Bool, scene: fn(HostProcess)) {
 
 // Nothing has played since the first play. The next is a whole gap away, and so is each after it.
 fn expect_no_burst() {
-  expect Exec.calls.size == 1 and is_silent_for(1.9s)
+  expect plays().size == 1 and is_silent_for(1.9s)
   heard = listen(30s)
   expect heard.size >= 7
   expect every i in 1..heard.size { heard[i].0 - heard[i - 1].0 >= 2s }
@@ -631,7 +636,7 @@ test "a hold that arrives while a play is being saved keeps it from starting" {
     set_disk_fault(:slow(1s))
     expect becomes_true(5s, () => process.stderr().contains("play 1:"))
     _ = tell("movement BA1")
-    expect Exec.calls.is_empty() and tell("status").contains("never started")
+    expect plays().is_empty() and tell("status").contains("never started")
   })
 }
 
@@ -672,7 +677,7 @@ test "whatever delays the daemon, nothing starts after a request that forbids it
       for _ in 0..crowd_size { crowd.push(net.connect_at("scare.sock")) }
       _officer = post(request)
       wait(10s)
-      expect Exec.calls.is_empty()
+      expect plays().is_empty()
     },
     field: brisk.replace(`"y": -80`, `"y": 90`),
   )
@@ -685,7 +690,7 @@ test "a flock that's reported many times a second is still scared" {
       _ = tasks.sleep(70ms)
     }
 
-    expect not Exec.calls.is_empty()
+    expect not plays().is_empty()
   })
 }
 
@@ -704,7 +709,7 @@ test "no stream of harmless requests keeps a play from starting, or a hold from 
     set_disk_fault(disk)
     while not process.stderr().contains("play 1:") { _ = tasks.sleep(20ms) }
     keep_posting(request, interval, time: 1s)
-    expect Exec.calls.size == 1 and Exec.signals.is_empty()
+    expect plays().size == 1 and Exec.signals.is_empty()
 
     _officer = post(:movement("BA1"))
     keep_posting(request, interval, time: 300ms)
@@ -828,7 +833,7 @@ fn Officer.allows(self, speaker: Str) -> Bool {
 // `earlier` is the officer before the latest step. A play may start while a request is on its way,
 // and then has to have been stopped by the time that it's answered.
 fn Officer.check_new_plays(edit self, earlier: Officer) {
-  for call in Exec.calls[@plays_heard..] {
+  for call in plays()[@plays_heard..] {
     (speaker, sound) = (call[1], call[2])
     if not @allows(speaker) {
       expect earlier.allows(speaker) and not tell("status").contains("on {speaker}  playing")
@@ -838,7 +843,7 @@ fn Officer.check_new_plays(edit self, earlier: Officer) {
     @last_start[sound] = Clock.monotonic()
   }
 
-  @plays_heard = Exec.calls.size
+  @plays_heard = plays().size
 }
 
 test "whatever the officer says, and despite restarts, plays come and keep the rules" (

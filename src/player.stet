@@ -1,21 +1,20 @@
-// Runs the operator's speaker command, one play at a time.
+// Runs the operator's speaker command, one play at a time, each under a watchdog of its own.
 import cli
 import error
 import exec { any_argument }
 import net
 import system
+import tasks
 import ./history { Ending }
 import ./state { Playing }
+import ./watchdog { pipe_bytes }
 
-// How long the command has to switch its speaker off, between SIGTERM and SIGKILL.
-const grace = 300ms
-
-// This is all that a pipe holds.
-const max_output_bytes = 1 << 16
+// How long a watchdog may take to stop its command.
+const stop_time = watchdog.grace + 1s
 
 pub type Player { program: cli.Setting, running: Running? = none }
 
-type Running { child: exec.Child, output: net.Conn }
+type Running { child: exec.Child, input: net.ConnId, output: net.Conn }
 
 // Fails now if the program is missing, and not when there are birds to scare.
 pub fn Player.new(program: cli.Setting) -> Player {
@@ -39,30 +38,40 @@ pub fn Player.start(edit self, play: Playing) -> Bool {
     return false
   }
 
-  // In a tree, whatever the command starts is stopped along with it, and when the daemon dies. It
-  // holds both ends of the pipe, or a print would then kill it before it had switched off.
+  seconds = play.length.round_up(1s).seconds()
+
+  // In its own group, the watchdog is spared by a signal that pauses the daemon's. It outlives the
+  // daemon for as long as it takes to stop the command.
   options = exec.Start {
+    argv0: watchdog.name,
+    settings: [
+      exec.EnvVar { name: "SCARE_WATCHDOG_PLAYER", value: @program.setting() },
+      exec.any_env("SCARE_WATCHDOG_ARGUMENTS", "{play.speaker}\n{play.sound}\n{seconds}"),
+    ],
+    input: :pipe,
     output: :conn(writer.id()),
     error: :same_as_output,
     extra_fds: [output.id()],
     input_permit: exec.any_input(),
-    group: :tree(0s),
-    parent_death_signal: :term,
-    ends_group: :after(grace),
+    group: :new_group,
+    parent_death_signal: :hup,
   }
 
-  program = @program.setting()
-  seconds = play.length.round_up(1s).seconds()
-  match exec.start(
-    "{program} {any_argument(play.speaker)} {any_argument(play.sound)} {seconds}",
-    options,
-  ) {
-    :started(child) => @running = Running { child, output }
-    :not_runnable => Log.line("play {play.number}: the player isn't a program")
+  match exec.start("/proc/self/exe", options) {
+    :started(child) => {
+      input = Exec.stream(child, :input) else panic("its input is a pipe")
+      @running = Running { child, input, output }
+    }
+    :not_runnable => Log.line("play {play.number}: the watchdog isn't a program")
     :failed(cause) => Log.line("play {play.number}: the player didn't start: {cause}")
   }
 
   @is_running()
+}
+
+// Tells the watchdog that the daemon isn't stuck.
+pub fn Player.keep_alive(self) {
+  if @running is some(running) { _ = Net.write_some(running.input, ".") }
 }
 
 // Logs what the command has printed so far, without waiting for more.
@@ -77,8 +86,8 @@ pub fn Player.collect(edit self) -> Ending? {
   ending: Ending = match exec.wait_for_end(running.child) {
     :timed_out => return none
     :gone => :stopped  // `stop` ended the command, but not its strays.
-    :exited(0) => :finished
-    else => :failed
+    :killed(_) => :stopped
+    :exited(code) => watchdog.ending_of(code)
   }
 
   @running = none
@@ -90,7 +99,10 @@ pub fn Player.stop(edit self) -> Bool {
   claim result == not @is_running()
 
   running = @running else return true
-  if exec.stop(running.child, :term, grace) is :timed_out or running.has_strays() { return false }
+  Net.close(running.input)
+  _ = Exec.signal(running.child, :cont, false)  // It may have been paused along with the daemon.
+  outcome = tasks.uncanceled(stop_time, () => exec.wait_for_end(running.child))
+  if outcome is :timed_out or running.has_strays() { return false }
   @running = none
   true
 }
@@ -102,8 +114,8 @@ fn Running.has_strays(self) -> Bool { @log_output() and @log_output() }
 // Returns false once all of it has been read, and no process has the pipe open.
 fn Running.log_output(self) -> Bool {
   var printed = List<u8>()
-  printed.reserve(max_output_bytes)
-  is_open = Net.read_some(@output, edit printed, max_output_bytes) is :ok(_)
+  printed.reserve(pipe_bytes)
+  is_open = Net.read_some(@output, edit printed, pipe_bytes) is :ok(_)
   for line in printed.utf8_lossy().lines() { Log.line("player: {system.unquoted_line(line)}") }
   is_open
 }
