@@ -5,10 +5,11 @@ import os
 import shutil
 import subprocess
 import sys
+import time
 from pathlib import Path
 
 from harness import (
-    AIRFIELD, RELAY, ask, connect, is_switched_off, serving, start_play, try_each,
+    AIRFIELD, RELAY, ask, connect, count_starts, is_switched_off, serving, start_play, try_each,
     wait_for, write_script,
 )
 
@@ -19,10 +20,10 @@ CHATTY = RELAY.replace("wait\n", "(sleep 1; yes $(seq 100)) &\nwait\n")
 
 
 @contextlib.contextmanager
-def hanging(daemon, call):
-    """Delays the daemon's next such call by 4 s. Only a write to the log counts as a write."""
+def hanging(daemon, call, nth=1):
+    """Delays the daemon's nth such call by 4 s. Only a write to the log counts as a write."""
     options = ["-P", "log"] if call == "write" else []
-    options += ["-e", f"inject=/^{call}:delay_enter=4s:when=1"]
+    options += ["-e", f"inject=/^{call}:delay_enter=4s:when={nth}"]
     words = ["strace", "-f", "-o", "/dev/null", "-p", str(daemon.pid), *options]
     with subprocess.Popen(words, stderr=subprocess.PIPE) as tracer:
         try:
@@ -51,6 +52,19 @@ def check(call, is_chatty):
         assert is_chatty or "player: off" in Path("log").read_text()
 
 
+def hold_comes_as_log_hangs():
+    with serving(RESTFUL, write_script("relay", RELAY), open("log", "w")) as daemon:
+        # The third line is written between the play's choice and its start.
+        with hanging(daemon, "write", nth=3):
+            ask({"sighting": ["gulls", {"x": 500, "y": 200}]})
+            wait_for(lambda: "play 1" in Path("log").read_text())
+            post(b'{"sighting": ["gulls", {"x": 500, "y": 210}]}')
+            time.sleep(2)
+            had_started = count_starts() > 0  # On a busy machine, that sighting may come too late.
+            assert b"ok" in post(b'{"movement": "A"}').recv(1000)
+        assert had_started or "never started" in ask("status"), "a play started after the hold"
+
+
 if __name__ == "__main__":
     if not shutil.which("strace"):
         Path(os.environ["SKIP_FILE"]).write_text("this machine has no strace")
@@ -58,3 +72,4 @@ if __name__ == "__main__":
 
     calls = ["rename", "write", "fsync", "accept", "openat"]
     try_each(check, [(call, False) for call in calls] + [("rename", True)])
+    hold_comes_as_log_hangs()
