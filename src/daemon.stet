@@ -241,6 +241,13 @@ fn Daemon.round(edit self) {
     last Switchboard.wait returned true and Daemon.save never called
   }
 
+  // Whatever else has held the daemon up, that reading is at most 0.5 s old.
+  claim before Player.start {
+    last Daemon.read_socket returned some(heard)
+      and last Daemon.now returned now
+      and now.steady <= heard + 500ms
+  }
+
   // Nor does it start unless the socket's path has just been found to lead here.
   claim before Player.start { last Switchboard.is_reachable returned true }
 
@@ -268,8 +275,7 @@ fn Daemon.round(edit self) {
       and now.steady < old @deadline
   }
 
-  idle_time = min(idle_tick, min(@turns.due, @next_save()) - @now().steady)
-  has_heard_all = @board.wait(if @known.playing is none { idle_time } else { tick })
+  all_heard = @read_socket()
   if tasks.is_canceled() { return }
   @has_socket = @board.is_reachable()
   if not @has_socket { return }
@@ -279,11 +285,21 @@ fn Daemon.round(edit self) {
   // starts before anything is saved, since another hold could arrive during a save.
   owed = @hear_requests()
   _ = @supervise()
-  if has_heard_all { @start_player() }
+  if all_heard is not none { @start_player() }
   @acknowledge(owed)
   @player.log_output()
   @take_turn()
   @save_if_needed()
+}
+
+// Waits until there's something to do. Returns the time, unless a request may still be unread.
+fn Daemon.read_socket(edit self) -> Instant? {
+  idle_time = min(idle_tick, min(@turns.due, @next_save()) - @now().steady)
+  if @board.wait(if @known.playing is none { idle_time } else { tick }) {
+    @now().steady
+  } else {
+    none
+  }
 }
 
 // Unlike Clock.monotonic, this counts the time that the machine spends asleep.
