@@ -30,6 +30,10 @@ const overrun = 1s
 // A save that takes longer than this silences the player, since no hold can be heard meanwhile.
 const slow_save = 500ms
 
+// If the socket was read longer ago than this, a hold may be waiting there, so it's read again
+// before a player starts.
+const stale_reading = 500ms
+
 const save_retry = 5s
 
 // A reboot loses the time since the latest save, so the clock is saved this often between plays.
@@ -285,7 +289,7 @@ fn Daemon.round(edit self) {
   // starts before anything is saved, since another hold could arrive during a save.
   owed = @hear_requests()
   _ = @supervise()
-  if all_heard is not none { @start_player() }
+  if all_heard is some(heard) { @start_player(heard) }
   @acknowledge(owed)
   @player.log_output()
   @take_turn()
@@ -549,7 +553,7 @@ fn Daemon.take_turn(edit self) {
 }
 
 // Starts the play that an earlier round chose, if it could be saved.
-fn Daemon.start_player(edit self) {
+fn Daemon.start_player(edit self, socket_read: Instant) {
   claim if @cued() is not none { Player.start never called }
 
   claim before Player.start(_, play) {
@@ -575,6 +579,7 @@ fn Daemon.start_player(edit self) {
 
   play = @known.playing else return
   now = @now()
+  if now.steady > socket_read + stale_reading { return }
   is_cued = not @is_disk_failing and now.steady < @deadline and not @player.is_running()
   if not is_cued or @known.objection(play, @setup.field, now) is not none { return }
   @deadline = now.steady + play.length + overrun
