@@ -128,9 +128,10 @@ def become_job():
 
 
 @contextlib.contextmanager
-def running(airfield=AIRFIELD, player="./player", log=None, **variables):
-    """Runs a daemon that has no saved state."""
-    shutil.rmtree("data", ignore_errors=True)
+def running(airfield=AIRFIELD, player="./player", log=None, is_restart=False, **variables):
+    """Runs a daemon, which has no saved state unless this is a restart."""
+    if not is_restart:
+        shutil.rmtree("data", ignore_errors=True)
     Path("airfield.json").write_text(json.dumps(airfield))
     write_script("player", PLAYER)
     daemon = subprocess.Popen(

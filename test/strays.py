@@ -5,7 +5,7 @@ import signal
 import time
 from pathlib import Path
 
-from harness import ask, command, is_sounding, serving, start_play, wait_for
+from harness import ask, command, is_sounding, running, serving, start_play, wait_for
 
 # Its parent is the process that keeps track of all that it starts. It sounds until `on` is removed.
 Path("stray").write_text("""#!/bin/sh
@@ -36,3 +36,12 @@ for request in ["movement A", "quiet 1h", "sighting rooks 500 40"]:
             os.remove("on")
             wait_for(lambda: "playing" not in ask("status"))
             assert command(*request.split()).returncode == 0 and not is_sounding()
+
+Path("trackers").write_text("")
+Path("on").touch()
+with running(player="./stray") as daemon:
+    start_play()
+    os.kill(trackers()[0], signal.SIGKILL)
+daemon.wait()
+with serving(player="./stray", is_restart=True):
+    assert command("movement", "A").returncode == 1 or not is_sounding(), "a false ok after a restart"
