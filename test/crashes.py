@@ -1,8 +1,83 @@
 #!/usr/bin/env python3
-"""Tests that the player can switch its speaker off when the built daemon dies."""
-from harness import RELAY, is_switched_off, running, start_play, wait_for, write_script
+"""Tests a play and a hold, with each choice of the built program's three processes killed."""
+import contextlib
+import itertools
+import os
+import signal
+import time
+from pathlib import Path
 
-with running(player=write_script("relay", RELAY)) as daemon:
-    start_play()
-    daemon.kill()
-    wait_for(is_switched_off, 1, "the speaker was left on")
+from harness import (
+    RELAY, ask, command, count_starts, helper_and_parent, is_sounding, is_switched_off, kill_together,
+    running, start_play, try_each, wait_for, write_script,
+)
+
+SOUND = "flock sounding timeout 30 sh -c 'until test -e end; do sleep 0.05; done'"
+
+# Ways for a player to start the process that makes its sound.
+PYTHON = "python3 -c 'import sys; from subprocess import *; Popen(sys.argv[1:], {})'"
+CHILDREN = {
+    "plain": f"{SOUND} &",
+    "redirected": f"(trap '' TERM; exec setsid {SOUND}) > /dev/null 2>&1 &",
+    "only input": PYTHON.format("stdout=DEVNULL, stderr=DEVNULL") + f" {SOUND}",
+    "nothing": PYTHON.format("stdin=DEVNULL, stdout=DEVNULL, stderr=DEVNULL") + f" setsid {SOUND}",
+}
+
+
+def crash(daemon, victims):
+    helper, watchdog = helper_and_parent()
+    pids = {"daemon": daemon.pid, "watchdog": watchdog, "helper": helper}
+    kill_together([pids[victim] for victim in victims])
+    if "daemon" in victims:
+        daemon.wait()
+
+
+def speaker_is_switched_off(*victims):
+    with running(player=write_script("relay", RELAY), log=open("log", "w")) as daemon:
+        start_play()
+        crash(daemon, victims)
+        wait_for(is_switched_off, 1, "the speaker was left on")
+
+
+def hold_tells_the_truth(victims, child):
+    player = write_script("forks", f"#!/bin/sh\necho $PPID >> starts\n{CHILDREN[child]}\nexec sleep 30\n")
+    with open("log", "a") as log, contextlib.ExitStack() as stack:
+        stack.callback(Path("end").touch)
+        daemon = stack.enter_context(running(player=player, log=log))
+        start_play()
+        crash(daemon, victims)
+        if "daemon" in victims:
+            stack.enter_context(running(player=player, log=log, is_restart=True))
+
+        if is_out_of_reach(victims):
+            time.sleep(2.5)  # A turn comes within 2 s.
+            assert count_starts() == 1, "another play began on top of it"
+        hold = command("movement", "A")
+        assert hold.returncode == 1 or not is_sounding(), "a false ok"
+        assert "aircraft A" in ask("status")
+        if is_out_of_reach(victims):
+            assert hold.returncode == 1 and "may still be heard" in hold.stderr
+            time.sleep(1)
+            lines = [line for line in Path("log").read_text().splitlines() if "skipped a turn" not in line]
+            assert sum("won't stop" in line for line in lines) == 1 and len(lines) < 10, "a noisy log"
+            Path("end").touch()
+
+        wait_for(lambda: not is_sounding(), 2, "the sound went on")
+        wait_for(lambda: "playing" not in ask("status"))
+        assert command("movement", "A").returncode == 0
+        before = count_starts()
+        ask({"clear": "A"})
+        wait_for(lambda: count_starts() > before)
+
+
+def is_out_of_reach(victims):
+    return "watchdog" in victims and "helper" in victims
+
+
+if __name__ == "__main__":
+    try_each(speaker_is_switched_off, [("daemon",), ("watchdog",), ("daemon", "watchdog")])
+
+    # README.md gives the limit: a child that keeps nothing open can't be seen once it's out of reach.
+    crashes = [victims for n in [1, 2, 3] for victims in itertools.combinations(["daemon", "watchdog", "helper"], n)]
+    cases = itertools.product(crashes, CHILDREN)
+    try_each(hold_tells_the_truth, [case for case in cases if case[1] != "nothing" or not is_out_of_reach(case[0])])

@@ -32,7 +32,7 @@ exec flock sounding sleep "$3"
 # that only the kill can end.
 RELAY = """#!/bin/sh
 trap 'echo off; sleep 0.1; rm on; exit' TERM
-echo >> starts
+echo $PPID >> starts
 : > on
 (trap '' TERM; exec setsid flock sounding sleep "$3") &
 wait
@@ -105,6 +105,20 @@ def is_switched_off():
 
 def count_starts():
     return Path("starts").read_text().count("\n") if Path("starts").exists() else 0
+
+
+def helper_and_parent():
+    """The first player's parent, which is stet-exec, and that one's, which is the watchdog."""
+    helper = int(Path("starts").read_text().split()[0])
+    return helper, int(Path(f"/proc/{helper}/stat").read_text().split()[3])
+
+
+def kill_together(pids):
+    """Pauses them first, so that none can act on another's death. Parents come before children."""
+    for pid in pids:
+        os.kill(pid, signal.SIGSTOP)
+    for pid in reversed(pids):
+        os.kill(pid, signal.SIGKILL)
 
 
 def log_ends(kind):
