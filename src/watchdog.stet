@@ -63,6 +63,11 @@ fn play(command: Command) -> Ending {
 
   if unread is some(pipe) { start.extra_fds.push(pipe.id()) }
 
+  if Exec.adopt_orphans() is :failed(cause) {
+    Log.line("the player's processes can't be tracked: {cause}")
+    return :failed
+  }
+
   if listen_to_daemon(1ms) is :hung_up { return :withdrawn }
   child = match exec.start(command, start) {
     :started(started) => started
@@ -76,15 +81,11 @@ fn play(command: Command) -> Ending {
     }
   }
 
-  match tasks.cancel_when(
-    () => exec.wait_for_end(child),
-    () => { _ = listen_to_daemon(patience) },
-  ) {
+  (outcome, _) = tasks.race(() => exec.wait_for_end(child), () => listen_to_daemon(patience))
+  tasks.uncanceled(forever, () => keeping_room(unread, () => stop(child)))
+  match outcome {
     :exited(0) => :finished
-    :timed_out => {
-      keeping_room(unread, () => stop(child))
-      :stopped
-    }
+    :timed_out => :stopped
     else => :failed
   }
 }
@@ -102,23 +103,27 @@ fn listen_to_daemon(time: Duration) -> Silence {
   }
 }
 
-// This outlasts SIGKILL if the command does, as when it's stuck in a driver.
+// Returns once every process of the play has ended, even if one is stuck in a driver.
 fn stop(child: exec.Child) {
-  while exec.stop(child, :term, grace) is :timed_out {}
+  while not Exec.has_ended(child) { _ = exec.stop(child, :term, grace) }
+
+  // A tree also ends if its tracker is killed, or gives up on a process that it may not kill.
+  while Exec.adopted() is :ok(orphans) and not orphans.is_empty() {
+    exec.stop_adopted(:term, grace) catch _ { continue }
+  }
+
+  while Exec.reap() is :exited(_, _) | :killed(_, _) {}
 }
 
-// Keeps the output's pipe empty during `work`, since the daemon isn't reading it, and a command
-// that's waiting to print can't switch off. As much as surely fits is then put back for the log.
+// Keeps the output's pipe empty during `work`, since the daemon may not be reading it, and a
+// command that's waiting to print can't switch off. As much as fits is then put back for the log.
 fn keeping_room(unread: net.Conn?, work: fn()) {
   pipe = unread?.id() else return work()
-  tasks.uncanceled(forever, () => {
-    (_, printed) = tasks.race(work, () => {
-      var kept = List<u8>()
-      while Net.read(pipe, edit kept, pipe_bytes) is :ok(_) { kept.truncate(pipe_bytes / 2) }
-
-      kept
-    })
-
-    if Exec.standard_stream(:output) is :ok(output) { _ = Net.write_some(output, printed) }
+  (_, printed) = tasks.race(work, () => {
+    var kept = List<u8>()
+    while Net.read(pipe, edit kept, pipe_bytes) is :ok(_) { kept.truncate(pipe_bytes) }
+    kept
   })
+
+  if Exec.standard_stream(:output) is :ok(output) { _ = Net.write_some(output, printed) }
 }

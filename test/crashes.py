@@ -8,7 +8,7 @@ import time
 from pathlib import Path
 
 from harness import (
-    RELAY, ask, command, count_starts, helper_and_parent, is_sounding, is_switched_off, kill_together,
+    RELAY, ask, command, count_starts, is_sounding, is_switched_off, kill_together, parent_of,
     running, start_play, try_each, wait_for, write_script,
 )
 
@@ -25,8 +25,8 @@ CHILDREN = {
 
 
 def crash(daemon, victims):
-    helper, watchdog = helper_and_parent()
-    pids = {"daemon": daemon.pid, "watchdog": watchdog, "helper": helper}
+    helper = int(Path("starts").read_text())
+    pids = {"daemon": daemon.pid, "watchdog": parent_of(helper), "helper": helper}
     kill_together([pids[victim] for victim in victims])
     if "daemon" in victims:
         daemon.wait()

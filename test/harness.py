@@ -107,10 +107,8 @@ def count_starts():
     return Path("starts").read_text().count("\n") if Path("starts").exists() else 0
 
 
-def helper_and_parent():
-    """The first player's parent, which is stet-exec, and that one's, which is the watchdog."""
-    helper = int(Path("starts").read_text().split()[0])
-    return helper, int(Path(f"/proc/{helper}/stat").read_text().split()[3])
+def parent_of(pid):
+    return int(Path(f"/proc/{pid}/stat").read_text().split()[3])
 
 
 def kill_together(pids):

@@ -5,7 +5,7 @@ import signal
 import time
 from pathlib import Path
 
-from harness import ask, command, is_sounding, running, serving, start_play, wait_for
+from harness import ask, command, is_sounding, kill_together, parent_of, running, serving, start_play, wait_for
 
 # Its parent is the process that keeps track of all that it starts. It sounds until `on` is removed.
 Path("stray").write_text("""#!/bin/sh
@@ -26,7 +26,7 @@ for request in ["movement A", "quiet 1h", "sighting rooks 500 40"]:
         Path("on").touch()
         with serving(player="./stray", log=open("log", "w")):
             start_play()
-            os.kill(trackers()[0], signal.SIGKILL)
+            kill_together([parent_of(trackers()[0]), trackers()[0]])
             time.sleep(delay)
             assert len(trackers()) == 1, "another play began on top of it"
             outcome = command(*request.split())
