@@ -4,5 +4,5 @@ limits src/main.stet
   may read $--airfield, $--socket, ./scare.sock, /etc/localtime, /usr/share/zoneinfo
   may connect to $--socket, ./scare.sock
   may listen on $--socket, ./scare.sock
-  may edit $--state, data
+  may edit $--state, data, $SCARE_WATCHDOG_LOCK
   may run $--player *, /proc/self/exe *, $SCARE_WATCHDOG_PLAYER *

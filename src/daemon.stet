@@ -1,6 +1,7 @@
 // The event loop, which owns the state and the player.
 import cli
 import cores
+import error
 import random { Rng }
 import system
 import tasks
@@ -39,7 +40,14 @@ const save_retry = 5s
 // A reboot loses the time since the latest save, so the clock is saved this often between plays.
 const clock_save = 1m
 
-pub data Setup { socket: Path, file: Path, field: Airfield, local: Zone, player: cli.Setting }
+pub data Setup {
+  socket: Path,
+  file: Path,
+  lock_file: Path,
+  field: Airfield,
+  local: Zone,
+  player: cli.Setting,
+}
 
 type Daemon {
   setup: Setup,
@@ -190,13 +198,13 @@ fn Daemon.resume(setup: Setup) -> Daemon {
       }
   }
 
-  // It keeps each sound's recorded end, and the sound that was playing ends now.
+  // It keeps each sound's recorded end, and the sound that was playing ends now if it's silent.
   claim if succeeds {
     last storage.load returned found
       and if found is some(saved) {
         every sound: Name {
           result.known.last_heard.get(sound)
-            == if saved.known.playing?.sound == sound {
+            == if saved.known.playing?.sound == sound and not result.player.is_running() {
               result.clock.steady
             } else {
               saved.known.last_heard.get(sound)
@@ -206,7 +214,12 @@ fn Daemon.resume(setup: Setup) -> Daemon {
   }
 
   // A play that was cut off, or was about to start, isn't taken up again.
-  claim if succeeds { result.known.playing is none }
+  claim if succeeds { result.cued() is none }
+
+  // One that can still be heard stays on record, so that its rest runs from its real end.
+  claim if succeeds and result.player.is_running() {
+    last storage.load returned some(saved) and result.known.playing == saved.known.playing
+  }
 
   saved = storage.load(setup.file)
     else Saved { clock: Reading { steady: 0s, uptime: uptime() }, known: State.new() }
@@ -215,6 +228,11 @@ fn Daemon.resume(setup: Setup) -> Daemon {
   var rng = random.new(Random.below(Int.max_value()))
   turns = Turns.new(clock.steady, setup.field.gap, edit rng)
   board = Switchboard.listen(setup.socket)
+  speakers = Player.new(setup.player, setup.lock_file)
+  if speakers.is_running() and saved.known.playing is none {
+    fail error.other("{setup.lock_file.display()} is locked by a player that isn't on record")
+  }
+
   var daemon = Daemon {
     setup,
     known: saved.known,
@@ -222,11 +240,12 @@ fn Daemon.resume(setup: Setup) -> Daemon {
     turns,
     rng,
     board,
-    player: Player.new(setup.player),
+    player: speakers,
+    deadline: clock.steady + (saved.known.playing?.length else 0s) + overrun,
   }
 
   // A play that a crash interrupted may have been heard until just now.
-  daemon.end_play(:stopped)
+  if not daemon.player.is_running() { daemon.end_play(:stopped) }
   daemon
 }
 
@@ -476,11 +495,9 @@ fn Daemon.supervise(edit self) -> Bool {
   }
 
   if @known.objection(play, @setup.field, now) is some(objection) {
+    is_retry = @player.is_stray
     @stop_play(:stopped)
-    match objection {
-      :held => Log.line("play {play.number}: a hold has begun")
-      :unsafe_for(flock) => Log.line("play {play.number}: it isn't safe with {flock} there")
-    }
+    if not is_retry { log_objection(play, objection) }
   } else if now.steady >= @deadline {
     @stop_play(:finished)
   } else {
@@ -490,10 +507,17 @@ fn Daemon.supervise(edit self) -> Bool {
   not @player.is_running()
 }
 
+fn log_objection(play: state.Playing, objection: state.Stop) {
+  match objection {
+    :held => Log.line("play {play.number}: a hold has begun")
+    :unsafe_for(flock) => Log.line("play {play.number}: it isn't safe with {flock} there")
+  }
+}
+
 // A play whose player won't stop stays on, so no other begins, and the next round tries again.
 fn Daemon.stop_play(edit self, ending: Ending) {
   if not @player.is_running() { return @end_play(:withdrawn) }
-  if @player.stop() { @end_play(ending) } else { Log.line("the player won't stop") }
+  if @player.stop() { @end_play(ending) }
 }
 
 fn Daemon.end_play(edit self, ending: Ending) {

@@ -70,7 +70,15 @@ fn serve(socket: Path, options: Serve) -> u8 {
     return io.report(1, "scare: another daemon is using {folder.display()}")
   }
 
-  setup = daemon.Setup { socket, file: "{folder}/state.json", field, local, player: options.player }
+  setup = daemon.Setup {
+    socket,
+    file: "{folder}/state.json",
+    lock_file: "{folder}/playing",
+    field,
+    local,
+    player: options.player,
+  }
+
   match run_daemon(setup) {
     :canceled => 0
     :lost_socket => {

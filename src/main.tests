@@ -502,6 +502,43 @@ test "a sound that was playing at a restart gets its whole rest, even if the dat
   })
 }
 
+// Stands for a process of the play that has outlived both the daemon and the watchdog.
+fn hold_players_lock(scene: fn()) {
+  _lock = io.lock("data/playing")
+  scene()
+}
+
+test "a sound that outlives a crash counts as playing, and rests from its real end" {
+  with_gulls(process => {
+    wait_for_play()
+    process.signal(:kill)
+    hold_players_lock(() => {
+      restarted = start_daemon()
+      expect is_silent_for(30s)
+      expect run_command("movement BA1")
+        == refusal("noted, but the player won't stop, and may still be heard")
+      expect is_silent_for(5s) and tell("status").contains("aircraft BA1")
+      expect restarted.stderr().count("won't stop") == 1
+    })
+
+    _ = tell("clear BA1")
+    interrupted = copy plays()[0][2]
+    expect listen(19s).all(play => play.1 != interrupted)
+    expect listen(15s).any(play => play.1 == interrupted)
+  })
+}
+
+test "the daemon won't start beside a player that it has no record of" {
+  with_daemon(process => {
+    process.signal(:term)
+    expect process.wait_for_exit(1s) == 0
+    hold_players_lock(() => {
+      outcome = run_command(serve_command)
+      expect outcome.exit_code == 1 and outcome.stderr.contains("isn't on record")
+    })
+  })
+}
+
 test "a quiet period that's long over doesn't come back after a reboot" {
   with_daemon(process => {
     _ = tell("quiet 1h")

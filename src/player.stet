@@ -2,6 +2,7 @@
 import cli
 import error
 import exec { any_argument }
+import io
 import net
 import system
 import tasks
@@ -12,20 +13,32 @@ import ./watchdog { pipe_bytes }
 // How long a watchdog may take to stop its command.
 const stop_time = watchdog.grace + 1s
 
-pub type Player { program: cli.Setting, running: Running? = none }
+pub type Player {
+  program: cli.Setting,
+  // Each process of a play holds a lock on this file, by which even the next daemon can see it.
+  lock_file: Path,
+  lock: io.File,
+  running: Running? = none,
+  // Whether some process of the play has outlived its watchdog, or the attempt to stop it.
+  pub readonly is_stray: Bool = false,
+}
 
 type Running { child: exec.Child, input: net.ConnId, output: net.Conn }
 
 // Fails now if the program is missing, and not when there are birds to scare.
-pub fn Player.new(program: cli.Setting) -> Player {
+pub fn Player.new(program: cli.Setting, lock_file: Path) -> Player {
   exec.check_exists("{program.setting()}") catch e {
     fail error.other("can't run {program.text()}: {e}")
   }
 
-  Player { program }
+  var player = Player { program, lock_file, lock: io.open_to_write(lock_file, durable: false) }
+
+  // Just after a crash, the last play's watchdog may still be stopping it.
+  if not player.falls_silent() { player.note_stray() }
+  player
 }
 
-pub fn Player.is_running(self) -> Bool { @running is not none }
+pub fn Player.is_running(self) -> Bool { @running is not none or @is_stray }
 
 // Returns false if the command couldn't be started.
 pub fn Player.start(edit self, play: Playing) -> Bool {
@@ -38,16 +51,11 @@ pub fn Player.start(edit self, play: Playing) -> Bool {
     return false
   }
 
-  seconds = play.length.round_up(1s).seconds()
-
   // In its own group, the watchdog is spared by a signal that pauses the daemon's. It outlives the
   // daemon for as long as it takes to stop the command.
   options = exec.Start {
     argv0: watchdog.name,
-    settings: [
-      exec.EnvVar { name: "SCARE_WATCHDOG_PLAYER", value: @program.setting() },
-      exec.any_env("SCARE_WATCHDOG_ARGUMENTS", "{play.speaker}\n{play.sound}\n{seconds}"),
-    ],
+    settings: watchdog.variables(@program, play, @lock_file),
     input: :pipe,
     output: :conn(writer.id()),
     error: :same_as_output,
@@ -79,37 +87,75 @@ pub fn Player.log_output(self) {
   if @running is some(running) { _ = running.log_output() }
 }
 
-// How the command ended, if it has just done so.
+// How the play ended, if it has just done so.
 pub fn Player.collect(edit self) -> Ending? {
-  running = try @running
-  if not Exec.has_ended(running.child) or running.has_strays() { return none }
-  ending: Ending = match exec.wait_for_end(running.child) {
-    :timed_out => return none
-    :gone => :stopped  // `stop` ended the command, but not its strays.
-    :killed(_) => :stopped
-    :exited(code) => watchdog.ending_of(code)
+  claim if result is none { @is_running() == (old self).is_running() } else { was_lock_free() }
+
+  if not @is_running() or @is_watched() { return none }
+  if not @is_silent() {
+    @note_stray()
+    return none
   }
 
-  @running = none
-  ending
+  // Any other outcome means that the watchdog was killed, or `stop` has already waited for it.
+  outcome = @running.map(running => exec.wait_for_end(running.child))
+  @forget()
+  if outcome is some(:exited(code)) { watchdog.ending_of(code) } else { :stopped }
 }
 
-// Returns false if the command is still running even after SIGKILL, as when it's stuck in a driver.
+// Returns false if some process of the play is still running, as when it's stuck in a driver.
 pub fn Player.stop(edit self) -> Bool {
   claim result == not @is_running()
+  claim if result and (old self).is_running() { was_lock_free() }
 
-  running = @running else return true
-  Net.close(running.input)
-  _ = Exec.signal(running.child, :cont, false)  // It may have been paused along with the daemon.
-  outcome = tasks.uncanceled(stop_time, () => exec.wait_for_end(running.child))
-  if outcome is :timed_out or running.has_strays() { return false }
-  @running = none
-  true
+  if not @is_running() { return true }
+  if @running is some(running) {
+    Net.close(running.input)
+    _ = Exec.signal(running.child, :cont, false)  // It may have been paused along with the daemon.
+  }
+
+  is_silent = if @is_stray { @is_silent() } else { @falls_silent() }
+  if is_silent { @forget() } else { @note_stray() }
+  is_silent
 }
 
-// A tree also ends if its tracker is killed, or gives up on a process that it may not kill. Such a
-// stray may still be sounding, and shows itself by keeping the pipe open once that's been emptied.
-fn Running.has_strays(self) -> Bool { @log_output() and @log_output() }
+spec fn was_lock_free() -> Bool { io.File.lock returned _ }
+
+fn Player.forget(edit self) {
+  @running = none
+  @is_stray = false
+}
+
+fn Player.note_stray(edit self) {
+  if not @is_stray { Log.line("the player won't stop") }
+  @is_stray = true
+}
+
+fn Player.is_watched(self) -> Bool {
+  @running is some(running) and not Exec.has_ended(running.child)
+}
+
+// Waits for as long as a watchdog may take.
+fn Player.falls_silent(self) -> Bool {
+  tasks.uncanceled(stop_time, () => {
+    if @running is some(running) and exec.wait_for_end(running.child) is :timed_out { return false }
+    @is_silent(wait: stop_time)
+  })
+}
+
+// A process of the play shows itself by holding the lock, or by keeping the pipe open once that's
+// been emptied.
+fn Player.is_silent(self, wait: Duration = 0s) -> Bool {
+  if @is_watched() { return false }
+  {
+    @lock.lock(wait)
+    @lock.unlock()
+  } catch _ {
+    return false
+  }
+
+  not (@running is some(running) and running.log_output() and running.log_output())
+}
 
 // Returns false once all of it has been read, and no process has the pipe open.
 fn Running.log_output(self) -> Bool {

@@ -3,13 +3,17 @@
 //
 // The daemon writes a byte to its input in each round. It stops the command when those cease or the
 // input ends, and its exit code says how the play ended.
+import cli
+import error
 import exec { any_argument }
+import io
 import net
 import settings
 import sockets
 import system
 import tasks
 import ./history { Ending }
+import ./state { Playing }
 
 // This program is a watchdog when it's started by this name.
 pub const name = "scare-watchdog"
@@ -37,56 +41,76 @@ pub fn ending_of(code: Int) -> Ending {
 }
 
 pub fn run() -> u8 {
-  // These come in variables, since the limits allow a program only one kind of command line.
-  program = settings.text("SCARE_WATCHDOG_PLAYER") else return exit_code(:failed)
-  lines = Env.get("SCARE_WATCHDOG_ARGUMENTS") else return exit_code(:failed)
-  arguments: List<Text> = lines.lines().map(line => copy line)
-  command: Command = "{program} {any_argument(arguments)}"
-  exit_code(sockets.until_signal([:int, :term, :hup], forever, () => play(command)).0)
+  (ending, _) = sockets.until_signal([:int, :term, :hup], forever, play) catch e {
+    return io.report(exit_code(:failed), "{e}")
+  }
+
+  exit_code(ending)
 }
 
-fn play(command: Command) -> Ending {
+// Its orders come in variables, since the limits allow a program only one kind of command line.
+pub fn variables(program: cli.Setting, play: Playing, lock_file: Path) -> List<exec.EnvVar> {
+  seconds = play.length.round_up(1s).seconds()
+  [
+    exec.EnvVar { name: "SCARE_WATCHDOG_PLAYER", value: program.setting() },
+    exec.any_env("SCARE_WATCHDOG_ARGUMENTS", "{play.speaker}\n{play.sound}\n{seconds}"),
+    exec.any_env("SCARE_WATCHDOG_LOCK", exec.path_argument(lock_file)),
+  ]
+}
+
+fn orders() -> (Command, Path)? {
+  program = try settings.text("SCARE_WATCHDOG_PLAYER")
+  lines = try Env.get("SCARE_WATCHDOG_ARGUMENTS")
+  arguments: List<Text> = lines.lines().map(line => copy line)
+  command: Command = "{program} {any_argument(arguments)}"
+  (command, try settings.path("SCARE_WATCHDOG_LOCK"))
+}
+
+fn play() -> Ending {
+  (command, lock_file) = orders() else fail error.other("only the daemon starts a watchdog")
+
+  // The lock comes first, so a daemon that finds it free knows that no old watchdog can yet play.
+  lock = io.open_to_write(lock_file, durable: false)
+  lock.lock(0s)
+  if listen_to_daemon(1ms) is :hung_up { return :withdrawn }
+
   // This is the daemon's end of the pipe that this process and the command print to.
   unread: net.Conn? = if Exec.inherited("3") is :ok(pipe) { pipe } else { none }
-
-  // In a tree, whatever the command starts is stopped along with it, and if this process dies. It
-  // holds both ends of its output's pipe, or a print would then kill it before it had switched off.
-  var start = exec.Start {
-    output: :inherit,
-    error: :inherit,
-    settings: [exec.unset("SCARE_WATCHDOG_*")],
-    group: :tree(0s),
-    parent_death_signal: :term,
-    ends_group: :after(grace),
-    input_permit: exec.any_input(),
-  }
-
-  if unread is some(pipe) { start.extra_fds.push(pipe.id()) }
-
-  if Exec.adopt_orphans() is :failed(cause) {
-    Log.line("the player's processes can't be tracked: {cause}")
-    return :failed
-  }
-
-  if listen_to_daemon(1ms) is :hung_up { return :withdrawn }
-  child = match exec.start(command, start) {
-    :started(started) => started
-    :not_runnable => {
-      Log.line("the player isn't a program")
-      return :failed
-    }
-    :failed(cause) => {
-      Log.line("the player didn't start: {cause}")
-      return :failed
-    }
-  }
-
+  child = start(command, lock, unread)
   (outcome, _) = tasks.race(() => exec.wait_for_end(child), () => listen_to_daemon(patience))
   tasks.uncanceled(forever, () => keeping_room(unread, () => stop(child)))
   match outcome {
     :exited(0) => :finished
     :timed_out => :stopped
     else => :failed
+  }
+}
+
+fn start(command: Command, lock: io.File, unread: net.Conn?) -> exec.Child {
+  error.check(Exec.adopt_orphans() is :done, "the player's processes can't be tracked")
+  :ok(held) = Exec.from_file(lock.handle, 0) else fail error.other("the lock can't be shared")
+
+  // In a tree, whatever the command starts is stopped along with it, and if this process dies. It
+  // gets the lock twice, since a shell replaces a child's input, and others close all but that.
+  var options = exec.Start {
+    input: :conn(held.id()),
+    output: :inherit,
+    error: :inherit,
+    extra_fds: [held.id()],
+    first_extra_fd: 20,  // A script may use the low numbers.
+    input_permit: exec.any_input(),
+    settings: [exec.unset("SCARE_WATCHDOG_*")],
+    group: :tree(0s),
+    parent_death_signal: :term,
+    ends_group: :after(grace),
+  }
+
+  // If its output had no reader after a crash, a print would kill it before it had switched off.
+  if unread is some(pipe) { options.extra_fds.push(pipe.id()) }
+  match exec.start(command, options) {
+    :started(child) => child
+    :not_runnable => fail error.other("the player isn't a program")
+    :failed(cause) => fail error.other("the player didn't start: {cause}")
   }
 }
 
