@@ -720,6 +720,16 @@ test "whatever delays the daemon, nothing starts after a request that forbids it
   )
 }
 
+test "a watchdog that a hung disk has held up doesn't start the player late" {
+  with_nothing_but_gaps(true, _ => {
+    set_disk_fault(:stalled("data/playing"))
+    _ = tasks.sleep(1s)
+    set_disk_fault(:ok)
+    wait(500ms)
+    expect plays().size == 1 and tell("status").contains("never started")
+  })
+}
+
 test "a flock that's reported many times a second is still scared" {
   with_gulls(_ => {
     for _ in 0..100 {

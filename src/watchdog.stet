@@ -26,6 +26,9 @@ const patience = 1.4s
 
 expect patience + grace < 2s
 
+// The daemon's leave to start is out of date after this long, as when the disk has hung meanwhile.
+const start_time = 500ms
+
 // This is all that a pipe holds.
 pub const pipe_bytes = 1 << 16
 
@@ -70,9 +73,12 @@ fn play() -> Ending {
   (command, lock_file) = orders() else fail error.other("only the daemon starts a watchdog")
 
   // The lock comes first, so a daemon that finds it free knows that no old watchdog can yet play.
+  began = Clock.monotonic()
   lock = io.open_to_write(lock_file, durable: false)
   lock.lock(0s)
-  if listen_to_daemon(1ms) is :hung_up { return :withdrawn }
+  if listen_to_daemon(1ms) is :hung_up or Clock.monotonic() - began > start_time {
+    return :withdrawn
+  }
 
   // This is the daemon's end of the pipe that this process and the command print to.
   unread: net.Conn? = if Exec.inherited("3") is :ok(pipe) { pipe } else { none }
