@@ -407,6 +407,8 @@ fn Daemon.hear_requests(edit self) -> List<(Caller, Reply)> {
     invariant every each in owed { was_enforced(each.1) }
     invariant is_lifted_only_as_asked(old @known, @known)
 
+    // A daemon that's working through a crowd's requests isn't stuck.
+    @player.keep_alive()
     answer = @carry_out(request) catch Refused(e) {
       @board.reply(caller, :error(e.reason))
       continue

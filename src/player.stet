@@ -100,7 +100,10 @@ pub fn Player.collect(edit self) -> Ending? {
   // Any other outcome means that the watchdog was killed, or `stop` has already waited for it.
   outcome = @running.map(running => exec.wait_for_end(running.child))
   @forget()
-  if outcome is some(:exited(code)) { watchdog.ending_of(code) } else { :stopped }
+  some(:exited(code)) = outcome else return :stopped
+  ending = watchdog.ending_of(code)
+  if ending is :stopped { Log.line("the watchdog has stopped the player") }
+  ending
 }
 
 // Returns false if some process of the play is still running, as when it's stuck in a driver.

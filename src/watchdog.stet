@@ -1,7 +1,7 @@
 // The process that runs the operator's speaker command for one play. It's another copy of this
 // program, so it can stop the play when the daemon can't.
 //
-// The daemon writes a byte to its input in each round. It stops the command when those cease or the
+// The daemon writes a byte to its input as it works. It stops the command when those cease or the
 // input ends, and its exit code says how the play ended.
 import cli
 import error

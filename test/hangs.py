@@ -20,10 +20,10 @@ CHATTY = RELAY.replace("wait\n", "(sleep 1; yes $(seq 100)) &\nwait\n")
 
 
 @contextlib.contextmanager
-def hanging(daemon, call, nth=1):
-    """Delays the daemon's nth such call by 4 s. Only a write to the log counts as a write."""
+def hanging(daemon, call, nth=1, delay="4s"):
+    """Delays the daemon's nth such call. Only a write to the log counts as a write."""
     options = ["-P", "log"] if call == "write" else []
-    options += ["-e", f"inject=/^{call}:delay_enter=4s:when={nth}"]
+    options += ["-e", f"inject=/^{call}:delay_enter={delay}:when={nth}"]
     words = ["strace", "-f", "-o", "/dev/null", "-p", str(daemon.pid), *options]
     with subprocess.Popen(words, stderr=subprocess.PIPE) as tracer:
         try:
@@ -65,6 +65,16 @@ def hold_comes_as_log_hangs():
         assert had_started or "never started" in ask("status"), "a play started after the hold"
 
 
+def busy_daemon_plays_on():
+    with serving(player=write_script("relay", RELAY), log=open("log", "w")) as daemon:
+        start_play()
+        with hanging(daemon, "write", nth="1+", delay="100ms"):
+            crowd = [post(b'{"sighting": ["gulls", {"x": 500, "y": 210}]}') for _ in range(30)]
+            assert all(b"ok" in client.recv(1000) for client in crowd)
+        ask({"movement": "A"})
+        assert "watchdog" not in Path("log").read_text(), "a busy daemon was taken to be stuck"
+
+
 if __name__ == "__main__":
     if not shutil.which("strace"):
         Path(os.environ["SKIP_FILE"]).write_text("this machine has no strace")
@@ -73,3 +83,4 @@ if __name__ == "__main__":
     calls = ["rename", "write", "fsync", "accept", "openat"]
     try_each(check, [(call, False) for call in calls] + [("rename", True)])
     hold_comes_as_log_hangs()
+    busy_daemon_plays_on()

@@ -1,10 +1,14 @@
 #!/usr/bin/env python3
 """Tests that SIGSTOP ends the built daemon's play, and that the plays it missed aren't made up."""
+import os
 import signal
 import time
 from pathlib import Path
 
-from harness import RELAY, ask, count_starts, is_switched_off, serving, start_play, wait_for, write_script
+from harness import (
+    RELAY, ask, command, count_starts, is_switched_off, parent_of, serving, start_play, wait_for,
+    write_script,
+)
 
 # This player notes when it started, and ends at once, so only the turns keep plays apart.
 Path("brief").write_text("#!/bin/sh\ncat /proc/uptime >> starts\n")
@@ -41,3 +45,9 @@ with serving(player=write_script("relay", RELAY)) as daemon:
     daemon.send_signal(signal.SIGCONT)
     wait_for(lambda: count_starts() == 2)
     assert time.monotonic() >= woke + 1 and "stopped early" in ask("status")
+
+Path("starts").unlink()
+with serving(player="./relay"):
+    start_play()
+    os.kill(parent_of(int(Path("starts").read_text())), signal.SIGSTOP)
+    assert command("movement", "A").returncode == 0 and is_switched_off(), "a paused watchdog"
