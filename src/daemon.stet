@@ -59,6 +59,7 @@ type Daemon {
   player: Player,
   // When the play has to end, or to be given up if its player hasn't started.
   deadline: Instant = 0s,
+  last_play_ended: Instant = 0s,
   is_saved: Bool = false,
   // When the latest save ended, and whether it failed.
   last_save: Instant = 0s,
@@ -530,6 +531,7 @@ fn Daemon.end_play(edit self, ending: Ending) {
   number = @known.playing?.number else return
   now = @now()
   @known.end(ending, now.steady)
+  @last_play_ended = now.steady
   @is_saved = false
   Log.line("play {number}: {system.unquoted_line(ending.label)}")
 }
@@ -561,9 +563,11 @@ fn Daemon.take_turn(edit self) {
   claim never uses tasks
   claim never uses files
 
+  // A turn that came during a play is lost, even if the daemon was stuck and notices it only now.
+  came_during_play = @turns.due < @last_play_ended
   now = @now()
   if not @turns.arrives(now.steady, @setup.field.gap, edit @rng) { return }
-  if @is_disk_failing { return }
+  if came_during_play or @is_disk_failing { return }
   @known.forget_old_plays(@setup.field, now.steady)
   play = @known.begin(@setup.field, now, edit @rng) catch skip {
     if @known.flocks.any((_, flock) => flock.is_fresh(@setup.field, now.wall)) {

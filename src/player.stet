@@ -1,7 +1,7 @@
 // Runs the operator's speaker command, one play at a time, each under a watchdog of its own.
 import cli
 import error
-import exec { any_argument }
+import exec
 import io
 import net
 import system

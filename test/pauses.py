@@ -34,17 +34,18 @@ with serving(player="./brief") as daemon:
 for gaps, start in enumerate(times_in("starts")[before:], 1):
     assert start >= woke + gaps, f"play {gaps} came {start - woke:.2f} s after the pause"
 
-Path("starts").unlink()
-with serving(player=write_script("relay", RELAY)) as daemon:
-    start_play()
-    daemon.send_signal(signal.SIGSTOP)
-    paused = time.monotonic()
-    wait_for(is_switched_off, 2, "the play went on")
-    time.sleep(paused + 10 - time.monotonic())
-    woke = time.monotonic()
-    daemon.send_signal(signal.SIGCONT)
-    wait_for(lambda: count_starts() == 2)
-    assert time.monotonic() >= woke + 1 and "stopped early" in ask("status")
+for seconds in [3, 10]:
+    Path("starts").unlink()
+    with serving(player=write_script("relay", RELAY)) as daemon:
+        start_play()
+        daemon.send_signal(signal.SIGSTOP)
+        paused = time.monotonic()
+        wait_for(is_switched_off, 2, "the play went on")
+        time.sleep(paused + seconds - time.monotonic())
+        woke = time.monotonic()
+        daemon.send_signal(signal.SIGCONT)
+        wait_for(lambda: count_starts() == 2)
+        assert time.monotonic() >= woke + 1 and "stopped early" in ask("status")
 
 Path("starts").unlink()
 with serving(player="./relay"):
