@@ -177,6 +177,14 @@ test "nothing plays once the flock has gone" {
   })
 }
 
+test "a play runs on when its flock has gone, even if that was the last" {
+  with_gulls(_ => {
+    wait_for_play()
+    _ = tell("gone gulls")
+    expect is_silent_for(1m) and Exec.signals.is_empty() and tell("status").contains("finished")
+  })
+}
+
 test "a hold stops the play before it's acknowledged, even one that ignores SIGTERM" {
   ignores_signals = each(false, true)
   with_gulls(
