@@ -27,6 +27,8 @@ type Running { child: exec.Child, input: net.ConnId, output: net.Conn }
 
 // Fails now if the program is missing, and not when there are birds to scare.
 pub fn Player.new(program: cli.Setting, lock_file: Path) -> Player {
+  claim if succeeds and not result.is_running() { was_lock_free() }
+
   exec.check_exists("{program.setting()}") catch e {
     fail error.other("can't run {program.text()}: {e}")
   }
