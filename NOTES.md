@@ -1,32 +1,44 @@
 # Notes
 
 ## Open questions
-- **Should a new daemon wait a second before it acknowledges a hold?** It doesn't. If it has taken over
-  the socket's path with another state folder, it can't see the old daemon's play, which may take up to
-  1 s to stop. Waiting would close that gap, and would delay every hold just after a start.
+None.
 
 ## Rules that must always hold
 1. Nothing starts to play during a hold: an aircraft movement, or a quiet period.
 2. A new hold stops what's playing. Once my hold has been acknowledged, the airfield is silent, even
    just after a crash.
 3. No speaker is chosen while a flock that I reported lies between it and the runway.
-4. Every sound gets its minimum rest, even if the daemon restarts or someone sets the clock.
+4. Every sound gets its minimum rest, whichever birds it was played for, and even if the daemon restarts
+   or someone sets the clock.
 5. A play that was missed is never made up, so there's no burst of noise after a hold.
 6. Nothing that the daemon has acknowledged is lost in a crash or a power cut.
 7. If my hold can't reach the daemon, the speakers fall silent by themselves, and nothing starts until
    it can.
+8. A sound is only chosen for a flock whose species it suits.
+9. A result only counts for or against a sound with the species that it was played for.
 
 ## Other rules
 - Nothing plays when no flock is reported. But `gone` lets a play run on, even for the last flock.
 - A speaker is safe only if birds that fly straight away from it get farther from the runway. That's
-  asked of every reported flock, even one that's out of the speaker's reach.
+  asked of every reported flock, even one that's out of the speaker's reach, or that no sound suits.
 - An old sighting stops prompting plays, but it rules out speakers until the flock is reported gone.
 - An aircraft's hold never ends by itself.
-- One sound plays at a time. A turn that comes during a play or a hold, or when no speaker or sound is
+- One sound plays at a time. A turn that comes during a play or a hold, or when no flock has a pair
   ready, is lost. Turns keep coming during a hold, so one may by chance fall just after it.
 - A speaker is ready if it's safe, and a fresh sighting is within its reach. A flock that's right at a
   speaker rules it out. One that's on the centre line may only be driven sideways.
+- Each play is for one flock. A pair of speaker and sound is ready for it if its sighting is fresh and in
+  that speaker's reach, the speaker is safe, and the sound suits its species, has had its minimum rest and
+  isn't in a long rest for that species.
+- The turn goes to the flock nearest the centre line that has a pair ready, and in a tie to the first by
+  name, in byte order. Beyond an end of the line, the distance is to that end. But the rules on repeats and
+  failed pairs come first, across all flocks.
 - Reporting a flock again moves it. A result doesn't remove it. Names are compared exactly, with case.
+- A sighting without a species keeps the flock's own, and a new flock's is `unknown`, which is a species
+  like any other. Correcting a species doesn't stop a play.
+- A sighting's reply lists the sounds that suit its species and are neither playing nor resting for it,
+  even in a hold or with no speaker ready. A play that the sighting itself stops still counts as playing.
+- A lost turn is logged as "no sound suits" if none suits any flock that has a speaker ready.
 - A sighting that makes the playing speaker unsafe stops the play.
 - A daily quiet period stops a play within about 0.1 s of its start. `resume` doesn't lift it.
 - A daily quiet period holds whenever the local clock shows a time in it. So the part that the clocks skip
@@ -35,6 +47,9 @@
 - The birds never hear the same sound on the same speaker twice running, unless every other pair that's
   ready has failed in between. Repeating just one of the two is half as likely as it would otherwise be.
   A pair whose player failed is the last resort, until something has been heard.
+- A sound's favor, verdict and long rest are worked out separately for each species. A result, or its
+  correction, counts for the species that the play was chosen for, even if the flock has since gone or been
+  corrected. A speaker's results count for all birds together.
 - Recent results count most. The best sound is at most ten times as likely as the worst, and so is the
   best speaker.
 - With three or more results, a sound or speaker is *worn out* if the last three were ignored. It's
@@ -44,7 +59,7 @@
   failure rests it again. A worn-out speaker is only less likely, since it may be the only safe one.
 - A result can be given or corrected for any of the last 500 plays, unless its player failed or never
   started. It counts for 14 days, or for `worn_rest_seconds` if that's longer, and a worn-out sound keeps
-  all its results until its long rest is over.
+  all its results for that species until that long rest is over.
 - A sound rests after every play, even one that was cut short, failed or never started. After a crash,
   the rest of the sound that was playing runs from the restart, or from its end if that's later.
 - A reboot can lengthen rests and `quiet` by the time from the last save to the daemon's next start.
@@ -57,6 +72,9 @@
   that its user may no longer write to.
 - A play stops within 2 s of the daemon's getting stuck, and shows as "stopped early". It counts as playing
   until the daemon goes on, so its rest runs from then, and a turn that came meanwhile is lost.
+- A new daemon doesn't wait before it acknowledges a hold, even if it has taken over another's socket.
+- In a state that was saved before there were species, the flocks, plays and long rests belong to
+  `unknown`, and `status` shows those plays with no flock or species.
 - While the state can't be saved, nothing starts. Requests still take effect, but answer with an error.
   A save that takes over 0.5 s stops the play, since no hold can be heard meanwhile.
 - The daemon doesn't wait for its log to be read, and carries on if the reader goes away. Up to 1 MB waits
