@@ -168,13 +168,21 @@ spec fn is_lifted_only_as_asked(was: State, now: State) -> Bool {
   })
     and (now.holds.quiet_until >= was.holds.quiet_until or was_asked(:resume))
     and (every name: Name {
-      now.flocks.get(name) == was.flocks.get(name) or was_asked(report_of(name, now))
+      now.flocks.get(name) == was.flocks.get(name)
+        or was_asked(report_of(name, now))
+        or was_asked(full_report_of(name, now))
     })
 }
 
 // The request that would leave this flock as it is.
 spec fn report_of(name: Name, known: State) -> Request {
   if known.flocks.get(name) is some(flock) { :sighting(name, flock.at) } else { :gone(name) }
+}
+
+// The same, with its species.
+spec fn full_report_of(name: Name, known: State) -> Request {
+  flock = known.flocks.get(name) else return :gone(name)
+  :sighting_of(name, flock.at, flock.species)
 }
 
 spec fn was_asked(request: Request) -> Bool {
@@ -453,7 +461,9 @@ fn Daemon.carry_out(edit self, request: Request) -> Text {
 
   claim @known.holds.quiet_until >= old @known.holds.quiet_until or request is :resume
   claim every name: Name {
-    @known.flocks.get(name) == (old @known).flocks.get(name) or request == report_of(name, @known)
+    @known.flocks.get(name) == (old @known).flocks.get(name)
+      or request == report_of(name, @known)
+      or request == full_report_of(name, @known)
   }
 
   // A hold or a sighting goes into the daemon's own state, and a quiet period runs from the
@@ -462,6 +472,8 @@ fn Daemon.carry_out(edit self, request: Request) -> Text {
     :movement(callsign) => @known.holds.movements.has(callsign)
     :quiet(length) => fails or @known.holds.quiet_until >= now.steady + length
     :sighting(flock, at) => @known.flocks.get(flock)?.at == at
+    :sighting_of(flock, at, species) =>
+      @known.flocks.get(flock)?.at == at and @known.flocks.get(flock)?.species == species
     else => true
   }
 

@@ -2,10 +2,10 @@
 import json { Json }
 import ./airfield { Airfield, Speaker }
 import ./geometry { Point, Runway }
-import ./names { Name }
+import ./names { Name, unknown_species }
 
 // `seen` is a date, so that a sighting ages while the machine is switched off.
-pub data Flock is Json { at: Point, seen: Moment }
+pub data Flock is Json { at: Point, seen: Moment, species: Name = unknown_species }
 
 pub type Flocks = Map<Name, Flock>
 

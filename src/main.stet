@@ -34,15 +34,16 @@ Options is cli.Cli {
 
 type Action =
   | serve(Serve)  // run the daemon
-  | sighting(flock: Name, x: Coordinate, y: Coordinate)  // report where a flock is, in metres
-  | gone(flock: Name)  // report that a flock has left
+  // report a flock, in metres
+  | sighting(flock: Name, x: Coordinate, y: Coordinate, species: Name?)
+  | gone(flock: Name)                  // report that a flock has left
   | result(play: Int, effect: Effect)  // report whether a play worked or was ignored
-  | movement(callsign: Name)  // hold for an aircraft, until it's clear
-  | clear(callsign: Name)  // lift an aircraft's hold
-  | quiet(length: Duration)  // hold for a time, such as 30m
-  | resume  // end that quiet period early
-  | status  // show the holds, flocks, speakers, sounds and latest plays
-  | report  // show which deterrents are wearing out
+  | movement(callsign: Name)           // hold for an aircraft, until it's clear
+  | clear(callsign: Name)              // lift an aircraft's hold
+  | quiet(length: Duration)            // hold for a time, such as 30m
+  | resume                             // end that quiet period early
+  | status                             // show the holds, flocks, speakers, sounds and latest plays
+  | report                             // show which deterrents are wearing out
 
 data Serve {
   state: cli.File?,     // the daemon's own folder (default: data)
@@ -125,7 +126,10 @@ fn main() -> u8 {
   socket = options.socket?.path() else "scare.sock"
   match options.action {
     :serve(given) => serve(socket, given) catch e { io.report(1, "scare: {e}") }
-    :sighting(flock, x, y) => send(socket, :sighting(flock, Point { x, y }))
+    :sighting(flock, x, y, none) => send(socket, :sighting(flock, Point { x, y }))
+    :sighting(flock, x, y, some(species)) => {
+      send(socket, :sighting_of(flock, Point { x, y }, species))
+    }
     :gone(flock) => send(socket, :gone(flock))
     :result(play, effect) => send(socket, :result(play, effect))
     :movement(callsign) => send(socket, :movement(callsign))

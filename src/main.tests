@@ -4,6 +4,7 @@ import file_details
 import json
 import net
 import sockets
+import streams
 import tasks
 import time as calendar
 import unix
@@ -66,9 +67,54 @@ test "a sighting says which speakers can be used" {
   })
 }
 
+test "a flock keeps its species until that's corrected, or the flock has gone" {
+  with_daemon(process => {
+    for (command, shown) in [
+      ("sighting a 550 250", "a  at 550 250  unknown  seen"),
+      ("sighting a 550 -250 gull", "a  at 550 -250  gull  seen"),
+      ("sighting a 550 260", "a  at 550 260  gull  seen"),
+      ("sighting a 550 260 tern", "a  at 550 260  tern  seen"),
+      ("gone a", "Flocks: none"),
+      ("sighting a 550 250", "a  at 550 250  unknown  seen"),
+      ("sighting a 550 250 rook", "a  at 550 250  rook  seen"),
+    ] {
+      _ = tell(command)
+      expect tell("status").contains(shown)
+    }
+
+    _ = restart(process, :power_cut)
+    expect tell("status").contains("a  at 550 250  rook  seen")
+  })
+}
+
+// Sends a line to the socket, and returns the reply.
+fn exchange(request: Str) -> requests.Reply {
+  connection = net.connect_at("scare.sock")
+  connection.add("{request}\n")
+  var lines = streams.LineReader.new(system.no_limit)
+  expect connection.next_line(edit lines)
+  json.decode<requests.Reply>(lines.line())
+}
+
+test "the socket takes a sighting with a species, or without one" {
+  with_daemon(_ => {
+    expect exchange(`{"sighting":["c",{"x":550,"y":250}]}`) is :ok(_)
+    expect exchange(`{"sighting_of":["d",{"x":550,"y":250},"gull"]}`) is :ok(_)
+    expect exchange(`{"sighting_of":["e",{"x":550,"y":250},"-gull"]}`) is :error(_)
+    status = tell("status")
+    expect status.contains("c  at 550 250  unknown") and status.contains("d  at 550 250  gull")
+  })
+}
+
 test "each change is logged" {
   with_daemon(process => {
-    for command in ["sighting gulls 600 -250", "movement BA1", "quiet 1h0m0s", "clear BA1"] {
+    for command in [
+      "sighting gulls 600 -250",
+      "sighting gulls 600 -250 gull",
+      "movement BA1",
+      "quiet 1h0m0s",
+      "clear BA1",
+    ] {
       _ = tell(command)
       expect process.stderr().ends_with("told {command}\n")
     }
@@ -84,6 +130,7 @@ test "mistakes are refused" {
     expect run_command("result 7 worked") == refusal("play 7 isn't on record")
     expect run_command("result 7 maybe").exit_code == 2
     expect run_command("sighting gulls 0 100000001").exit_code == 2
+    expect run_command("sighting gulls 0 100 +gull").exit_code == 2
     expect run_command(serve_command) == refusal("another daemon is using data")
   })
 }

@@ -3,6 +3,9 @@
 pub type Name = Text
   where is_name(it), "can't be blank, begin with - or +, or have control characters"
 
+// The species of birds that were reported without one.
+pub const unknown_species: Name = "unknown"
+
 fn is_name(text: Str) -> Bool {
   not text.is_blank()
     and not text.starts_with("-")

@@ -17,7 +17,7 @@ pub fn status(known: State, field: Airfield, local: Zone, now: Now) -> Text {
   sightings = known.flocks.map((name, flock) => {
     age = "seen {rounded(now.wall - flock.seen)} ago"
     remark = if flock.is_fresh(field, now.wall) { "" } else { ", too long to play for" }
-    row([name, "at {flock.at.x} {flock.at.y}", age + remark])
+    row([name, "at {flock.at.x} {flock.at.y}", flock.species, age + remark])
   })
 
   speakers = field.speakers.map(speaker => {

@@ -5,7 +5,12 @@ import ./helpers { after, example_field }
 test "the status says why each speaker and sound can or can't be used" {
   field = example_field()
   var known = State.new(), rng = random.new(1)
-  known.flocks["gulls"] = flocks.Flock { at: Point { x: 600, y: 250 }, seen: after(0s).wall }
+  known.flocks["gulls"] = flocks.Flock {
+    at: Point { x: 600, y: 250 },
+    seen: after(0s).wall,
+    species: "gull",
+  }
+
   known.flocks["rooks"] = flocks.Flock { at: Point { x: 1900, y: 30 }, seen: after(-1h).wall }
   play = known.begin(Airfield { ..field, sounds: field.sounds[..1] }, after(1m), edit rng)
   known.end(:stopped, 70s)
@@ -17,8 +22,8 @@ test "the status says why each speaker and sound can or can't be used" {
       aircraft BA123
       quiet for 28m0s more
     Flocks:
-      gulls  at 600 250  seen 2m0s ago
-      rooks  at 1900 30  seen 1h2m0s ago, too long to play for
+      gulls  at 600 250  gull     seen 2m0s ago
+      rooks  at 1900 30  unknown  seen 1h2m0s ago, too long to play for
     Speakers:
       north-west   wouldn't drive rooks away from the runway
       north-east   wouldn't drive rooks away from the runway

@@ -6,7 +6,7 @@ import zone { Zone }
 import ./airfield { Airfield }
 import ./flocks { Flock }
 import ./geometry { Point }
-import ./names { Name }
+import ./names { Name, unknown_species }
 import ./reports
 import ./state { State }
 import ./steady { Now }
@@ -14,6 +14,7 @@ import ./wear { Effect }
 
 pub type Request =
   | sighting(flock: Name, at: Point)
+  | sighting_of(flock: Name, at: Point, species: Name)
   | gone(flock: Name)
   | result(play: Int, effect: Effect)
   | movement(callsign: Name)
@@ -37,6 +38,7 @@ pub fn Request.is_change(self) -> Bool { self is not :status | :report }
 pub fn Request.words(self) -> Text {
   match self {
     :sighting(flock, at) => "sighting {flock} {at.x} {at.y}"
+    :sighting_of(flock, at, species) => "sighting {flock} {at.x} {at.y} {species}"
     :gone(flock) => "gone {flock}"
     :result(play, effect) => "result {play} {effect.name}"
     :movement(callsign) => "movement {callsign}"
@@ -71,11 +73,17 @@ pub fn apply(request: Request, edit known: State, field: Airfield, local: Zone, 
     }
   }
 
-  // Only `gone`, or a new sighting of that flock, takes a flock from its place.
+  // Only `gone`, or a new sighting of that flock, takes a flock from its place. Only a sighting
+  // that names a species changes its species.
   claim every name: Name {
     match request {
-      :sighting(flock, at) if flock == name => known.flocks.get(name)
-        == Flock { at, seen: now.wall }
+      :sighting(flock, at) if flock == name => known.flocks.get(name) == Flock {
+        at,
+        seen: now.wall,
+        species: (old known).flocks.get(name)?.species else "unknown",
+      }
+      :sighting_of(flock, at, species) if flock == name => known.flocks.get(name)
+        == Flock { at, seen: now.wall, species }
       :gone(flock) if flock == name => not known.flocks.has(name)
       else => known.flocks.get(name) == (old known).flocks.get(name)
     }
@@ -87,7 +95,7 @@ pub fn apply(request: Request, edit known: State, field: Airfield, local: Zone, 
   // A refusal changes nothing, and these are the only reasons for one.
   claim if fails { identical(known, old known) }
   claim match request {
-    :sighting(_, _) | :movement(_) | :status | :report => succeeds
+    :sighting(_, _) | :sighting_of(_, _, _) | :movement(_) | :status | :report => succeeds
     :gone(flock) => succeeds == (old known).flocks.has(flock)
     :clear(callsign) => succeeds == (old known).holds.movements.has(callsign)
     :quiet(length) => succeeds == (length >= 1s)
@@ -97,8 +105,11 @@ pub fn apply(request: Request, edit known: State, field: Airfield, local: Zone, 
 
   match request {
     :sighting(flock, at) => {
-      known.flocks[flock] = Flock { at, seen: now.wall }
-      speakers_for(at, known, field, now)
+      species = known.flocks.get(flock)?.species else unknown_species
+      sight(flock, Flock { at, seen: now.wall, species }, edit known, field, now)
+    }
+    :sighting_of(flock, at, species) => {
+      sight(flock, Flock { at, seen: now.wall, species }, edit known, field, now)
     }
     :gone(flock) => {
       _ = known.flocks.swap_remove(flock) else fail Refused { reason: "no flock is called {flock}" }
@@ -140,6 +151,11 @@ pub fn apply(request: Request, edit known: State, field: Airfield, local: Zone, 
     :status => reports.status(known, field, local, now)
     :report => reports.wear_report(known, field)
   }
+}
+
+fn sight(name: Name, flock: Flock, edit known: State, field: Airfield, now: Now) -> Text {
+  known.flocks[name] = flock
+  speakers_for(flock.at, known, field, now)
 }
 
 fn holds_left(known: State, field: Airfield, now: Now) -> Text {
