@@ -1,7 +1,8 @@
 // The random choices: how long to wait, and what to play where.
 import random { Rng }
 import ./airfield { Gap, Sound, Speaker }
-import ./history { History }
+import ./history { History, Play }
+import ./names { Name }
 import ./wear
 
 pub data Deterrent { speaker: Speaker, sound: Sound }
@@ -26,36 +27,51 @@ pub fn draw(speakers: [Speaker], sounds: [Sound], past: History, edit rng: Rng) 
   Deterrent { speaker: speakers[pair / sounds.size], sound: sounds[pair % sounds.size] }
 }
 
-// A pair is only drawn if no other has an earlier standing.
-type Standing = fresh | heard_last | failed_since
+// A pair is only drawn if no other has an earlier standing, for any flock.
+pub type Standing = fresh | heard_last | failed_since
+
+// The play that the birds heard last, and the sounds that have failed on each speaker since.
+pub type Lately { heard: Play?, failed: Map<Name, Set<Name>> }
+
+pub fn Lately.of(past: History) -> Lately {
+  var failed = Map<Name, Set<Name>>()
+  for play in past.failures_since_heard() {
+    failed.get_or_insert(play.speaker, Set()).add(play.sound)
+  }
+
+  Lately { heard: past.last_heard(), failed }
+}
+
+fn Lately.standing(self, speaker: Name, sound: Name) -> Standing {
+  if @failed.get(speaker) is some(sounds) and sounds.has(sound) { return :failed_since }
+  if @heard?.speaker == speaker and @heard?.sound == sound { :heard_last } else { :fresh }
+}
+
+// The standing of the pair that `draw` would take from these, if they make any.
+pub fn Lately.best_standing(self, speakers: [Speaker], sounds: [Sound]) -> Standing? {
+  Standing.all.first_where(standing => {
+    speakers.any(speaker => sounds.any(sound => @standing(speaker.name, sound.name) == standing))
+  })
+}
 
 data Rating { standing: Standing, weight: Int }
 
 // A rating for each sound on the first speaker, then for each on the second, and so on.
 fn rate_pairs(speakers: [Speaker], sounds: [Sound], past: History) -> List<Rating> {
-  (latest, failures) = (past.last_heard(), past.failures_since_heard())
+  lately = Lately.of(past)
   sound_weights = sounds.map(sound => wear.weight(past.of_sound(sound.name)))
   var ratings = List<Rating>()
   for speaker in speakers {
     speaker_weight = wear.weight(past.of_speaker(speaker.name))
-    failed_here = failures.filter(play => play.speaker == speaker.name)
     for at, sound in sounds {
-      is_same_speaker = latest?.speaker == speaker.name
-      is_same_sound = latest?.sound == sound.name
-      has_failed = failed_here.any(play => play.sound == sound.name)
-      variety = if is_same_speaker or is_same_sound { 1 } else { 2 }
+      is_repeat = lately.heard?.speaker == speaker.name or lately.heard?.sound == sound.name
+      variety = if is_repeat { 1 } else { 2 }
       ratings.push(Rating {
-        standing: standing(has_failed, is_same_speaker and is_same_sound),
+        standing: lately.standing(speaker.name, sound.name),
         weight: speaker_weight * sound_weights[at] * variety,
       })
     }
   }
 
   ratings
-}
-
-table standing(has_failed: Bool, was_heard_last: Bool) -> Standing {
-  true  | _     => :failed_since
-  false | true  => :heard_last
-  false | false => :fresh
 }

@@ -1,4 +1,4 @@
-import ./helpers { after, example_field }
+import ./helpers { after, example_field, gulls }
 
 test "gaps are spread over their whole range" {
   var rng = random.new(1), minutes = Map<Int, Int>()
@@ -15,7 +15,7 @@ test "a pair is repeated only if there's no other" {
   var rng = random.new(2), past = History.new(), pairs = List<Text>()
   for _ in 0..100 {
     chosen = draw(speakers, sounds, past, edit rng) else panic("there's a choice")
-    _ = past.add(chosen.speaker.name, chosen.sound.name, after(0s))
+    _ = past.add(chosen.speaker.name, chosen.sound.name, gulls, after(0s))
     pairs.push("{chosen.speaker.name} {chosen.sound.name}")
   }
 
@@ -29,9 +29,9 @@ test "a pair is repeated only if there's no other" {
 test "a play that wasn't heard doesn't count as a change from the one before" {
   field = example_field()
   var rng = random.new(4), past = History.new()
-  _ = past.add("north-west", "falcon", after(0s))
+  _ = past.add("north-west", "falcon", gulls, after(0s))
   past.end_latest(:finished)
-  _ = past.add("north-east", "bang", after(1m))
+  _ = past.add("north-east", "bang", gulls, after(1m))
   past.end_latest(each(history.Ending.failed, :withdrawn))
   for _ in 0..100 {
     chosen = draw(field.speakers, field.sounds, past, edit rng) else panic("there's a choice")
@@ -46,7 +46,7 @@ test "whatever fails or is withdrawn, the birds are still scared, and in a new w
   var rng = random.new(5), past = History.new(), heard = List<Deterrent>()
   for _ in 0..200 {
     chosen = draw(speakers, sounds, past, edit rng) else panic("there's a choice")
-    _ = past.add(chosen.speaker.name, chosen.sound.name, after(0s))
+    _ = past.add(chosen.speaker.name, chosen.sound.name, gulls, after(0s))
     if rng.below(4) == 0 {
       past.end_latest(:withdrawn)
     } else if speakers[working..].has(chosen.speaker) {
@@ -67,11 +67,11 @@ test "what worked is favored, and what didn't still gets a chance" {
   field = example_field()
   var rng = random.new(3), past = History.new(), counts = Map<Text, Int>()
   for _ in 0..2 {
-    past.set_result(past.add("north-west", "falcon", after(0s)), :worked)
-    past.set_result(past.add("north-east", "bang", after(0s)), :ignored)
+    past.set_result(past.add("north-west", "falcon", gulls, after(0s)), :worked)
+    past.set_result(past.add("north-east", "bang", gulls, after(0s)), :ignored)
   }
 
-  _ = past.add("north-fence", "gull-distress", after(0s))
+  _ = past.add("north-fence", "gull-distress", gulls, after(0s))
   for _ in 0..3000 {
     chosen = draw(field.speakers, field.sounds, past, edit rng) else panic("there's a choice")
     counts.increment(chosen.speaker.name)

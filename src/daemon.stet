@@ -9,7 +9,7 @@ import unix
 import zone { Zone }
 import ./airfield { Airfield }
 import ./flocks
-import ./history { Ending }
+import ./history { Ending, Target }
 import ./names { Name }
 import ./player { Player }
 import ./requests { Refused, Reply, Request }
@@ -591,7 +591,8 @@ fn Daemon.take_turn(edit self) {
 
   @is_saved = false
   @deadline = now.steady + turns.max_lateness
-  Log.line("play {play.number}: {play.sound} on {play.speaker}")
+  Target { flock, species } = @known.history.plays.last()?.target else panic("it's on record")
+  Log.line("play {play.number}: {play.sound} on {play.speaker} for {flock} ({species})")
 }
 
 // Starts the play that an earlier round chose, if it could be saved.

@@ -13,6 +13,17 @@ pub fn Flock.is_fresh(self, field: Airfield, now: Moment) -> Bool {
   (now - @seen).abs() < field.sighting_lasts
 }
 
+pub fn Flock.is_in_reach(self, speaker: Speaker) -> Bool {
+  @at.is_within(speaker.reach, of: speaker.at)
+}
+
+// The flocks that may be played for: the nearest to the runway first, and in a tie by name.
+pub fn by_urgency(flocks: Flocks, field: Airfield, now: Moment) -> List<Name> {
+  var fresh = flocks.keys().filter(name => flocks[name].is_fresh(field, now))
+  fresh.sort_by(name => (field.runway.remoteness(flocks[name].at), name[..]))
+  fresh
+}
+
 pub spec fn is_safe(flocks: Flocks, runway: Runway, speaker: Point) -> Bool {
   every _, flock in flocks { runway.is_driven_away(flock.at, speaker) }
 }
@@ -29,6 +40,10 @@ pub fn endangered(flocks: Flocks, runway: Runway, speaker: Point) -> Name? {
   none
 }
 
+pub fn safe_speakers(flocks: Flocks, field: Airfield) -> List<Speaker> {
+  field.speakers.filter(speaker => endangered(flocks, field.runway, speaker.at) is none)
+}
+
 pub type SpeakerState = ready | unsafe_for(Name) | no_flock_in_reach
 
 pub fn speaker_state(
@@ -40,9 +55,6 @@ pub fn speaker_state(
   claim if result is :ready { is_safe(flocks, field.runway, speaker.at) }
 
   if endangered(flocks, field.runway, speaker.at) is some(name) { return :unsafe_for(name) }
-  has_target = flocks.any((_, flock) => {
-    flock.is_fresh(field, now) and flock.at.is_within(speaker.reach, of: speaker.at)
-  })
-
+  has_target = flocks.any((_, flock) => flock.is_fresh(field, now) and flock.is_in_reach(speaker))
   if has_target { :ready } else { :no_flock_in_reach }
 }

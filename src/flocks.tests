@@ -26,3 +26,15 @@ test "an old, distant flock still rules a speaker out" {
   flocks["gulls"] = seen_at(600, 250, 5h)
   expect ready_speakers(flocks, 5h) == "south-west"
 }
+
+test "fresh flocks are taken by their distance from the centre line, and then by name" {
+  var flocks: Flocks = Map()
+  flocks["on the approach"] = seen_at(-900, 0, 1h)
+  flocks["c"] = seen_at(550, 250, 1h)
+  flocks["b"] = seen_at(2150, 200, 1h)
+  flocks["stale"] = seen_at(550, 10)
+  flocks["a"] = seen_at(560, -250, 1h)
+  flocks["z"] = seen_at(550, 249, 1h)
+  expect by_urgency(flocks, example_field(), after(1h).wall).join(", ")
+    == "z, a, b, c, on the approach"
+}

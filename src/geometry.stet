@@ -26,6 +26,16 @@ pub fn Point.is_within(self, metres: Coordinate, of: Point) -> Bool {
   gap.dot(gap) <= metres * metres
 }
 
+// Grows with the distance from the centre line. It's that distance times the line's length,
+// squared, which is a whole number, so two places that are equally near always tie.
+pub fn Runway.remoteness(self, place: Point) -> i128 {
+  (length, first, second) = (@from.to(@to), @from.to(place), @to.to(place))
+  if length.dot(first) < 0 { return i128(first.dot(first)) * length.dot(length) }
+  if length.dot(second) > 0 { return i128(second.dot(second)) * length.dot(length) }
+  side = i128(length.cross(first))
+  side * side
+}
+
 // Whether birds that fly straight away from the speaker get farther from the runway. For a flock
 // that's right at the speaker there's no telling, so the answer is no. A flock that's on the centre
 // line has to be driven sideways, even at the very end.

@@ -55,3 +55,15 @@ test "a speaker is allowed exactly when the flock's first step takes it farther 
     }
   }
 }
+
+test "remoteness is exact on a slanting runway, and on the largest" {
+  slanting = Runway { from: Point { x: 0, y: 0 }, to: Point { x: 300, y: 400 } }
+  (x, y) = each((34, 37), (26, 43), (-5, 0), (0, -5), (305, 400), (303, 404))
+  place = Point { x: Coordinate(x), y: Coordinate(y) }
+  expect slanting.remoteness(place) == (5 * 500).pow(2)
+
+  far = 100_000_000
+  largest = Runway { from: Point { x: -far, y: -far }, to: Point { x: far, y: far } }
+  expect largest.remoteness(Point { x: far, y: -far })
+    > largest.remoteness(Point { x: far - 1, y: -far })
+}

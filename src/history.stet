@@ -14,10 +14,14 @@ pub table Ending | label: Str      | was_heard: Bool {
   failed         | "player failed" | false
 }
 
+// The flock that a play was chosen for, and what its species was then.
+pub data Target { flock: Name, species: Name }
+
 pub data Play {
   number: Int,
   speaker: Name,
   sound: Name,
+  target: Target? = none,  // Plays that were saved before there were species have none.
   began: Instant,
   date: Moment,
   ending: Ending? = none,
@@ -43,9 +47,9 @@ pub table NoResult | reason: Str {
 pub fn History.new() -> History { History {} }
 
 // Returns the new play's number.
-pub fn History.add(edit self, speaker: Name, sound: Name, now: Now) -> Int {
+pub fn History.add(edit self, speaker: Name, sound: Name, target: Target, now: Now) -> Int {
   @count += 1
-  @plays.push(Play { number: @count, speaker, sound, began: now.steady, date: now.wall })
+  @plays.push(Play { number: @count, speaker, sound, target, began: now.steady, date: now.wall })
   @count
 }
 

@@ -1,7 +1,7 @@
-import ./helpers { after }
+import ./helpers { after, gulls }
 
 fn History.play(edit self, sound: Name, at: Duration, ending: Ending = :finished) -> Int {
-  number = @add("north", sound, after(at))
+  number = @add("north", sound, gulls, after(at))
   @end_latest(ending)
   number
 }
@@ -30,7 +30,7 @@ data Trial { ending: Ending, effect: Effect, is_reported_early: Bool }
 test "only what the birds heard counts, whenever its result is given" (trials: List<Trial>) {
   var history = History.new(), heard = History.new()
   for minute, trial in trials {
-    number = history.add("north", "hawk", after(1m * minute))
+    number = history.add("north", "hawk", gulls, after(1m * minute))
     if trial.is_reported_early { history.set_result(number, trial.effect) }
     history.end_latest(trial.ending)
     if trial.ending is :finished | :stopped {

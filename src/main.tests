@@ -938,7 +938,10 @@ fn Officer.check_new_plays(edit self, earlier: Officer) {
   for call in plays()[@plays_heard..] {
     (speaker, sound) = (call[1], call[2])
     if not @allows(speaker) {
-      expect earlier.allows(speaker) and not tell("status").contains("on {speaker}  playing")
+      expect earlier.allows(speaker)
+      expect not tell("status").lines().any(line => {
+        line.contains("on {speaker} for") and line.contains("playing")
+      })
     }
 
     if @last_start.get(sound) is some(start) { expect Clock.monotonic() - start >= 19.5s }
@@ -1000,4 +1003,49 @@ test "whatever the officer says, and despite restarts, plays come and keep the r
 
     officer.listen()
   })
+}
+
+const speaker_n = `{"name": "n", "at": {"x": 500, "y": 80}, "reach": 600}`
+const speaker_m = `{"name": "m", "at": {"x": 600, "y": 80}, "reach": 600}`
+const gull_call = `{"name": "gull-distress", "seconds": 1, "rest_seconds": 0}`
+const lapwing_call = `{"name": "lapwing-alarm", "seconds": 1, "rest_seconds": 0}`
+const bang = `{"name": "bang", "seconds": 1, "rest_seconds": 0}`
+
+// An airfield whose turns come every 1 to 2 s.
+fn airfield_of(
+  speakers: [Str] = [speaker_n, speaker_m],
+  sounds: [Str] = [gull_call, lapwing_call, bang],
+) -> Text {
+  """
+    \{
+      "runway": \{"from": \{"x": 0, "y": 0}, "to": \{"x": 2000, "y": 0}},
+      "speakers": [{speakers.join(", ")}],
+      "sounds": [{sounds.join(", ")}],
+      "gap": \{"min_seconds": 1, "max_seconds": 2}
+    }
+    """
+}
+
+// Watches for that long, and returns each choice that's logged, such as "bang on n for a (gull)".
+fn choices(process: HostProcess, time: Duration) -> List<Text> {
+  seen = process.stderr().size
+  _ = tasks.sleep(time)
+  log = process.stderr()
+  log[seen..].lines()
+    .filter(line => line.starts_with("play ") and line.contains(" on "))
+    .map(line => copy (line.cut(':').1 else "").trim())
+}
+
+fn all_contain(lines: [Text], part: Str) -> Bool {
+  not lines.is_empty() and lines.all(line => line.contains(part))
+}
+
+test "each play is for the flock nearest the runway, and in a tie for the first by name" {
+  with_daemon(process => {
+    for command in ["sighting b 550 150 lapwing", "sighting a 550 250 gull"] { _ = tell(command) }
+    expect all_contain(choices(process, 30s), " for b (lapwing)")
+    _ = tell("sighting b 560 250")
+    expect all_contain(choices(process, 30s), " for a (gull)")
+    expect tell("status").count(" for a (gull)") == 10
+  }, airfield_of())
 }

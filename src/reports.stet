@@ -61,10 +61,11 @@ fn sound_summary(known: State, field: Airfield, sound: airfield.Sound, now: Now)
 }
 
 fn play_row(play: Play, local: Zone) -> List<Text> {
+  birds = if play.target is some(target) { " for {target.flock} ({target.species})" } else { "" }
   row([
     "{play.number}",
     local.format("%b %d %H:%M:%S", play.date),
-    "{play.sound} on {play.speaker}",
+    "{play.sound} on {play.speaker}{birds}",
     play.ending?.label else "playing",
     play.effect?.name else "",
   ])

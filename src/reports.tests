@@ -1,6 +1,6 @@
 import random
 import ./geometry { Point }
-import ./helpers { after, example_field }
+import ./helpers { after, example_field, gulls }
 
 test "the status says why each speaker and sound can or can't be used" {
   field = example_field()
@@ -36,14 +36,14 @@ test "the status says why each speaker and sound can or can't be used" {
       falcon         ready
       bang           ready
     Latest plays:
-      1  Jan 01 09:01:00  gull-distress on south-west  stopped early  worked
+      1  Jan 01 09:01:00  gull-distress on south-west for gulls (gull)  stopped early  worked
 
     """
 }
 
 fn State.note_results(edit self, speaker: Name, sound: Name, marks: Str) {
   for mark in marks.bytes {
-    number = @history.add(speaker, sound, after(0s))
+    number = @history.add(speaker, sound, gulls, after(0s))
     @history.set_result(number, if mark == '+' { :worked } else { :ignored })
   }
 }

@@ -2,11 +2,11 @@
 import json { Json }
 import random { Rng }
 import time
-import ./airfield { Airfield, Sound }
-import ./choice
+import ./airfield { Airfield, Sound, Speaker }
+import ./choice { Lately, Standing }
 import ./flocks { Flocks }
 import ./geometry { Point }
-import ./history { Ending, History }
+import ./history { Ending, History, Target }
 import ./holds { Holds }
 import ./names { Name }
 import ./steady { Instant, Now }
@@ -97,15 +97,16 @@ pub fn State.begin(edit self, field: Airfield, now: Now, edit rng: Rng) -> Playi
 
   if not @holds.in_force(field.quiet, now).is_empty() { fail Skip.held }
   if @playing is not none { fail Skip.playing }
-  speakers = field.speakers.filter(
-    speaker => flocks.speaker_state(@flocks, field, speaker, now.wall) is :ready
-  )
+  safe = flocks.safe_speakers(@flocks, field)
   sounds = field.sounds.filter(sound => @sound_state(field, sound, now.steady) is :ready)
-  choice.Deterrent { speaker, sound } = choice.draw(speakers, sounds, @history, edit rng) else {
-    fail if speakers.is_empty() { Skip.no_speaker } else { Skip.no_sound }
-  }
+  name = @choose_flock(field, safe, sounds, now)
+  flock = @flocks[name]
+  speakers = safe.filter(speaker => flock.is_in_reach(speaker))
+  choice.Deterrent { speaker, sound } =
+    choice.draw(speakers, sounds, @history, edit rng) else panic("the flock has a pair ready")
 
-  number = @history.add(speaker.name, sound.name, now)
+  target = Target { flock: name, species: flock.species }
+  number = @history.add(speaker.name, sound.name, target, now)
   play = Playing {
     number,
     speaker: speaker.name,
@@ -116,6 +117,27 @@ pub fn State.begin(edit self, field: Airfield, now: Now, edit rng: Rng) -> Playi
 
   @playing = play
   play
+}
+
+// The most urgent of the flocks that have a pair of the best standing.
+fn State.choose_flock(self, field: Airfield, safe: [Speaker], sounds: [Sound], now: Now) -> Name {
+  lately = Lately.of(@history)
+  var in_reach = false, fallbacks = List<(Standing, Name)>()
+  for name in flocks.by_urgency(@flocks, field, now.wall) {
+    flock = @flocks[name]
+    speakers = safe.filter(speaker => flock.is_in_reach(speaker))
+    if speakers.is_empty() { continue }
+    in_reach = true
+    standing = lately.best_standing(speakers, sounds) else continue
+    if standing is :fresh { return name }
+    fallbacks.push((standing, name))
+  }
+
+  (_, name) = fallbacks.min_by(((standing, _)) => Int(standing)) else {
+    fail if in_reach { Skip.no_sound } else { Skip.no_speaker }
+  }
+
+  name
 }
 
 // Why this play mustn't be heard now, if it mustn't.
