@@ -8,8 +8,8 @@
     { "name": "north-fence", "at": { "x": 700, "y": 450 }, "reach": 600 }
   ],
   "sounds": [
-    { "name": "gull-distress", "seconds": 40, "rest_seconds": 600 },
-    { "name": "lapwing-alarm", "seconds": 30, "rest_seconds": 600 },
+    { "name": "gull-distress", "seconds": 40, "rest_seconds": 600, "species": ["gull"] },
+    { "name": "lapwing-alarm", "seconds": 30, "rest_seconds": 600, "species": ["lapwing"] },
     { "name": "falcon", "seconds": 15, "rest_seconds": 300 },
     { "name": "bang", "seconds": 2, "rest_seconds": 900 }
   ],

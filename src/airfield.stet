@@ -30,13 +30,19 @@ pub data Speaker is Json { name: Name, at: Point, reach: Coordinate }
   where reach > 0, "a speaker's reach has to be above 0"
 
 // `rest` is the least time from the end of one play to the start of the next, on any speaker.
-pub data Sound { name: Name, length: Seconds, rest: Seconds }
+// Without a list of `species`, it suits them all.
+pub data Sound { name: Name, length: Seconds, rest: Seconds, species: List<Name>? = none }
   where length >= 1s, "a sound has to last at least a second",
-    rest >= 0s, "a sound's rest can't be negative"
+    rest >= 0s, "a sound's rest can't be negative",
+    species is not some([]), "a sound's list of species can't be empty"
 
 pub Sound is Json {
   length as "seconds"
   rest as "rest_seconds"
+}
+
+pub fn Sound.suits(self, species: Name) -> Bool {
+  if @species is some(suited) { suited.has(species) } else { true }
 }
 
 // The time from one chance to play to the next.

@@ -8,7 +8,8 @@ fn fault(part: Str, by: Str) -> Text {
 
 test "the example is read, with defaults for what it leaves out" {
   field = json.decode_strict<Airfield>(example)
-  expect field.sounds[0] == Sound { name: "gull-distress", length: 40s, rest: 10m }
+  expect field.sounds[0]
+    == Sound { name: "gull-distress", length: 40s, rest: 10m, species: ["gull"] }
   expect field.gap == Gap { min: 45s, max: 4m } and field.worn_rest == 6h
 }
 
@@ -20,6 +21,15 @@ test "a description that makes no sense is refused, with the reason" {
   expect fault("240", "45").contains("below max_seconds")
   expect fault("900", "-1").contains("rest can't be negative")
   expect fault("05:00", "23:00").contains("can't end when it begins")
+  expect fault(`["gull"]`, "[]").contains("list of species can't be empty")
+  expect fault(`["gull"]`, each(`["gull", "-tern"]`, `[" "]`)).contains("begin with -")
+}
+
+test "a sound suits just the species on its list, or all if it has none" {
+  field = json.decode_strict<Airfield>(example.replace(`["gull"]`, `["gull", "tern", "gull"]`))
+  (call, falcon) = (field.sounds[0], field.sounds[2])
+  expect call.suits("gull") and call.suits("tern")
+  expect ["Gull", "gulls", "unknown"].all(other => not call.suits(other) and falcon.suits(other))
 }
 
 test "a misspelled field is refused, so that a quiet period can't be lost that way" {

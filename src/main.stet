@@ -34,7 +34,7 @@ Options is cli.Cli {
 
 type Action =
   | serve(Serve)  // run the daemon
-  // report a flock, in metres
+  // report where a flock is, in metres, and its species
   | sighting(flock: Name, x: Coordinate, y: Coordinate, species: Name?)
   | gone(flock: Name)                  // report that a flock has left
   | result(play: Int, effect: Effect)  // report whether a play worked or was ignored

@@ -58,9 +58,10 @@ test "each change to the holds says which are left" {
   })
 }
 
-test "a sighting says which speakers can be used" {
+test "a sighting says which speakers and sounds can be used" {
   with_daemon(_ => {
-    expect tell("sighting gulls 600 -250") == "speakers ready: north-west, south-west\n"
+    expect tell("sighting gulls 600 -250")
+      == "speakers ready: north-west, south-west\nsounds ready for unknown: falcon, bang\n"
     expect tell("sighting rooks 600 -2500").starts_with("no speaker")
     expect tell("sighting gulls 600 -2500").starts_with("no speaker")
     expect tell("gone gulls") == "gulls removed from the map\n"
@@ -1007,8 +1008,11 @@ test "whatever the officer says, and despite restarts, plays come and keep the r
 
 const speaker_n = `{"name": "n", "at": {"x": 500, "y": 80}, "reach": 600}`
 const speaker_m = `{"name": "m", "at": {"x": 600, "y": 80}, "reach": 600}`
-const gull_call = `{"name": "gull-distress", "seconds": 1, "rest_seconds": 0}`
-const lapwing_call = `{"name": "lapwing-alarm", "seconds": 1, "rest_seconds": 0}`
+const gull_call = `{"name": "gull-distress", "seconds": 1, "rest_seconds": 0, "species": ["gull"]}`
+
+const lapwing_call =
+  `{"name": "lapwing-alarm", "seconds": 1, "rest_seconds": 0, "species": ["lapwing"]}`
+
 const bang = `{"name": "bang", "seconds": 1, "rest_seconds": 0}`
 
 // An airfield whose turns come every 1 to 2 s.
@@ -1048,4 +1052,81 @@ test "each play is for the flock nearest the runway, and in a tie for the first 
     expect all_contain(choices(process, 30s), " for a (gull)")
     expect tell("status").count(" for a (gull)") == 10
   }, airfield_of())
+}
+
+// The sounds of the plays that are chosen in that time, in order of name.
+fn sounds_chosen(process: HostProcess, time: Duration, flock: Str) -> Text {
+  chosen = choices(process, time)
+  expect all_contain(chosen, " for {flock}")
+  Set.of(chosen.map(line => copy line.cut(' ').0)).keys().sorted().join(", ")
+}
+
+test "a flock only gets the sounds that suit its species" {
+  with_daemon(process => {
+    expect tell("sighting a 550 250 gull")
+      == "speakers ready: n, m\nsounds ready for gull: gull-distress, bang\n"
+    expect tell("sighting a 550 260").ends_with("sounds ready for gull: gull-distress, bang\n")
+    expect sounds_chosen(process, 1m, "a (gull)") == "bang, gull-distress"
+    for command in ["gone a", "sighting a 550 250"] { _ = tell(command) }
+    expect sounds_chosen(process, 1m, "a (unknown)") == "bang"
+    expect plays().all(call => call.size == 4 and call[2] != "lapwing-alarm")
+  }, airfield_of())
+}
+
+test "a flock that no sound suits gets no play, and still rules speakers out" {
+  with_daemon(
+    process => {
+      expect tell("sighting a 550 250 starling")
+        == "speakers ready: n, m\nno sound is ready for starling\n"
+      expect is_silent_for(30s)
+      expect process.stderr().ends_with("skipped a turn: no sound suits the birds in reach\n")
+      _ = tell("sighting b 550 300 gull")
+      expect sounds_chosen(process, 30s, "b (gull)") == "gull-distress"
+      _ = tell("sighting a 550 40")
+      expect is_silent_for(30s)
+      expect process.stderr().ends_with("no speaker is both safe and in reach\n")
+    },
+    airfield_of(sounds: [gull_call, lapwing_call]),
+  )
+}
+
+// Whom the plays that are chosen in that time are for.
+fn flocks_chosen(process: HostProcess, time: Duration) -> Text {
+  choices(process, time).map(line => copy (line.split(' ').get(4) else "?")).join("")
+}
+
+test "a farther flock gets the turn once the nearest has no sound left" {
+  with_daemon(
+    process => {
+      for command in ["sighting b 550 150 lapwing", "sighting a 550 250 gull"] { _ = tell(command) }
+      expect flocks_chosen(process, 5m) == "bba" and plays()[2][2] == "gull-distress"
+      expect process.stderr().ends_with("skipped a turn: every sound is resting\n")
+      _ = tell("gone b")
+      expect tell("sighting a 550 250").ends_with("no sound is ready for gull\n")
+      expect is_silent_for(5s)
+      expect process.stderr().ends_with("every sound for the birds in reach is resting\n")
+    },
+    airfield_of().replace(`"rest_seconds": 0`, `"rest_seconds": 600`),
+  )
+}
+
+test "a farther flock gets the turn if the nearest would hear the same pair twice running" {
+  with_daemon(
+    process => {
+      for command in ["sighting b 550 150 lapwing", "sighting a 550 250 gull"] { _ = tell(command) }
+      expect flocks_chosen(process, 30s).starts_with("bababababa")
+      _ = tell("gone a")
+      repeats = choices(process, 30s)
+      expect repeats.size >= 10 and all_contain(repeats, "lapwing-alarm on n for b (lapwing)")
+    },
+    airfield_of([speaker_n], [gull_call, lapwing_call]),
+  )
+}
+
+test "a sighting's reply leaves out the sound that's playing, for whichever birds" {
+  with_gulls(_ => {
+    wait_for_play()
+    other = if plays()[0][2] == "hawk" { "bang" } else { "hawk" }
+    expect tell("sighting rooks 500 300 rook").ends_with("\nsounds ready for rook: {other}\n")
+  })
 }

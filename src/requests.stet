@@ -155,7 +155,7 @@ pub fn apply(request: Request, edit known: State, field: Airfield, local: Zone, 
 
 fn sight(name: Name, flock: Flock, edit known: State, field: Airfield, now: Now) -> Text {
   known.flocks[name] = flock
-  speakers_for(flock.at, known, field, now)
+  speakers_for(flock.at, known, field, now) + sounds_for(flock.species, known, field, now)
 }
 
 fn holds_left(known: State, field: Airfield, now: Now) -> Text {
@@ -174,4 +174,10 @@ fn speakers_for(flock: Point, known: State, field: Airfield, now: Now) -> Text {
   }
 
   "speakers ready: {ready.map(speaker => speaker.name).join(", ")}\n"
+}
+
+fn sounds_for(species: Name, known: State, field: Airfield, now: Now) -> Text {
+  ready = known.ready_sounds(field, species, now.steady)
+  if ready.is_empty() { return "no sound is ready for {species}\n" }
+  "sounds ready for {species}: {ready.map(sound => sound.name).join(", ")}\n"
 }

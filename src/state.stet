@@ -33,6 +33,8 @@ pub table Skip | reason: Str {
   held         | "a hold is in force"
   playing      | "the last play hasn't ended"
   no_speaker   | "no speaker is both safe and in reach"
+  none_suits   | "no sound suits the birds in reach"
+  suited_rest  | "every sound for the birds in reach is resting"
   no_sound     | "every sound is resting"
 }
 
@@ -69,6 +71,15 @@ pub fn State.sound_state(self, field: Airfield, sound: Sound, now: Instant) -> S
   }
 }
 
+// The sounds that suit this species, and are neither playing nor resting.
+pub fn State.ready_sounds(self, field: Airfield, species: Name, now: Instant) -> List<Sound> {
+  field.sounds.filter(sound => {
+    sound.suits(species)
+      and @playing?.sound != sound.name
+      and @sound_state(field, sound, now) is :ready
+  })
+}
+
 fn time_left(since: Instant?, length: Duration, now: Instant) -> Duration {
   if since is some(start) { length - (now - start) } else { 0s }
 }
@@ -98,10 +109,10 @@ pub fn State.begin(edit self, field: Airfield, now: Now, edit rng: Rng) -> Playi
   if not @holds.in_force(field.quiet, now).is_empty() { fail Skip.held }
   if @playing is not none { fail Skip.playing }
   safe = flocks.safe_speakers(@flocks, field)
-  sounds = field.sounds.filter(sound => @sound_state(field, sound, now.steady) is :ready)
-  name = @choose_flock(field, safe, sounds, now)
+  name = @choose_flock(field, safe, now)
   flock = @flocks[name]
   speakers = safe.filter(speaker => flock.is_in_reach(speaker))
+  sounds = @ready_sounds(field, flock.species, now.steady)
   choice.Deterrent { speaker, sound } =
     choice.draw(speakers, sounds, @history, edit rng) else panic("the flock has a pair ready")
 
@@ -120,24 +131,32 @@ pub fn State.begin(edit self, field: Airfield, now: Now, edit rng: Rng) -> Playi
 }
 
 // The most urgent of the flocks that have a pair of the best standing.
-fn State.choose_flock(self, field: Airfield, safe: [Speaker], sounds: [Sound], now: Now) -> Name {
+fn State.choose_flock(self, field: Airfield, safe: [Speaker], now: Now) -> Name {
   lately = Lately.of(@history)
-  var in_reach = false, fallbacks = List<(Standing, Name)>()
+  var in_reach = Set<Name>(), fallbacks = List<(Standing, Name)>()
   for name in flocks.by_urgency(@flocks, field, now.wall) {
     flock = @flocks[name]
     speakers = safe.filter(speaker => flock.is_in_reach(speaker))
     if speakers.is_empty() { continue }
-    in_reach = true
+    in_reach.add(flock.species)
+    sounds = @ready_sounds(field, flock.species, now.steady)
     standing = lately.best_standing(speakers, sounds) else continue
     if standing is :fresh { return name }
     fallbacks.push((standing, name))
   }
 
-  (_, name) = fallbacks.min_by(((standing, _)) => Int(standing)) else {
-    fail if in_reach { Skip.no_sound } else { Skip.no_speaker }
-  }
+  (_, name) = fallbacks.min_by(((standing, _)) => Int(standing))
+    else fail why_nothing_is_ready(field, in_reach)
 
   name
+}
+
+// `in_reach` has the species of each flock that a safe speaker reaches.
+fn why_nothing_is_ready(field: Airfield, in_reach: Set<Name>) -> Skip {
+  if in_reach.is_empty() { return :no_speaker }
+  suited = field.sounds.count(sound => in_reach.any(species => sound.suits(species)))
+  if suited == 0 { return :none_suits }
+  if suited < field.sounds.size { :suited_rest } else { :no_sound }
 }
 
 // Why this play mustn't be heard now, if it mustn't.
