@@ -13,14 +13,21 @@ pub fn draw_gap(gap: Gap, edit rng: Rng) -> Duration {
   gap.min + 1ms * rng.below((gap.max - gap.min).micros() / 1000 + 1)
 }
 
-// Draws one of the sounds and one of the speakers, and favors those that have worked lately. It's
-// the pair that the birds heard last only if every other has failed since.
-pub fn draw(speakers: [Speaker], sounds: [Sound], past: History, edit rng: Rng) -> Deterrent? {
+// Draws one of the sounds and one of the speakers, and favors those that have worked lately: a
+// sound with this species, and a speaker with any. It's the pair that the birds heard last only if
+// every other has failed since.
+pub fn draw(
+  speakers: [Speaker],
+  sounds: [Sound],
+  species: Name,
+  past: History,
+  edit rng: Rng,
+) -> Deterrent? {
   claim (result is none) == (speakers.is_empty() or sounds.is_empty())
   claim if result is some(chosen) { speakers.has(chosen.speaker) and sounds.has(chosen.sound) }
 
   if speakers.is_empty() or sounds.is_empty() { return none }
-  rated = rate_pairs(speakers, sounds, past)
+  rated = rate_pairs(speakers, sounds, species, past)
   best = rated.min_by(each => Int(each.standing))?.standing
   weights = rated.map(each => if each.standing == best { F64(each.weight) } else { 0.0 })
   pair = rng.weighted(weights) else panic("every pair has some weight")
@@ -57,9 +64,9 @@ pub fn Lately.best_standing(self, speakers: [Speaker], sounds: [Sound]) -> Stand
 data Rating { standing: Standing, weight: Int }
 
 // A rating for each sound on the first speaker, then for each on the second, and so on.
-fn rate_pairs(speakers: [Speaker], sounds: [Sound], past: History) -> List<Rating> {
-  lately = Lately.of(past)
-  sound_weights = sounds.map(sound => wear.weight(past.of_sound(sound.name)))
+fn rate_pairs(speakers: [Speaker], sounds: [Sound], species: Name, past: History) -> List<Rating> {
+  (lately, scores) = (Lately.of(past), past.scorecard())
+  sound_weights = sounds.map(sound => wear.weight(scores.effects(sound.name, species)))
   var ratings = List<Rating>()
   for speaker in speakers {
     speaker_weight = wear.weight(past.of_speaker(speaker.name))

@@ -1,6 +1,6 @@
 // The plays so far, and the officer's results for them.
 import json { Json }
-import ./names { Name }
+import ./names { Name, unknown_species }
 import ./steady { Instant, Now }
 import ./wear { Effect }
 
@@ -27,6 +27,8 @@ pub data Play {
   ending: Ending? = none,
   effect: Effect? = none,
 }
+
+fn Play.species(self) -> Name { @target?.species else unknown_species }
 
 fn Play.was_silent(self) -> Bool { @ending is some(ending) and not ending.was_heard }
 
@@ -70,15 +72,16 @@ pub fn History.set_result(edit self, number: Int, effect: Effect) {
 }
 
 // Forgets the plays from before `oldest`, so that old results stop counting. A sound that wore out
-// after `rested` keeps its own, since they're the only record that it's still resting.
+// for a species after `rested` keeps those plays, since they're the only record of its long rest.
 pub fn History.forget(edit self, oldest: Instant, rested: Instant) {
-  var resting = Set.of(@plays.filter(play => play.began < oldest).map(play => play.sound))
-  resting.retain(sound => @worn_out_at(sound) is some(worn) and worn > rested)
-
+  // This runs for every request, and there's seldom an old play to look up.
+  scores = if @plays.any(play => play.began < oldest) { @scorecard() } else { Scorecard {} }
   last_closed = @count - open_for_results
   @plays.retain(play => {
     is_wanted = play.effect is not none or play.number > last_closed
-    play.ending is none or (is_wanted and (play.began >= oldest or resting.has(play.sound)))
+    is_current = play.began >= oldest
+      or (scores.worn_out_at(play.sound, play.species()) is some(worn) and worn > rested)
+    play.ending is none or (is_wanted and is_current)
   })
 }
 
@@ -89,16 +92,49 @@ pub fn History.failures_since_heard(self) -> List<Play> {
   @plays.filter(play => play.number > heard and play.ending is some(:failed))
 }
 
-pub fn History.of_sound(self, sound: Str) -> List<Effect> {
-  @plays.filter_map(play => if play.sound == sound { play.counted_effect() } else { none })
-}
-
 pub fn History.of_speaker(self, speaker: Str) -> List<Effect> {
   @plays.filter_map(play => if play.speaker == speaker { play.counted_effect() } else { none })
 }
 
-// If the sound is worn out, when it last failed.
-pub fn History.worn_out_at(self, sound: Str) -> Instant? {
-  if not wear.is_worn_out(@of_sound(sound)) { return none }
-  @plays.last_where(play => play.sound == sound and play.counted_effect() is not none)?.began
+// The results by sound and then by species, since a turn may ask about every such pair.
+pub type Scorecard { by_sound: Map<Name, Map<Name, Score>> = Map() }
+
+// `latest` is when the last of those plays began.
+data Score { effects: List<Effect>, latest: Instant }
+
+pub fn History.scorecard(self) -> Scorecard {
+  var scores = Scorecard {}
+  for play in @plays {
+    if play.counted_effect() is some(effect) { scores.add(play, effect) }
+  }
+
+  scores
+}
+
+fn Scorecard.add(edit self, play: Play, effect: Effect) {
+  edit by_species = @by_sound.get_or_insert(play.sound, Map())
+  edit score = by_species.get_or_insert(play.species(), Score { effects: [], latest: play.began })
+  score.effects.push(effect)
+  score.latest = play.began
+}
+
+fn Scorecard.find(self, sound: Name, species: Name) -> read Score? {
+  from self
+
+  (try @by_sound.get(sound)).get(species)
+}
+
+// The species for which the sound has results, in order of name.
+pub fn Scorecard.species_of(self, sound: Name) -> List<Name> {
+  if @by_sound.get(sound) is some(by_species) { by_species.keys().sorted() } else { [] }
+}
+
+pub fn Scorecard.effects(self, sound: Name, species: Name) -> List<Effect> {
+  @find(sound, species)?.effects else []
+}
+
+// If the sound is worn out for that species, when it last failed.
+pub fn Scorecard.worn_out_at(self, sound: Name, species: Name) -> Instant? {
+  score = try @find(sound, species)
+  if wear.is_worn_out(score.effects) { score.latest } else { none }
 }

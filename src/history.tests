@@ -14,7 +14,7 @@ test "results count in the order of their plays, and can be corrected" {
   history.set_result(other, :worked)
   history.set_result(first, :worked)
   history.set_result(first, :ignored)
-  expect history.of_sound("hawk") == [:ignored, :worked]
+  expect history.scorecard().effects("hawk", "gull") == [:ignored, :worked]
   expect history.of_speaker("north") == [:ignored, :worked, :worked]
 }
 
@@ -39,22 +39,23 @@ test "only what the birds heard counts, whenever its result is given" (trials: L
     }
   }
 
-  expect history.of_sound("hawk") == heard.of_sound("hawk")
+  expect history.scorecard().effects("hawk", "gull") == heard.scorecard().effects("hawk", "gull")
   expect history.of_speaker("north") == heard.of_speaker("north")
-  expect history.worn_out_at("hawk") == heard.worn_out_at("hawk")
+  expect history.scorecard().worn_out_at("hawk", "gull")
+    == heard.scorecard().worn_out_at("hawk", "gull")
 }
 
 test "a sound is worn out from its third failure in a row until it works" {
   var history = History.new()
   for minute in 1..=3 {
-    expect history.worn_out_at("hawk") is none
+    expect history.scorecard().worn_out_at("hawk", "gull") is none
     history.set_result(history.play("hawk", 1m * minute), :ignored)
   }
 
   latest = history.play("hawk", 9m)
-  expect history.worn_out_at("hawk") == 3m
+  expect history.scorecard().worn_out_at("hawk", "gull") == 3m
   history.set_result(latest, :worked)
-  expect history.worn_out_at("hawk") is none
+  expect history.scorecard().worn_out_at("hawk", "gull") is none
 }
 
 test "a result outlasts the plays that have none, until it's too old" {
@@ -62,7 +63,20 @@ test "a result outlasts the plays that have none, until it's too old" {
   history.set_result(history.play("hawk", 1m), :worked)
   for _ in 0..600 { _ = history.play("bang", 1h) }
   history.forget(oldest: 1m, rested: 1h)
-  expect history.plays.size == 501 and history.of_sound("hawk") == [:worked]
+  expect history.plays.size == 501 and history.scorecard().effects("hawk", "gull") == [:worked]
   history.forget(oldest: 2m, rested: 1h)
-  expect history.of_sound("hawk").is_empty()
+  expect history.scorecard().effects("hawk", "gull").is_empty()
+}
+
+test "a long rest keeps old results for its own species, and for no other" {
+  var history = History.new()
+  for species in ["gull", "rook", "gull", "gull"] {
+    number = history.add("north", "hawk", Target { flock: "a", species: Name(species) }, after(1m))
+    history.end_latest(:finished)
+    history.set_result(number, :ignored)
+  }
+
+  history.forget(oldest: 1h, rested: 0s)
+  scores = history.scorecard()
+  expect scores.species_of("hawk") == ["gull"] and scores.worn_out_at("hawk", "gull") == 1m
 }

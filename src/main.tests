@@ -376,7 +376,7 @@ test "sounds that are ignored are rested, and reported" {
     }
 
     expect is_silent_for(2m)
-    expect tell("report").contains("hawk   worn out  0 of 3")
+    expect tell("report").contains("hawk   unknown  worn out  0 of 3")
   })
 }
 
@@ -1129,4 +1129,57 @@ test "a sighting's reply leaves out the sound that's playing, for whichever bird
     other = if plays()[0][2] == "hawk" { "bang" } else { "hawk" }
     expect tell("sighting rooks 500 300 rook").ends_with("\nsounds ready for rook: {other}\n")
   })
+}
+
+// The words of each row of the report.
+fn report_rows() -> List<Text> {
+  tell("report").lines().map(line => line.words().list().join(" "))
+}
+
+test "a sound that one species ignores only rests for that species" {
+  with_daemon(first => {
+    _ = tell("sighting a 550 250 lapwing")
+    var ignored = List<Int>()
+    while ignored.size < 3 {
+      wait_for_play()
+      if plays().last()?.get(2) == "bang" {
+        ignored.push(plays().size)
+        _ = tell("result {plays().size} ignored")
+      }
+    }
+
+    expect sounds_chosen(first, 30s, "a (lapwing)") == "lapwing-alarm"
+    expect tell("status").contains("  bang           ready, worn out for lapwing for 5h59m")
+    process = restart(first, :killed)
+    expect sounds_chosen(process, 30s, "a (lapwing)") == "lapwing-alarm"
+    expect tell("status").contains("  bang           ready, worn out for lapwing for 5h5")
+    expect not tell("sighting a 550 250").contains("bang")
+    expect report_rows()[1] == "bang lapwing worn out 0 of 3 -"
+
+    for command in ["gone a", "sighting b 550 250 gull"] { _ = tell(command) }
+    expect sounds_chosen(process, 30s, "b (gull)") == "bang, gull-distress"
+    _ = tell("result {ignored[2]} worked")
+    expect not tell("status").contains("worn out")
+    expect report_rows()[1] == "bang lapwing wearing out 1 of 3 -"
+  }, airfield_of())
+}
+
+test "a corrected species changes neither the play, nor whom its result is for, nor its rest" {
+  with_daemon(
+    process => {
+      Exec.register("speak", Script { steps: [:sleep(8s)] })
+      _ = tell("sighting a 550 250 gull")
+      wait_for_play()
+      _ = tell("sighting a 550 250 lapwing")
+      while not process.stderr().contains("play 1: finished") { _ = tasks.sleep(10ms) }
+      expect is_silent_for(19.99s) and Exec.signals.is_empty()
+      expect tell("status").contains(" for a (gull)  ")
+      _ = tell("result 1 ignored")
+      expect report_rows().filter(line => line.starts_with("bang "))
+        == ["bang gull too few results 0 of 1 -"]
+      expect becomes_true(3s, () => plays().size == 2)
+      expect process.stderr().ends_with("play 2: bang on {plays()[1][1]} for a (lapwing)\n")
+    },
+    airfield_of(sounds: [`{"name": "bang", "seconds": 8, "rest_seconds": 20}`]),
+  )
 }

@@ -2,9 +2,9 @@
 import time
 import unicode
 import zone { Zone }
-import ./airfield { Airfield }
+import ./airfield { Airfield, Sound }
 import ./flocks
-import ./history { Play }
+import ./history { Play, Scorecard }
 import ./holds { Hold }
 import ./names { Name }
 import ./state { State }
@@ -31,7 +31,11 @@ pub fn status(known: State, field: Airfield, local: Zone, now: Now) -> Text {
     ])
   })
 
-  sounds = field.sounds.map(sound => { row([sound.name, sound_summary(known, field, sound, now)]) })
+  scores = known.history.scorecard()
+  sounds = field.sounds.map(sound => {
+    parts = [sound_summary(known, sound, now)] + long_rests(scores, field, sound, now)
+    row([sound.name, parts.join(", ")])
+  })
 
   section("Holds", known.holds.in_force(field.quiet, now).map(hold => row([describe(hold)])))
     + section("Flocks", sightings)
@@ -51,13 +55,17 @@ pub fn describe(hold: Hold) -> Text {
   }
 }
 
-fn sound_summary(known: State, field: Airfield, sound: airfield.Sound, now: Now) -> Text {
+fn sound_summary(known: State, sound: Sound, now: Now) -> Text {
   if known.playing?.sound == sound.name { return "playing" }
-  match known.sound_state(field, sound, now.steady) {
-    :ready => "ready"
-    :resting(left) => "resting for {rounded(left)} more"
-    :worn_out(left) => "worn out, and resting for {rounded(left)} more"
-  }
+  left = known.rest_left(sound, now.steady) else return "ready"
+  "resting for {rounded(left)} more"
+}
+
+fn long_rests(scores: Scorecard, field: Airfield, sound: Sound, now: Now) -> List<Text> {
+  scores.species_of(sound.name).filter_map(species => {
+    left = try state.long_rest_left(scores, field, sound, species, now.steady)
+    "worn out for {species} for {rounded(left)} more"
+  })
 }
 
 fn play_row(play: Play, local: Zone) -> List<Text> {
@@ -71,20 +79,31 @@ fn play_row(play: Play, local: Zone) -> List<Text> {
   ])
 }
 
+// The first cells of a row of the report, and the results that it sums up.
+type Entry = (List<Text>, List<Effect>)
+
 // The worst come first.
 pub fn wear_report(known: State, field: Airfield) -> Text {
-  sounds = field.sounds.map(sound => (sound.name, known.history.of_sound(sound.name)))
-  speakers = field.speakers.map(speaker => (speaker.name, known.history.of_speaker(speaker.name)))
-  wear_table("Sound", sounds) + "\n" + wear_table("Speaker", speakers)
+  scores = known.history.scorecard()
+  sounds = field.sounds.flat_map(sound => sound_entries(scores, sound.name))
+  speakers =
+    field.speakers.map(speaker => (row([speaker.name]), known.history.of_speaker(speaker.name)))
+  wear_table(["Sound", "Species"], sounds) + "\n" + wear_table(["Speaker"], speakers)
 }
 
-fn wear_table(title: Str, results: [(Name, List<Effect>)]) -> Text {
-  var rows: List<List<Text>> = [row([title, "Verdict", "Worked lately", "Worked before"])]
-  for (name, effects) in results.sorted_by(
+fn sound_entries(scores: Scorecard, sound: Name) -> List<Entry> {
+  tried = scores.species_of(sound)
+  if tried.is_empty() { return [(row([sound, "-"]), [])] }
+  tried.map(species => (row([sound, species]), scores.effects(sound, species)))
+}
+
+fn wear_table(titles: [Str], results: [Entry]) -> Text {
+  var rows: List<List<Text>> = [row(titles) + row(["Verdict", "Worked lately", "Worked before"])]
+  for (names, effects) in results.sorted_by(
     ((_, each)) => (Int(wear.verdict(each)), wear.weight(each))
   ) {
     (earlier, recent) = wear.split(effects)
-    rows.push(row([name, wear.verdict(effects).label, score(recent), score(earlier)]))
+    rows.push(names + row([wear.verdict(effects).label, score(recent), score(earlier)]))
   }
 
   unicode.format_table(rows, [])

@@ -6,7 +6,7 @@ import ./airfield { Airfield, Sound, Speaker }
 import ./choice { Lately, Standing }
 import ./flocks { Flocks }
 import ./geometry { Point }
-import ./history { Ending, History, Target }
+import ./history { Ending, History, Scorecard, Target }
 import ./holds { Holds }
 import ./names { Name }
 import ./steady { Instant, Now }
@@ -41,8 +41,6 @@ pub table Skip | reason: Str {
 // Why a play has to stop.
 pub type Stop = held | unsafe_for(Name)
 
-pub type SoundState = ready | resting(left: Duration) | worn_out(left: Duration)
-
 pub fn State.new() -> State {
   State {
     holds: Holds.new(),
@@ -57,31 +55,42 @@ spec fn State.has_rested(self, sound: Sound, now: Instant) -> Bool {
   if @last_heard.get(sound.name) is some(ended) { now - ended >= sound.rest } else { true }
 }
 
-pub fn State.sound_state(self, field: Airfield, sound: Sound, now: Instant) -> SoundState {
-  claim if result is :ready { @has_rested(sound, now) }
+// What's left of the sound's minimum rest, which is the same for all birds.
+pub fn State.rest_left(self, sound: Sound, now: Instant) -> Duration? {
+  claim (result is none) == @has_rested(sound, now)
 
-  rest = time_left(@last_heard.get(sound.name), sound.rest, now)
-  worn_rest = time_left(@history.worn_out_at(sound.name), field.worn_rest, now)
-  if worn_rest > 0s {
-    :worn_out(max(rest, worn_rest))
-  } else if rest > 0s {
-    :resting(rest)
-  } else {
-    :ready
-  }
+  time_left(try @last_heard.get(sound.name), sound.rest, now)
 }
 
-// The sounds that suit this species, and are neither playing nor resting.
-pub fn State.ready_sounds(self, field: Airfield, species: Name, now: Instant) -> List<Sound> {
+pub fn long_rest_left(
+  scores: Scorecard,
+  field: Airfield,
+  sound: Sound,
+  species: Name,
+  now: Instant,
+) -> Duration? {
+  time_left(try scores.worn_out_at(sound.name, species), field.worn_rest, now)
+}
+
+// The sounds that suit this species, and are neither playing nor resting for it.
+pub fn State.ready_sounds(
+  self,
+  scores: Scorecard,
+  field: Airfield,
+  species: Name,
+  now: Instant,
+) -> List<Sound> {
   field.sounds.filter(sound => {
     sound.suits(species)
       and @playing?.sound != sound.name
-      and @sound_state(field, sound, now) is :ready
+      and @rest_left(sound, now) is none
+      and long_rest_left(scores, field, sound, species, now) is none
   })
 }
 
-fn time_left(since: Instant?, length: Duration, now: Instant) -> Duration {
-  if since is some(start) { length - (now - start) } else { 0s }
+fn time_left(since: Instant, length: Duration, now: Instant) -> Duration? {
+  passed = now - since
+  if passed < length { length - passed } else { none }
 }
 
 // Uses a turn: chooses what to play, and records it as playing.
@@ -108,13 +117,18 @@ pub fn State.begin(edit self, field: Airfield, now: Now, edit rng: Rng) -> Playi
 
   if not @holds.in_force(field.quiet, now).is_empty() { fail Skip.held }
   if @playing is not none { fail Skip.playing }
-  safe = flocks.safe_speakers(@flocks, field)
-  name = @choose_flock(field, safe, now)
+  (safe, scores) = (flocks.safe_speakers(@flocks, field), @history.scorecard())
+  name = @choose_flock(scores, field, safe, now)
   flock = @flocks[name]
   speakers = safe.filter(speaker => flock.is_in_reach(speaker))
-  sounds = @ready_sounds(field, flock.species, now.steady)
-  choice.Deterrent { speaker, sound } =
-    choice.draw(speakers, sounds, @history, edit rng) else panic("the flock has a pair ready")
+  sounds = @ready_sounds(scores, field, flock.species, now.steady)
+  choice.Deterrent { speaker, sound } = choice.draw(
+    speakers,
+    sounds,
+    flock.species,
+    @history,
+    edit rng,
+  ) else panic("the flock has a pair ready")
 
   target = Target { flock: name, species: flock.species }
   number = @history.add(speaker.name, sound.name, target, now)
@@ -131,7 +145,7 @@ pub fn State.begin(edit self, field: Airfield, now: Now, edit rng: Rng) -> Playi
 }
 
 // The most urgent of the flocks that have a pair of the best standing.
-fn State.choose_flock(self, field: Airfield, safe: [Speaker], now: Now) -> Name {
+fn State.choose_flock(self, scores: Scorecard, field: Airfield, safe: [Speaker], now: Now) -> Name {
   lately = Lately.of(@history)
   var in_reach = Set<Name>(), fallbacks = List<(Standing, Name)>()
   for name in flocks.by_urgency(@flocks, field, now.wall) {
@@ -139,7 +153,7 @@ fn State.choose_flock(self, field: Airfield, safe: [Speaker], now: Now) -> Name 
     speakers = safe.filter(speaker => flock.is_in_reach(speaker))
     if speakers.is_empty() { continue }
     in_reach.add(flock.species)
-    sounds = @ready_sounds(field, flock.species, now.steady)
+    sounds = @ready_sounds(scores, field, flock.species, now.steady)
     standing = lately.best_standing(speakers, sounds) else continue
     if standing is :fresh { return name }
     fallbacks.push((standing, name))

@@ -15,6 +15,10 @@ fn only_falcon() -> Airfield {
   Airfield { ..field, sounds: field.sounds.filter(sound => sound.name == "falcon") }
 }
 
+fn State.long_rest(self, field: Airfield, now: Instant) -> Duration? {
+  long_rest_left(@history.scorecard(), field, field.sounds[0], "unknown", now)
+}
+
 // Sees the gulls again, and takes a turn.
 fn State.turn(edit self, time: Duration) -> Playing {
   var rng = random.new(1)
@@ -49,7 +53,7 @@ test "a worn-out sound gets a long rest, then a trial, and another rest if that 
   }
 
   field = only_falcon()
-  expect state.sound_state(field, field.sounds[0], 7h + 20m) == :worn_out(5h)
+  expect state.long_rest(field, 7h + 20m) == 5h
   state.forget_old_plays(field, 24h * 15)
   expect state.history.plays.is_empty()
 }
@@ -63,7 +67,7 @@ test "a long rest isn't cut short when the first of its three results gets old" 
   }
 
   state.forget_old_plays(field, 24h * 15)
-  expect state.sound_state(field, field.sounds[0], 24h * 15) == :worn_out(24h * 11)
+  expect state.long_rest(field, 24h * 15) == 24h * 11
 }
 
 test "forgetting never ends a rest, and leaves nothing once the rest is over" {
@@ -79,7 +83,8 @@ test "forgetting never ends a rest, and leaves nothing once the rest is over" {
   for hours in 0..24 * 31 by 5 {
     (sound, now) = (field.sounds[0], spacing * count + 1h * hours)
     state.forget_old_plays(field, now)
-    expect state.sound_state(field, sound, now) == remembered.sound_state(field, sound, now)
+    expect state.long_rest(field, now) == remembered.long_rest(field, now)
+    expect state.rest_left(sound, now) == remembered.rest_left(sound, now)
   }
 
   expect state.history.plays.is_empty()
