@@ -1183,3 +1183,49 @@ test "a corrected species changes neither the play, nor whom its result is for, 
     airfield_of(sounds: [`{"name": "bang", "seconds": 8, "rest_seconds": 20}`]),
   )
 }
+
+// The program saved this before there were species, 0.228 s after bang's third play began.
+const state_without_species = """
+  \{"clock":\{"steady":4724,"uptime":308548},"known":\{
+  "holds":\{"movements":["BA1"],"quiet_until":0},
+  "flocks":\{"a":\{"at":\{"x":550,"y":250},"seen":"2027-01-08T12:28:28.155194Z"}},
+  "history":\{"plays":[
+  \{"number":1,"speaker":"n","sound":"bang","began":1199,"date":"2027-01-08T12:28:29.330779Z",
+  "ending":"finished","effect":"ignored"},
+  \{"number":2,"speaker":"m","sound":"bang","began":2648,"date":"2027-01-08T12:28:30.779179Z",
+  "ending":"finished","effect":"ignored"},
+  \{"number":3,"speaker":"n","sound":"bang","began":4496,"date":"2027-01-08T12:28:32.627355Z",
+  "ending":"finished","effect":"ignored"}
+  ],"count":3},"last_heard":\{"bang":4702}}}
+  """
+
+test "a state from before there were species opens, and its birds are unknown" {
+  with_daemon(first => {
+    first.signal(:term)
+    expect first.wait_for_exit(1s) == 0
+    uptime = Process.read_clock(:since_boot) / 1_000_000
+    write_file("data/state.json", state_without_species.replace("308548", "{uptime}"))
+    process = start_daemon()
+
+    status = tell("status")
+    expect status.contains("aircraft BA1") and status.contains("a  at 550 250  unknown")
+    expect status.contains("ready, worn out for unknown for 6h0m0s more\n")
+    expect status.contains("  bang on m  finished  ignored\n")
+    expect report_rows()[1] == "bang unknown worn out 0 of 3 -"
+    expect exchange(`{"sighting":["c",{"x":550,"y":250}]}`)
+      == :ok("speakers ready: n, m\nno sound is ready for unknown\n")
+
+    for command in ["sighting c 550 250 gull", "clear BA1"] { _ = tell(command) }
+    expect sounds_chosen(process, 30s, "c (gull)") == "bang, gull-distress"
+    _ = tell("result 3 worked")
+    expect report_rows()[1] == "bang unknown wearing out 1 of 3 -"
+  }, airfield_of())
+}
+
+test "the daemon won't start with a sound that suits no species" {
+  field = airfield_of().replace(`["gull"]`, "[]")
+  scenarios.run(main, autostart: false, files: [("airfield.json", field.bytes)], () => {
+    outcome = run_command(serve_command)
+    expect outcome.exit_code == 2 and outcome.stderr.contains("list of species can't be empty")
+  })
+}
