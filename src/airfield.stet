@@ -31,10 +31,9 @@ pub data Speaker is Json { name: Name, at: Point, reach: Coordinate }
 
 // `rest` is the least time from the end of one play to the start of the next, on any speaker.
 // Without a list of `species`, it suits them all.
-pub data Sound { name: Name, length: Seconds, rest: Seconds, species: List<Name>? = none }
+pub data Sound { name: Name, length: Seconds, rest: Seconds, species: SpeciesList? = none }
   where length >= 1s, "a sound has to last at least a second",
-    rest >= 0s, "a sound's rest can't be negative",
-    species is not some([]), "a sound's list of species can't be empty"
+    rest >= 0s, "a sound's rest can't be negative"
 
 pub Sound is Json {
   length as "seconds"
@@ -42,7 +41,21 @@ pub Sound is Json {
 }
 
 pub fn Sound.suits(self, species: Name) -> Bool {
-  if @species is some(suited) { suited.has(species) } else { true }
+  if @species is some(suited) { suited.names.value.has(species) } else { true }
+}
+
+// A turn may search and copy each sound once for every flock, so neither may take longer for a
+// long list.
+pub data SpeciesList { names: Frozen<Set<Name>> }
+
+pub SpeciesList is StandIn {
+  fn stand_in(self) -> List<Name> { @names.value.keys() }
+
+  rejection = "a sound's list of species can't be empty"
+
+  fn from_stand_in(take listed: List<Name>) -> SpeciesList? {
+    if listed.is_empty() { none } else { SpeciesList { names: Frozen.of(Set.of(listed)) } }
+  }
 }
 
 // The time from one chance to play to the next.

@@ -8,8 +8,13 @@ fn fault(part: Str, by: Str) -> Text {
 
 test "the example is read, with defaults for what it leaves out" {
   field = json.decode_strict<Airfield>(example)
-  expect field.sounds[0]
-    == Sound { name: "gull-distress", length: 40s, rest: 10m, species: ["gull"] }
+  expect field.sounds[0] == Sound {
+    name: "gull-distress",
+    length: 40s,
+    rest: 10m,
+    species: SpeciesList.from_stand_in(["gull"]),
+  }
+
   expect field.gap == Gap { min: 45s, max: 4m } and field.worn_rest == 6h
 }
 

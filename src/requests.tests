@@ -43,7 +43,10 @@ type Model {
 fn Trial.was_heard(self) -> Bool { @ending is :finished | :stopped }
 
 fn Model.is_ready(self, sound: airfield.Sound, species: Str) -> Bool {
-  if sound.species is some(list) and not list.any(listed => listed == species) { return false }
+  if sound.species is some(list) and not list.names.value.any(listed => listed == species) {
+    return false
+  }
+
   own = @trials.filter(trial => trial.sound == sound.name)
   if own.any(trial => @time < trial.began + sound.rest) { return false }
   judged =

@@ -47,6 +47,6 @@ check("sounds that suit all", ": finished")
 assert times_logged(" for flock0 (species0)\n") >= 2
 
 # In these, a turn has to look at every flock.
-others = [f"other{i}" for i in range(20)]
+others = [f"species{i}" for i in range(1000, 2000)]
 check("sounds that only suit the last flock", " for flock999 (species999)", species=[*others, "species999"])
 check("sounds that suit none", "no sound suits", species=others)
