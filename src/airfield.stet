@@ -54,6 +54,11 @@ pub SpeciesList is StandIn {
   rejection = "a sound's list of species can't be empty"
 
   fn from_stand_in(take listed: List<Name>) -> SpeciesList? {
+    claim (result is none) == listed.is_empty()
+    claim if result is some(list) {
+      every species: Name { list.names.value.has(species) == listed.has(species) }
+    }
+
     if listed.is_empty() { none } else { SpeciesList { names: Frozen.of(Set.of(listed)) } }
   }
 }

@@ -38,6 +38,14 @@ fn Play.counted_effect(self) -> Effect? {
 }
 
 pub type History { pub readonly plays: List<Play> = [], count: Size = 0 }
+  // A play keeps the sound, the flock and the species that it was chosen with.
+  claim every method except [add] {
+    every play in @plays { (old @plays).any(was => is_same_choice(was, play)) }
+  }
+
+spec fn is_same_choice(a: Play, b: Play) -> Bool {
+  a.number == b.number and a.sound == b.sound and a.target == b.target
+}
 
 pub History is Json
 
@@ -50,6 +58,8 @@ pub fn History.new() -> History { History {} }
 
 // Returns the new play's number.
 pub fn History.add(edit self, speaker: Name, sound: Name, target: Target, now: Now) -> Int {
+  claim @plays.size == old @plays.size + 1 and @plays[..old @plays.size] == old @plays
+
   @count += 1
   @plays.push(Play { number: @count, speaker, sound, target, began: now.steady, date: now.wall })
   @count
@@ -66,6 +76,14 @@ pub spec fn History.takes_result(self, number: Int) -> Bool {
 
 // A second result for the same play corrects the first.
 pub fn History.set_result(edit self, number: Int, effect: Effect) {
+  // It's recorded for that play, and for no other.
+  claim if succeeds {
+    @plays.any(play => play.number == number and play.effect == effect)
+  }
+
+  claim @plays.size == old @plays.size
+    and every i in 0..@plays.size { @plays[i] == (old @plays)[i] or @plays[i].number == number }
+
   edit play = @plays.first_where(each => each.number == number) else fail NoResult.unknown_play
   if play.was_silent() { fail NoResult.not_heard }
   play.effect = effect
@@ -102,9 +120,32 @@ pub type Scorecard { by_sound: Map<Name, Map<Name, Score>> = Map() }
 // `latest` is when the last of those plays began.
 data Score { effects: List<Effect>, latest: Instant }
 
+// The plays of this sound for this species that have a result, and weren't silent.
+spec fn judged(plays: [Play], sound: Name, species: Name) -> [Play] {
+  plays.filter(play => {
+    play.sound == sound
+      and (play.target?.species else "unknown") == species
+      and play.effect is not none
+      and play.ending is not some(:withdrawn | :failed)
+  })
+}
+
+spec fn Scorecard.sums_up(self, plays: [Play], sound: Name, species: Name) -> Bool {
+  own = judged(plays, sound, species)
+  score = @find(sound, species) else return own.is_empty()
+  own.last()?.began == score.latest
+    and score.effects.size == own.size
+    and every i in 0..own.size { own[i].effect == score.effects[i] }
+}
+
 pub fn History.scorecard(self) -> Scorecard {
+  // A sound's score with a species has the results of its plays for that species, and no others.
+  claim every sound: Name, species: Name { result.sums_up(@plays, sound, species) }
+
   var scores = Scorecard {}
-  for play in @plays {
+  for at, play in @plays {
+    invariant every sound: Name, species: Name { scores.sums_up(@plays[..at], sound, species) }
+
     if play.counted_effect() is some(effect) { scores.add(play, effect) }
   }
 

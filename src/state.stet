@@ -55,6 +55,10 @@ spec fn State.has_rested(self, sound: Sound, now: Instant) -> Bool {
   if @last_heard.get(sound.name) is some(ended) { now - ended >= sound.rest } else { true }
 }
 
+spec fn is_listed(sound: Sound, species: Name) -> Bool {
+  if sound.species is some(list) { list.names.value.has(species) } else { true }
+}
+
 // What's left of the sound's minimum rest, which is the same for all birds.
 pub fn State.rest_left(self, sound: Sound, now: Instant) -> Duration? {
   claim (result is none) == @has_rested(sound, now)
@@ -111,6 +115,16 @@ pub fn State.begin(edit self, field: Airfield, now: Now, edit rng: Rng) -> Playi
     field.sounds.any(
       sound => sound.name == result.sound and (old self).has_rested(sound, now.steady)
     )
+  }
+
+  // The play goes on record with a flock and its present species, which the sound suits.
+  claim if succeeds {
+    @history.plays.last() is some(play)
+      and play.number == result.number
+      and play.sound == result.sound
+      and play.target is some(target)
+      and (old @flocks).get(target.flock)?.species == target.species
+      and field.sounds.any(sound => sound.name == result.sound and is_listed(sound, target.species))
   }
 
   claim identical(@last_heard, old @last_heard)
