@@ -1,4 +1,5 @@
 import ./helpers { after, example_field }
+import ./wear
 
 fn State.see(
   edit self,
@@ -98,4 +99,38 @@ test "a new hold or a flock in the way objects to what's playing" {
   expect state.objection(play, only_falcon(), after(1s)) == :unsafe_for("rooks")
   state.holds.keep_quiet(1m)
   expect state.objection(play, only_falcon(), after(1s)) == :held
+}
+
+test "a turn favors the sound that has worked with its flock's species" {
+  field = Airfield { ..example_field(), sounds: example_field().sounds[2..] }
+  var known = State.new(), rng = random.new(1)
+  for (sound, species, effect) in [
+    ("falcon", "gull", wear.Effect.worked),
+    ("falcon", "rook", :ignored),
+    ("bang", "gull", :ignored),
+    ("bang", "rook", :worked),
+  ] {
+    target = Target { flock: "a", species: Name(species) }
+    known.history.set_result(
+      known.history.add("north-east", Name(sound), target, after(0s)),
+      effect,
+    )
+  }
+
+  _ = known.history.add("north-east", "gull-distress", helpers.gulls, after(0s))
+  (species, favorite) = each(("gull", "falcon"), ("rook", "bang"))
+  known.flocks["a"] = flocks.Flock {
+    at: Point { x: 600, y: 250 },
+    seen: after(0s).wall,
+    species: Name(species),
+  }
+
+  var times = 0
+  for _ in 0..1000 {
+    var state = copy known
+    if state.begin(field, after(0s), edit rng).sound == favorite { times += 1 }
+  }
+
+  // The weights are 70 and 40.
+  expect 590 < times < 680
 }
