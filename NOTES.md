@@ -1,21 +1,26 @@
 # Notes
 
 ## Open questions
-None.
+- Should `renew` also end a sound's minimum rest? Its ticket says that the sound "stops resting" and shows
+  as ready, but SPEC.md and rule 4 say that every sound gets its minimum rest. The rule was kept, so `renew`
+  only ends the long rests. A sound that's renewed during a play, or within `rest_seconds` of one, shows as
+  resting until that time is up.
 
 ## Rules that must always hold
 1. Nothing starts to play during a hold: an aircraft movement, or a quiet period.
 2. A new hold stops what's playing. Once my hold has been acknowledged, the airfield is silent, even
    just after a crash.
 3. No speaker is chosen while a flock that I reported lies between it and the runway.
-4. Every sound gets its minimum rest, whichever birds it was played for, and even if the daemon restarts
-   or someone sets the clock.
+4. Every sound gets its minimum rest, whichever birds it was played for, and even if it's renewed, the
+   daemon restarts or someone sets the clock.
 5. A play that was missed is never made up, so there's no burst of noise after a hold.
 6. Nothing that the daemon has acknowledged is lost in a crash or a power cut.
 7. If my hold can't reach the daemon, the speakers fall silent by themselves, and nothing starts until
    it can.
 8. A sound is only chosen for a flock whose species it suits.
 9. A result only counts for or against a sound with the species that it was played for.
+10. Once a sound is renewed, no result of an earlier play counts for or against it.
+11. A renewal changes no speaker's results, and nothing about any other sound.
 
 ## Other rules
 - Nothing plays when no flock is reported. But `gone` lets a play run on, even for the last flock.
@@ -60,6 +65,12 @@ None.
 - A result can be given or corrected for any of the last 500 plays, unless its player failed or never
   started. It counts for 14 days, or for `worn_rest_seconds` if that's longer, and a worn-out sound keeps
   all its results for that species until that long rest is over.
+- `renew` leaves a sound with no results for any species, so it has a new sound's favor and no long rest.
+  It's accepted any number of times, for any sound in the airfield, even with nothing to forget.
+- The plays that were chosen before a renewal belong to the old recording, even one that has yet to start
+  or end, which runs on. They stay in `status`, and count in the rules on repeats and failed pairs. Their
+  results can still be given or corrected, but count only for their speakers, and for as long as they would
+  have: if the old recording was worn out, that's at least until its long rest would have ended.
 - A sound rests after every play, even one that was cut short, failed or never started. After a crash,
   the rest of the sound that was playing runs from the restart, or from its end if that's later.
 - A reboot can lengthen rests and `quiet` by the time from the last save to the daemon's next start.
