@@ -98,3 +98,21 @@ test "a sound is favored for what it did with this species, and a speaker for al
   expect ratings.map(rating => rating.weight / 2)
     == [70 * falcon_weight, 70 * bang_weight, 40 * falcon_weight, 40 * bang_weight]
 }
+
+test "a renewed sound has a new sound's favor, but its plays still count as repeats and failures" {
+  field = example_field()
+  var past = History.new()
+  past.set_result(past.add("north-west", "falcon", gulls, after(0s)), each(:worked, :ignored))
+  _ = past.add("north-east", "falcon", gulls, after(0s))
+  past.end_latest(:failed)
+  past.renew("falcon")
+
+  speaker_weight = wear.weight(past.of_speaker("north-west"))
+  expect speaker_weight != 55
+  expect rate_pairs(field.speakers[..2], field.sounds[2..], "gull", past) == [
+    Rating { standing: :heard_last, weight: speaker_weight * 55 },
+    Rating { standing: :fresh, weight: speaker_weight * 55 },
+    Rating { standing: :failed_since, weight: 55 * 55 },
+    Rating { standing: :fresh, weight: 55 * 55 * 2 },
+  ]
+}

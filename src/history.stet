@@ -26,6 +26,9 @@ pub data Play {
   date: Moment,
   ending: Ending? = none,
   effect: Effect? = none,
+  // If its recording has been replaced, how many plays there had been by then. So two plays of a
+  // sound have the same value here only if they were of the same recording.
+  replaced_after: Int? = none,
 }
 
 fn Play.species(self) -> Name { @target?.species else unknown_species }
@@ -89,6 +92,13 @@ pub fn History.set_result(edit self, number: Int, effect: Effect) {
   play.effect = effect
 }
 
+// The sound's plays so far now belong to an old recording, so they only count for their speakers.
+pub fn History.renew(edit self, sound: Name) {
+  for edit play in @plays {
+    if play.sound == sound and play.replaced_after is none { play.replaced_after = @count }
+  }
+}
+
 // Forgets the plays from before `oldest`, so that old results stop counting. A sound that wore out
 // for a species after `rested` keeps those plays, since they're the only record of its long rest.
 pub fn History.forget(edit self, oldest: Instant, rested: Instant) {
@@ -120,10 +130,12 @@ pub type Scorecard { by_sound: Map<Name, Map<Name, Score>> = Map() }
 // `latest` is when the last of those plays began.
 data Score { effects: List<Effect>, latest: Instant }
 
-// The plays of this sound for this species that have a result, and weren't silent.
+// The plays of this sound's present recording for this species that have a result, and weren't
+// silent.
 spec fn judged(plays: [Play], sound: Name, species: Name) -> [Play] {
   plays.filter(play => {
     play.sound == sound
+      and play.replaced_after is none
       and (play.target?.species else "unknown") == species
       and play.effect is not none
       and play.ending is not some(:withdrawn | :failed)
@@ -139,14 +151,17 @@ spec fn Scorecard.sums_up(self, plays: [Play], sound: Name, species: Name) -> Bo
 }
 
 pub fn History.scorecard(self) -> Scorecard {
-  // A sound's score with a species has the results of its plays for that species, and no others.
+  // A sound's score with a species has the results of its plays for that species since it was last
+  // renewed, and no others.
   claim every sound: Name, species: Name { result.sums_up(@plays, sound, species) }
 
   var scores = Scorecard {}
   for at, play in @plays {
     invariant every sound: Name, species: Name { scores.sums_up(@plays[..at], sound, species) }
 
-    if play.counted_effect() is some(effect) { scores.add(play, effect) }
+    if play.replaced_after is none and play.counted_effect() is some(effect) {
+      scores.add(play, effect)
+    }
   }
 
   scores

@@ -80,3 +80,25 @@ test "a long rest keeps old results for its own species, and for no other" {
   scores = history.scorecard()
   expect scores.species_of("hawk") == ["gull"] and scores.worn_out_at("hawk", "gull") == 1m
 }
+
+test "a renewed sound's earlier plays only count for their speakers, whenever they're judged" {
+  var history = History.new()
+  history.set_result(history.play("bang", 1m), :worked)
+  for minute in 2..=4 {
+    history.set_result(history.play("hawk", 1m * minute), :ignored)
+  }
+
+  unjudged = history.play("hawk", 5m)
+  history.renew("hawk")
+  history.set_result(unjudged, :ignored)
+  history.set_result(2, :worked)
+  expect history.scorecard().species_of("hawk").is_empty()
+
+  // This one is told from the last by its order, and not by the time.
+  history.set_result(history.play("hawk", 5m), :worked)
+  expect history.scorecard().effects("hawk", "gull") == [:worked]
+  history.renew("hawk")
+  expect history.scorecard().species_of("hawk").is_empty()
+  expect history.scorecard().effects("bang", "gull") == [:worked]
+  expect history.of_speaker("north") == [:worked, :worked, :ignored, :ignored, :ignored, :worked]
+}
