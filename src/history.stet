@@ -101,14 +101,17 @@ pub fn History.renew(edit self, sound: Name) {
 
 // Forgets the plays from before `oldest`, so that old results stop counting. A sound that wore out
 // for a species after `rested` keeps those plays, since they're the only record of its long rest.
+// It keeps them even if it has been renewed, since they still count for their speakers.
 pub fn History.forget(edit self, oldest: Instant, rested: Instant) {
   // This runs for every request, and there's seldom an old play to look up.
-  scores = if @plays.any(play => play.began < oldest) { @scorecard() } else { Scorecard {} }
+  scores = if @plays.any(play => play.began < oldest) { @scores_by_recording() } else { Map() }
   last_closed = @count - open_for_results
   @plays.retain(play => {
     is_wanted = play.effect is not none or play.number > last_closed
     is_current = play.began >= oldest
-      or (scores.worn_out_at(play.sound, play.species()) is some(worn) and worn > rested)
+      or (scores.get(play.replaced_after) is some(own)
+        and own.worn_out_at(play.sound, play.species()) is some(worn)
+        and worn > rested)
     play.ending is none or (is_wanted and is_current)
   })
 }
@@ -162,6 +165,17 @@ pub fn History.scorecard(self) -> Scorecard {
     if play.replaced_after is none and play.counted_effect() is some(effect) {
       scores.add(play, effect)
     }
+  }
+
+  scores
+}
+
+// A scorecard for each value of `replaced_after`, so that no two recordings of a sound share one.
+fn History.scores_by_recording(self) -> Map<Int?, Scorecard> {
+  var scores = Map<Int?, Scorecard>()
+  for play in @plays {
+    effect = play.counted_effect() else continue
+    scores.get_or_insert(play.replaced_after, Scorecard {}).add(play, effect)
   }
 
   scores

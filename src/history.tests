@@ -102,3 +102,39 @@ test "a renewed sound's earlier plays only count for their speakers, whenever th
   expect history.scorecard().effects("bang", "gull") == [:worked]
   expect history.of_speaker("north") == [:worked, :worked, :ignored, :ignored, :ignored, :worked]
 }
+
+test "a renewal doesn't cost a speaker the old results that a long rest was keeping" {
+  var history = History.new()
+  for time in [1m, 2m, 2h] { history.set_result(history.play("hawk", time), :ignored) }
+  history.renew("hawk")
+  history.forget(oldest: 1h, rested: 1h)
+  expect history.of_speaker("north") == [:ignored, :ignored, :ignored]
+
+  // Nor does the next one, after a recording that worked.
+  history.set_result(history.play("hawk", 3h), :worked)
+  history.renew("hawk")
+  history.forget(oldest: 1h, rested: 1h)
+  expect history.of_speaker("north") == [:ignored, :ignored, :ignored, :worked]
+
+  history.forget(oldest: 1h, rested: 2h)
+  expect history.of_speaker("north") == [:ignored, :worked]
+}
+
+test "a long rest keeps old results for its own recording, and for no other" {
+  var history = History.new()
+  history.set_result(history.play("hawk", 1m), :worked)
+  history.renew("hawk")
+  for time in [2m, 3m, 2h] { history.set_result(history.play("hawk", time), :ignored) }
+  history.forget(oldest: 1h, rested: 1h)
+  expect history.of_speaker("north") == [:ignored, :ignored, :ignored]
+  expect history.scorecard().worn_out_at("hawk", "gull") == 2h
+}
+
+test "an old recording's failures don't make the new one's count for longer" {
+  var history = History.new()
+  for time in [1m, 2m, 3m] { history.set_result(history.play("hawk", time), :ignored) }
+  history.renew("hawk")
+  for time in [4m, 2h] { history.set_result(history.play("hawk", time), :ignored) }
+  history.forget(oldest: 1h, rested: 0s)
+  expect history.scorecard().effects("hawk", "gull") == [:ignored]
+}
