@@ -38,6 +38,7 @@ type Action =
   | sighting(flock: Name, x: Coordinate, y: Coordinate, species: Name?)
   | gone(flock: Name)                  // report that a flock has left
   | result(play: Int, effect: Effect)  // report whether a play worked or was ignored
+  | renew(sound: Name)                 // start a sound afresh, once its recording is replaced
   | movement(callsign: Name)           // hold for an aircraft, until it's clear
   | clear(callsign: Name)              // lift an aircraft's hold
   | quiet(length: Duration)            // hold for a time, such as 30m
@@ -132,6 +133,7 @@ fn main() -> u8 {
     }
     :gone(flock) => send(socket, :gone(flock))
     :result(play, effect) => send(socket, :result(play, effect))
+    :renew(sound) => send(socket, :renew(sound))
     :movement(callsign) => send(socket, :movement(callsign))
     :clear(callsign) => send(socket, :clear(callsign))
     :quiet(length) => send(socket, :quiet(length))

@@ -112,6 +112,7 @@ test "each change is logged" {
     for command in [
       "sighting gulls 600 -250",
       "sighting gulls 600 -250 gull",
+      "renew bang",
       "movement BA1",
       "quiet 1h0m0s",
       "clear BA1",
@@ -1228,4 +1229,143 @@ test "the daemon won't start with a sound that suits no species" {
     outcome = run_command(serve_command)
     expect outcome.exit_code == 2 and outcome.stderr.contains("list of species can't be empty")
   })
+}
+
+// Runs a scene in which n is the only speaker, and gulls have been reported.
+fn with_one_speaker(scene: fn(HostProcess), sounds: [Str] = [bang], length: Duration = 1s) {
+  with_daemon(process => {
+    Exec.register("speak", Script { steps: [:sleep(length)] })
+    _ = tell("sighting a 550 250 gull")
+    scene(process)
+  }, airfield_of([speaker_n], sounds))
+}
+
+// Marks each of the next plays as ignored, as soon as it starts.
+fn ignore_plays(count: Int) {
+  for _ in 0..count {
+    wait_for_play()
+    _ = tell("result {plays().size} ignored")
+  }
+}
+
+fn rows_of(name: Str) -> List<Text> { report_rows().filter(line => line.starts_with("{name} ")) }
+
+const untried_bang: List<Text> = ["bang - too few results - -"]
+
+fn wear_out_bang() {
+  ignore_plays(3)
+  expect is_silent_for(30s) and tell("status").contains("  bang  ready, worn out for gull")
+}
+
+test "a worn-out sound that's renewed plays again, and its speaker keeps the results" {
+  with_one_speaker(_ => {
+    wear_out_bang()
+    expect tell("renew bang") == "bang renewed\n"
+    status = tell("status")
+    expect status.contains("  bang  ready\n")
+    expect status.count("bang on n for a (gull)  finished  ignored\n") == 3
+    expect not is_silent_for(2.5s)
+    expect rows_of("bang") == untried_bang and rows_of("n") == ["n worn out 0 of 3 -"]
+  })
+}
+
+test "a renewed sound takes three new failures to wear out, and can be renewed again" {
+  with_one_speaker(_ => {
+    wear_out_bang()
+    _ = tell("renew bang")
+    ignore_plays(1)
+    expect rows_of("bang") == ["bang gull too few results 0 of 1 -"]
+    expect rows_of("n") == ["n worn out 0 of 4 -"]
+    ignore_plays(2)
+    expect is_silent_for(30s) and rows_of("bang") == ["bang gull worn out 0 of 3 -"]
+    expect tell("renew bang") == "bang renewed\n"
+    expect not is_silent_for(2.5s) and rows_of("bang") == untried_bang
+  })
+}
+
+test "an old recording's result can be corrected, and only counts for its speaker" {
+  with_one_speaker(_ => {
+    wear_out_bang()
+    for command in ["renew bang", "result 1 worked"] { _ = tell(command) }
+    expect rows_of("n") == ["n wearing out 1 of 3 -"] and rows_of("bang") == untried_bang
+  })
+}
+
+// The line of the status that has falcon's rests.
+fn falcon_status() -> Text {
+  status = tell("status")
+  copy (status.lines().first_where(line => line.starts_with("  falcon ")) else panic("it's listed"))
+}
+
+test "a renewal ends a sound's long rests for every species, and no other sound's" {
+  with_one_speaker(
+    process => {
+      ignore_plays(6)
+      _ = tell("sighting a 550 250 lapwing")
+      ignore_plays(6)
+      expect is_silent_for(30s)
+      (rests, rows) = (falcon_status(), rows_of("falcon"))
+      expect rests.count("worn out") == 2 and rows.size == 2
+      _ = tell("renew bang")
+      expect falcon_status() == rests
+      expect sounds_chosen(process, 30s, "a (lapwing)") == "bang"
+      _ = tell("sighting a 550 250 gull")
+      expect sounds_chosen(process, 30s, "a (gull)") == "bang"
+      expect rows_of("falcon") == rows and rows_of("bang") == untried_bang
+    },
+    [bang, bang.replace("bang", "falcon")],
+  )
+}
+
+test "a play runs on when its sound is renewed, and belongs to the old recording" {
+  with_one_speaker(
+    process => {
+      wait_for_play()
+      _ = tell("renew bang")
+      wait(7s)
+      expect tell("status").contains("  bang  playing\n")
+      expect becomes_true(2s, () => process.stderr().contains("play 1: finished"))
+      expect Exec.signals.is_empty()
+      _ = tell("result 1 ignored")
+      expect rows_of("n") == ["n too few results 0 of 1 -"] and rows_of("bang") == untried_bang
+    },
+    [`{"name": "bang", "seconds": 8, "rest_seconds": 0}`],
+    8s,
+  )
+}
+
+test "a sound that's renewed during its play or its minimum rest still gets all of that rest" {
+  with_one_speaker(
+    process => {
+      wait_for_play()
+      _ = tell("renew bang")
+      while not process.stderr().contains("play 1: finished") { _ = tasks.sleep(10ms) }
+      expect tell("renew bang") == "bang renewed\n"
+      expect tell("status").contains("  bang  resting for 20s more\n")
+      expect is_silent_for(19.9s) and not is_silent_for(2.5s)
+    },
+    [`{"name": "bang", "seconds": 1, "rest_seconds": 20}`],
+  )
+}
+
+test "a renewal that was acknowledged outlasts a restart" {
+  with_one_speaker(process => {
+    wear_out_bang()
+    _ = tell("movement X")
+    expect exchange(`{"renew":"bang"}`) == :ok("bang renewed\n")
+    _ = restart(process, each(Outage.all))
+    expect tell("status").contains("  bang  ready\n") and rows_of("bang") == untried_bang
+    expect is_silent_for(10s)
+    _ = tell("clear X")
+    expect not is_silent_for(2.5s)
+  })
+}
+
+test "only a sound in the airfield can be renewed, even before it has played" {
+  with_daemon(_ => {
+    expect run_command("renew horn") == refusal("no sound is called horn")
+    expect run_command("renew Bang") == refusal("no sound is called Bang")
+    expect run_command("renew").exit_code == 2
+    expect tell("renew bang") == "bang renewed\n"
+  }, airfield_of([speaker_n], [bang]))
 }

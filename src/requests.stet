@@ -17,6 +17,7 @@ pub type Request =
   | sighting_of(flock: Name, at: Point, species: Name)
   | gone(flock: Name)
   | result(play: Int, effect: Effect)
+  | renew(sound: Name)
   | movement(callsign: Name)
   | clear(callsign: Name)
   | quiet(length: time.Seconds)
@@ -41,6 +42,7 @@ pub fn Request.words(self) -> Text {
     :sighting_of(flock, at, species) => "sighting {flock} {at.x} {at.y} {species}"
     :gone(flock) => "gone {flock}"
     :result(play, effect) => "result {play} {effect.name}"
+    :renew(sound) => "renew {sound}"
     :movement(callsign) => "movement {callsign}"
     :clear(callsign) => "clear {callsign}"
     :quiet(length) => "quiet {time.format_duration(length)}"
@@ -101,6 +103,7 @@ pub fn apply(request: Request, edit known: State, field: Airfield, local: Zone, 
     :quiet(length) => succeeds == (length >= 1s)
     :resume => succeeds == (now.steady < (old known).holds.quiet_until)
     :result(play, _) => succeeds == (old known).history.takes_result(play)
+    :renew(name) => succeeds == field.sounds.any(sound => sound.name == name)
   }
 
   match request {
@@ -121,6 +124,14 @@ pub fn apply(request: Request, edit known: State, field: Airfield, local: Zone, 
       }
 
       "play {play}: {effect.name}\n"
+    }
+    :renew(name) => {
+      if not field.sounds.any(sound => sound.name == name) {
+        fail Refused { reason: "no sound is called {name}" }
+      }
+
+      known.history.renew(name)
+      "{name} renewed\n"
     }
     :movement(callsign) => {
       known.holds.add_movement(callsign)
