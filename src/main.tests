@@ -1185,6 +1185,15 @@ test "a corrected species changes neither the play, nor whom its result is for, 
   )
 }
 
+// Restarts the daemon with this state, as if it had just been saved.
+fn restart_from(process: HostProcess, state: Str, saved_uptime: Str) -> HostProcess {
+  process.signal(:term)
+  expect process.wait_for_exit(1s) == 0
+  uptime = Process.read_clock(:since_boot) / 1_000_000
+  write_file("data/state.json", state.replace(saved_uptime, "{uptime}"))
+  start_daemon()
+}
+
 // The program saved this before there were species, 0.228 s after bang's third play began.
 const state_without_species = """
   \{"clock":\{"steady":4724,"uptime":308548},"known":\{
@@ -1202,12 +1211,7 @@ const state_without_species = """
 
 test "a state from before there were species opens, and its birds are unknown" {
   with_daemon(first => {
-    first.signal(:term)
-    expect first.wait_for_exit(1s) == 0
-    uptime = Process.read_clock(:since_boot) / 1_000_000
-    write_file("data/state.json", state_without_species.replace("308548", "{uptime}"))
-    process = start_daemon()
-
+    process = restart_from(first, state_without_species, "308548")
     status = tell("status")
     expect status.contains("aircraft BA1") and status.contains("a  at 550 250  unknown")
     expect status.contains("ready, worn out for unknown for 6h0m0s more\n")
@@ -1367,5 +1371,29 @@ test "only a sound in the airfield can be renewed, even before it has played" {
     expect run_command("renew Bang") == refusal("no sound is called Bang")
     expect run_command("renew").exit_code == 2
     expect tell("renew bang") == "bang renewed\n"
+  }, airfield_of([speaker_n], [bang]))
+}
+
+// The program saved this before a sound could be renewed, 0.22 s after bang's third play began.
+const state_without_renewals = """
+  \{"clock":\{"steady":4467,"uptime":201628},"known":\{"holds":\{"movements":[],"quiet_until":0},
+  "flocks":\{"a":\{"at":\{"x":550,"y":250},"seen":"2027-01-08T13:32:20.884776Z","species":"gull"}},
+  "history":\{"plays":[
+  \{"number":1,"speaker":"n","sound":"bang","target":\{"flock":"a","species":"gull"},"began":1907,
+  "date":"2027-01-08T13:32:22.742703Z","ending":"finished","effect":"ignored"},
+  \{"number":2,"speaker":"n","sound":"bang","target":\{"flock":"a","species":"gull"},"began":3169,
+  "date":"2027-01-08T13:32:24.004390Z","ending":"finished","effect":"ignored"},
+  \{"number":3,"speaker":"n","sound":"bang","target":\{"flock":"a","species":"gull"},"began":4247,
+  "date":"2027-01-08T13:32:25.083129Z","ending":"finished","effect":"ignored"}
+  ],"count":3},"last_heard":\{"bang":4451}}}
+  """
+
+test "a sound that's worn out in a state from before renewals stays so until it's renewed" {
+  with_daemon(first => {
+    _ = restart_from(first, state_without_renewals, "201628")
+    expect tell("sighting a 550 250").ends_with("no sound is ready for gull\n")
+    expect is_silent_for(30s) and rows_of("bang") == ["bang gull worn out 0 of 3 -"]
+    _ = tell("renew bang")
+    expect not is_silent_for(2.5s) and rows_of("bang") == untried_bang
   }, airfield_of([speaker_n], [bang]))
 }
