@@ -1,4 +1,4 @@
-// Compares the replies and the choices with a plain model of the rules on species.
+// Compares the replies and the choices with a plain model of the rules on species and renewals.
 import json
 import random { Rng }
 import ./helpers { after }
@@ -37,10 +37,22 @@ type Model {
   field: Airfield,
   birds: Map<Text, Birds> = Map(),
   trials: List<Trial> = [],
+  // How many trials there had been when each sound was last renewed.
+  renewed: Map<Text, Int> = Map(),
   time: Duration = 0s,
 }
 
 fn Trial.was_heard(self) -> Bool { @ending is :finished | :stopped }
+
+// The trials whose results count for or against this sound.
+fn Model.judged(self, sound: Str, species: Str) -> List<Trial> {
+  @trials[(@renewed.get(sound) else 0)..].filter(trial => {
+    trial.sound == sound
+      and trial.species == species
+      and trial.was_heard()
+      and trial.effect is not none
+  })
+}
 
 fn Model.is_ready(self, sound: airfield.Sound, species: Str) -> Bool {
   if sound.species is some(list) and not list.names.value.any(listed => listed == species) {
@@ -49,8 +61,7 @@ fn Model.is_ready(self, sound: airfield.Sound, species: Str) -> Bool {
 
   own = @trials.filter(trial => trial.sound == sound.name)
   if own.any(trial => @time < trial.began + sound.rest) { return false }
-  judged =
-    own.filter(trial => trial.species == species and trial.was_heard() and trial.effect is not none)
+  judged = @judged(sound.name, species)
   is_worn_out = judged.size >= 3 and judged.last_items(3).all(trial => trial.effect == :ignored)
   not (is_worn_out and @time < judged[judged.size - 1].began + 40s)
 }
@@ -146,6 +157,28 @@ fn Model.judge(edit self, edit known: State, edit rng: Rng) {
   _ = @send(:result(number, effect), edit known)
 }
 
+fn Model.renew(edit self, edit known: State, edit rng: Rng) {
+  sound = pick(@field.sounds, edit rng).name
+  @renewed[sound] = @trials.size
+  expect @send(:renew(sound), edit known) == "{sound} renewed\n"
+  @compare_results(known)
+}
+
+fn Model.compare_results(self, known: State) {
+  scores = known.history.scorecard()
+  for sound in @field.sounds {
+    for species in ["unknown", "gull", "tern", "rook"] {
+      expect scores.effects(sound.name, Name(species))
+        == @judged(sound.name, species).filter_map(trial => trial.effect)
+    }
+  }
+
+  for speaker in @field.speakers {
+    own = @trials.filter(trial => trial.speaker == speaker.name)
+    expect known.history.of_speaker(speaker.name) == own.filter_map(trial => trial.effect)
+  }
+}
+
 test "whatever is reported, the replies and the choices agree with a plain model" (seed: u32) {
   var model = Model { field: json.decode_strict<Airfield>(small_airfield) }
   var known = State.new(), rng = random.new(seed)
@@ -158,9 +191,11 @@ test "whatever is reported, the replies and the choices agree with a plain model
       else => model.take_turn(edit known, edit rng)
     }
 
+    if rng.below(40) == 0 { model.renew(edit known, edit rng) }
     model.time += 1s * rng.below(2)
     known.forget_old_plays(model.field, model.time)
   }
 
   expect not model.trials.is_empty()
+  model.compare_results(known)
 }
