@@ -41,13 +41,20 @@ fn Play.counted_effect(self) -> Effect? {
 }
 
 pub type History { pub readonly plays: List<Play> = [], count: Size = 0 }
-  // A play keeps the sound, the flock and the species that it was chosen with.
+  // A play keeps the sound, the flock and the species that it was chosen with, and one of a
+  // replaced recording stays so.
   claim every method except [add] {
-    every play in @plays { (old @plays).any(was => is_same_choice(was, play)) }
+    every play in @plays {
+      (old @plays).any(was => is_same_choice(was, play) and stays_replaced(was, play))
+    }
   }
 
 spec fn is_same_choice(a: Play, b: Play) -> Bool {
   a.number == b.number and a.sound == b.sound and a.target == b.target
+}
+
+spec fn stays_replaced(was: Play, now: Play) -> Bool {
+  was.replaced_after is none or now.replaced_after == was.replaced_after
 }
 
 pub History is Json
@@ -62,6 +69,7 @@ pub fn History.new() -> History { History {} }
 // Returns the new play's number.
 pub fn History.add(edit self, speaker: Name, sound: Name, target: Target, now: Now) -> Int {
   claim @plays.size == old @plays.size + 1 and @plays[..old @plays.size] == old @plays
+  claim @plays.last() is some(play) and play.replaced_after is none
 
   @count += 1
   @plays.push(Play { number: @count, speaker, sound, target, began: now.steady, date: now.wall })
@@ -92,8 +100,22 @@ pub fn History.set_result(edit self, number: Int, effect: Effect) {
   play.effect = effect
 }
 
+// Whether all of this sound's plays have been marked as replaced, and nothing else has changed.
+pub spec fn History.is_renewal_of(self, was: History, sound: Name) -> Bool {
+  @plays.size == was.plays.size and every i in 0..@plays.size {
+    if was.plays[i].sound == sound {
+      @plays[i].replaced_after is not none
+        and @plays[i] == Play { ..was.plays[i], replaced_after: @plays[i].replaced_after }
+    } else {
+      @plays[i] == was.plays[i]
+    }
+  }
+}
+
 // The sound's plays so far now belong to an old recording, so they only count for their speakers.
 pub fn History.renew(edit self, sound: Name) {
+  claim @is_renewal_of(old self, sound)
+
   for edit play in @plays {
     if play.sound == sound and play.replaced_after is none { play.replaced_after = @count }
   }
@@ -168,6 +190,20 @@ pub fn History.scorecard(self) -> Scorecard {
   }
 
   scores
+}
+
+// What the officer relies on, in terms of the results that the choices and the reports go by.
+pub proof fn only_its_own_results_go(was: History, now: History, renewed: Name) {
+  require now.is_renewal_of(was, renewed)
+
+  claim every species: Name { now.scorecard().find(renewed, species) is none }
+  claim every sound: Name, species: Name {
+    if sound != renewed {
+      now.scorecard().find(sound, species) == was.scorecard().find(sound, species)
+    }
+  }
+
+  claim every speaker: Name { now.of_speaker(speaker) == was.of_speaker(speaker) }
 }
 
 // A scorecard for each value of `replaced_after`, so that no two recordings of a sound share one.

@@ -94,6 +94,11 @@ pub fn apply(request: Request, edit known: State, field: Airfield, local: Zone, 
   // No request begins a play, or cuts a sound's minimum rest short.
   claim known.playing == (old known).playing and identical(known.last_heard, (old known).last_heard)
 
+  // A renewal marks that sound's plays as an old recording's, and changes no other.
+  claim if succeeds and request is :renew(sound) {
+    known.history.is_renewal_of((old known).history, sound)
+  }
+
   // A refusal changes nothing, and these are the only reasons for one.
   claim if fails { identical(known, old known) }
   claim match request {
