@@ -1397,3 +1397,12 @@ test "a sound that's worn out in a state from before renewals stays so until it'
     expect not is_silent_for(2.5s) and rows_of("bang") == untried_bang
   }, airfield_of([speaker_n], [bang]))
 }
+
+test "renewals and results that are sent at once all take effect, in whichever order" {
+  with_one_speaker(_ => {
+    wear_out_bang()
+    commands = ["result 1 worked", "renew bang", "result 2 worked", "renew bang", "result 3 worked"]
+    _ = tasks.map_index(commands.size, i => tell(commands[i]))
+    expect rows_of("n") == ["n working 3 of 3 -"] and rows_of("bang") == untried_bang
+  })
+}
