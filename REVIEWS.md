@@ -80,3 +80,81 @@ In a scratch copy, all 126 claims were still proved with these six slips in at o
 - Every result is forgotten at the next request.
 
 The committed code has none of them. README.md called some of this proved, and the next commit corrects it.
+
+## 2027-01-08, second review, at 1cd477b
+Two more bugs. In each, a player's switch-off is cut short, and a hold gets `ok` with the relay on. The code
+hasn't changed since the review above, so its two bugs are still open.
+
+### Bugs
+Both were seen on the built program, with the airfield above, one sound of 20 s, and `sighting a 550 250`. The
+file `on` stands for the relay, which takes 0.1 s to switch off.
+
+**1. A switch-off command that the player doesn't wait for is ended at once, without its 0.3 s.**
+- Input: this player, where `off` is a script that runs `sleep 0.1 && rm on`. Wait for `on`, and send `movement X`.
+
+      #!/bin/sh
+      trap './off & exit' TERM
+      : > on
+      sleep $3 &
+      wait
+      ./off &
+
+- Right answer: `on` is gone before the `ok`. README.md gives the player and "all that it started" 0.3 s, and
+  says that a process is part of the play while it holds the lock, as `off` does. By NOTES.md, a play lasts
+  until its last process has ended, and by rule 2 an acknowledged hold means silence.
+- What it did: `movement X` exited with 0 within about 0.02 s, and `on` stayed, in 10 runs of 10. The log only
+  said "stopped early". A Python player that ends with `subprocess.Popen(["./off"])` did the same. A player that
+  waits for `off` switches off.
+- It needs no hold. With a sound of 1 s, the play showed as "finished" and `on` stayed, in 10 runs of 10, and a
+  later hold got `ok`. A player that starts its sound with `&` and exits made no sound, and each of its plays
+  showed as "finished" too.
+
+**2. When SIGTERM is sent to all the processes at once, the player gets it twice, and its relay can stay on.**
+- Input: this player. During a play, run one `kill` with the ids of the daemon, the watchdog, the helper and the
+  player. Start the daemon again, and send `movement X`. By default, systemd signals every process of a service
+  that it stops or restarts, and README.md says to run the daemon under something that restarts it. systemd itself
+  wasn't tried.
+
+      #!/usr/bin/env python3
+      import os, signal, sys, time
+      signal.signal(signal.SIGTERM, lambda *_: sys.exit())
+      open("on", "w")
+      try:
+          time.sleep(20)
+      finally:
+          time.sleep(0.1)
+          os.remove("on")
+
+- Right answer: `on` is gone before the `ok`, by rule 2. README.md says that the player is sent SIGTERM and has
+  0.3 s. It doesn't say that a player has to bear a second one, or that only the daemon may be signaled.
+- What it did: the daemon exited with 0, and after the restart `movement X` exited with 0 with `on` still there, in
+  8 runs of 8, with the ids in either order. A player that noted its signals got the second within 0.4 ms. A bash
+  player with `trap ./off EXIT` also left `on`. The Python player switches off if it's run by itself and sent
+  SIGTERM, or if only the daemon is. So does a sh player with `trap './off; exit' TERM`, even when all are signaled.
+
+### For the owner to decide
+Each was seen.
+1. **Should the daemon stop if the folder that it runs in is replaced?** With the default socket, I renamed that
+   folder during a play and put a copy in its place, as an upgrade might. There, `movement X` exited with 3. A new
+   daemon there then gave it `ok`, while the old one started four more plays in 20 s, and didn't exit. Rules 2 and 7
+   are against that, but the old daemon still has its socket in the renamed folder.
+2. **Should a player that hangs show as "finished"?** One that hung without a sound was stopped a second past its
+   length, and neither `status` nor the log told it from a good play. Three `ignored` results for such plays rested the
+   sound for 6 hours. A failed player's play takes no result.
+3. **Should the daemon refuse to start with too few open files?** README.md asks for about 300. With 64, and 200
+   silent clients, the sound played on for 20 s after `movement X`, which exited with 3, against rule 7. With 256, and
+   260 clients, it was 5 s. With 300, and 1,000 clients, it was 0.3 s.
+4. **Should a play that's over 14 days old still take a result?** NOTES.md says that any of the last 500 does. With a
+   state made to look 15 days old, the only play "isn't on record". Its result wouldn't have counted.
+
+### Tried, with nothing found
+- Starting it: with signals blocked, SIGCHLD or SIGHUP ignored, its standard streams closed, its log on /dev/full, odd
+  umasks and variables, one CPU, and 42 odd paths for the player, the state folder and the socket.
+- Players that wait for their switch-off: under `timeout`, `setsid`, job control, a pipe or a slow wrapper, paused, or
+  waiting for the terminal. A hold switched each off. A play of 130 s ran to its end.
+- Input: about 100 odd command lines, socket lines and airfields, and the longest `quiet` that's accepted, across a restart.
+- A `clear` that timed out on a paused daemon, followed by a new `movement` for that aircraft. The hold stayed.
+- The state folder replaced by a copy during a play, followed by a hold, a crash and a restart.
+- About 50,000 connections, many of them malformed or cut short. Memory and descriptors stayed level, and plays went on.
+- 24,000 pairs of speaker and flock, with runways at any angle, on a tiny map and on the largest. By a separate
+  calculation, each speaker that was called ready was in reach, and drove its flock away from the runway.
