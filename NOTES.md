@@ -1,10 +1,7 @@
 # Notes
 
 ## Open questions
-- Should `renew` also end a sound's minimum rest? Its ticket says that the sound "stops resting" and shows
-  as ready, but SPEC.md and rule 4 say that every sound gets its minimum rest. The rule was kept, so `renew`
-  only ends the long rests. A sound that's renewed during a play, or within `rest_seconds` of one, shows as
-  resting until that time is up.
+None.
 
 ## Rules that must always hold
 1. Nothing starts to play during a hold: an aircraft movement, or a quiet period.
@@ -16,7 +13,7 @@
 5. A play that was missed is never made up, so there's no burst of noise after a hold.
 6. Nothing that the daemon has acknowledged is lost in a crash or a power cut.
 7. If my hold can't reach the daemon, the speakers fall silent by themselves, and nothing starts until
-   it can.
+   it can. A hold that's only queued behind other clients waits its turn, as below.
 8. A sound is only chosen for a flock whose species it suits.
 9. A result only counts for or against a sound with the species that it was played for.
 10. Once a sound is renewed, no result of an earlier play counts for or against it.
@@ -62,20 +59,24 @@
   three or more earlier ones.
 - A worn-out sound's long rest runs from its last ignored play. It then gets tried again, and one more
   failure rests it again. A worn-out speaker is only less likely, since it may be the only safe one.
-- A result can be given or corrected for any of the last 500 plays, unless its player failed or never
-  started. It counts for 14 days, or for `worn_rest_seconds` if that's longer, and a worn-out sound keeps
-  all its results for that species until that long rest is over.
+- A play is on record for 14 days, or for `worn_rest_seconds` if that's longer, and its result counts for as
+  long. A worn-out sound keeps all its plays for that species until that long rest is over. A play with no
+  result is also forgotten once it isn't one of the last 500.
+- A result can be given or corrected for any play on record, unless its player failed or never started.
 - `renew` leaves a sound with no results for any species, so it has a new sound's favor and no long rest.
   It's accepted any number of times, for any sound in the airfield, even with nothing to forget.
+- `renew` doesn't end a minimum rest. A sound that's renewed during a play, or within `rest_seconds` of one,
+  shows as resting until that time is up.
 - The plays that were chosen before a renewal belong to the old recording, even one that has yet to start
   or end, which runs on. They stay in `status`, and count in the rules on repeats and failed pairs. Their
   results can still be given or corrected, but count only for their speakers, and for as long as they would
   have: if the old recording was worn out, that's at least until its long rest would have ended.
 - A sound rests after every play, even one that was cut short, failed or never started. After a crash,
   the rest of the sound that was playing runs from the restart, or from its end if that's later.
-- A reboot can lengthen rests and `quiet` by the time from the last save to the daemon's next start.
-  Between plays, the state is saved every minute. Sightings age by the date.
-- A player that runs a second past its sound's length is stopped.
+- Time with the machine off doesn't count towards a rest, a `quiet` or the age of a play or its result. A
+  reboot can lengthen each by the time from the last save to the daemon's next start. Between plays, the
+  state is saved every minute. Sightings age by the date.
+- A play that runs a second past its sound's length is stopped, and shows as "finished".
 - A play lasts until its last process has ended, even across a restart. If one can't be stopped, that's
   logged once, nothing else plays, and a hold takes effect but exits with 1.
 - Once the socket's path doesn't lead to this daemon, nothing starts, and a play stops within 1 s. Within
@@ -98,5 +99,7 @@
   While all 256 places are taken, a client has only 50 ms to send its request, and 50 ms to take its
   reply. So each 256 stalled clients that are ahead of a hold delay it by about 50 ms. Nothing starts
   while they're all taken.
+- Two things delay a hold while the sound plays on: a crowd of `report` requests ahead of it on
+  a very large airfield, and a crowd of silent clients if the daemon is allowed under about 300 open files.
 - Only the first line on a connection is read. Requests on connections that are open at the same time may
   be carried out in either order, so wait for one reply before sending what must follow it.
