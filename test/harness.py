@@ -39,6 +39,18 @@ wait
 rm on
 """
 
+# A relay's switch-off, as a command of its own.
+OFF = "#!/bin/sh\nsleep {seconds} && rm -f on\n"
+
+
+def bang(seconds=20, rest=0):
+    """An airfield whose only speaker is n, and whose only sound is bang."""
+    return {
+        **AIRFIELD,
+        "speakers": [{"name": "n", "at": {"x": 500, "y": 80}, "reach": 600}],
+        "sounds": [{"name": "bang", "seconds": seconds, "rest_seconds": rest}],
+    }
+
 
 def write_script(name, text):
     Path(name).write_text(text)
@@ -99,8 +111,12 @@ def is_sounding():
     return False
 
 
+def is_on():
+    return Path("on").exists()
+
+
 def is_switched_off():
-    return not Path("on").exists() and not is_sounding()
+    return not is_on() and not is_sounding()
 
 
 def count_starts():
@@ -173,6 +189,16 @@ def serving(*arguments, stop=signal.SIGTERM, **options):
 def start_play():
     ask({"sighting": ["gulls", {"x": 500, "y": 200}]})
     wait_for(is_sounding)
+
+
+@contextlib.contextmanager
+def switched_on(player, airfield=bang(), switch_off=0.1):
+    """Runs a daemon, from when this player has made the file `on`. It can run ./off to remove that."""
+    write_script("off", OFF.format(seconds=switch_off))
+    with running(airfield, write_script("relay", player), open("log", "w")) as daemon:
+        ask({"sighting": ["a", {"x": 550, "y": 250}]})
+        wait_for(is_on)
+        yield daemon
 
 
 def hold_stops_play(obstacle):
