@@ -197,7 +197,7 @@ def switched_on(player, airfield=bang(), switch_off=0.1):
     write_script("off", OFF.format(seconds=switch_off))
     with running(airfield, write_script("relay", player), open("log", "w")) as daemon:
         ask({"sighting": ["a", {"x": 550, "y": 250}]})
-        wait_for(is_on)
+        wait_for(is_on, 10, "nothing was heard")
         yield daemon
 
 
