@@ -18,6 +18,7 @@ None.
 9. A result only counts for or against a sound with the species that it was played for.
 10. Once a sound is renewed, no result of an earlier play counts for or against it.
 11. A renewal changes no speaker's results, and nothing about any other sound.
+12. A stop gives the player, and all that it started, 0.3 s to switch off.
 
 ## Other rules
 - Nothing plays when no flock is reported. But `gone` lets a play run on, even for the last flock.
@@ -76,7 +77,8 @@ None.
 - Time with the machine off doesn't count towards a rest, a `quiet` or the age of a play or its result. A
   reboot can lengthen each by the time from the last save to the daemon's next start. Between plays, the
   state is saved every minute. Sightings age by the date.
-- A play that runs a second past its sound's length is stopped, and shows as "finished".
+- A play that runs a second past its sound's length is stopped, and shows as "finished", unless its player
+  had already failed.
 - A play lasts until its last process has ended, even across a restart. If one can't be stopped, that's
   logged once, nothing else plays, and a hold takes effect but exits with 1.
 - Once the socket's path doesn't lead to this daemon, nothing starts, and a play stops within 1 s. Within

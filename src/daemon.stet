@@ -485,7 +485,7 @@ fn Daemon.carry_out(edit self, request: Request) -> Text {
 // Acts on a change at once, without waiting for the disk.
 fn Daemon.enforce(edit self, change: Request, answer: Str) -> Reply {
   // No change is acknowledged while the player sounds in a hold, or with a flock in its way.
-  claim if result is :ok(_) { @is_in_order() } else { Player.stop returned false }
+  claim if result is :ok(_) { @is_in_order() } else { Player.stop returned none }
 
   @is_saved = false
   is_in_order = @supervise()
@@ -499,7 +499,7 @@ fn Daemon.enforce(edit self, change: Request, answer: Str) -> Reply {
 
 // Ends the play if it's over, or mustn't go on. Returns false if its player wouldn't stop.
 fn Daemon.supervise(edit self) -> Bool {
-  claim if result { @is_in_order() } else { Player.stop returned false }
+  claim if result { @is_in_order() } else { Player.stop returned none }
   claim if result and State.objection returned some(_) { not @player.is_running() }
 
   play = @known.playing else return true
@@ -532,7 +532,10 @@ fn log_objection(play: state.Playing, objection: state.Stop) {
 // A play whose player won't stop stays on, so no other begins, and the next round tries again.
 fn Daemon.stop_play(edit self, ending: Ending) {
   if not @player.is_running() { return @end_play(:withdrawn) }
-  if @player.stop() { @end_play(ending) }
+  seen = @player.stop() else return
+
+  // A player that failed hasn't finished, just because it left something running until the end.
+  @end_play(if ending is :finished and seen is :failed { :failed } else { ending })
 }
 
 fn Daemon.end_play(edit self, ending: Ending) {

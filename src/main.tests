@@ -423,7 +423,7 @@ test "a hold isn't acknowledged if the player isn't seen to end, but it's kept" 
     wait_for_play()
 
     // Neither SIGTERM nor SIGKILL seems to work.
-    for _ in 0..2 { Exec.wait.answer_next(:timed_out) }
+    for _ in 0..2 { Exec.wait_without_reaping.answer_next(:timed_out) }
     expect run_command("movement BA1")
       == refusal("noted, but the player won't stop, and may still be heard")
     expect is_silent_for(1m)

@@ -99,36 +99,40 @@ pub fn Player.collect(edit self) -> Ending? {
     return none
   }
 
-  // Any other outcome means that the watchdog was killed, or `stop` has already waited for it.
-  outcome = @running.map(running => exec.wait_for_end(running.child))
-  @forget()
-  some(:exited(code)) = outcome else return :stopped
-  ending = watchdog.ending_of(code)
-  if ending is :stopped { Log.line("the watchdog has stopped the player") }
+  outcome = @finish()
+  ending = watchdog.ending_of(outcome)
+  if outcome is :exited(_) and ending is :stopped {
+    Log.line("the watchdog has stopped the player")
+  }
+
   ending
 }
 
-// Returns false if some process of the play is still running, as when it's stuck in a driver.
-pub fn Player.stop(edit self) -> Bool {
-  claim result == not @is_running()
-  claim if result and (old self).is_running() { was_lock_free() }
+// Returns how the watchdog saw the play end, or none if some process of it is still running, as
+// when it's stuck in a driver.
+pub fn Player.stop(edit self) -> Ending? {
+  require @is_running()
+  claim (result is none) == @is_running()
+  claim if result is not none { was_lock_free() }
 
-  if not @is_running() { return true }
   if @running is some(running) {
     Net.close(running.input)
     _ = Exec.signal(running.child, :cont, false)  // It may have been paused along with the daemon.
   }
 
   is_silent = if @is_stray { @is_silent() } else { @falls_silent() }
-  if is_silent { @forget() } else { @note_stray() }
-  is_silent
+  if is_silent { return watchdog.ending_of(@finish()) }
+  @note_stray()
+  none
 }
 
 spec fn was_lock_free() -> Bool { io.File.lock returned _ }
 
-fn Player.forget(edit self) {
-  @running = none
+// Forgets a play that has fallen silent, and returns how its watchdog ended.
+fn Player.finish(edit self) -> exec.StopResult {
   @is_stray = false
+  running = @running.take() else return :gone
+  tasks.uncanceled(stop_time, () => exec.wait_for_end(running.child))
 }
 
 fn Player.note_stray(edit self) {
@@ -143,7 +147,10 @@ fn Player.is_watched(self) -> Bool {
 // Waits for as long as a watchdog may take.
 fn Player.falls_silent(self) -> Bool {
   tasks.uncanceled(stop_time, () => {
-    if @running is some(running) and exec.wait_for_end(running.child) is :timed_out { return false }
+    if @running is some(running) and Exec.wait_without_reaping(running.child) is not :exited {
+      return false
+    }
+
     @is_silent(wait: stop_time)
   })
 }

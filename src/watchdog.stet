@@ -12,6 +12,7 @@ import settings
 import sockets
 import system
 import tasks
+import unix
 import ./history { Ending }
 import ./state { Playing }
 
@@ -39,7 +40,9 @@ table exit_code(ending: Ending) -> u8 {
   :withdrawn => 4
 }
 
-pub fn ending_of(code: Int) -> Ending {
+// How the play ended, going by how its watchdog did.
+pub fn ending_of(outcome: exec.StopResult) -> Ending {
+  :exited(code) = outcome else return :stopped
   Ending.all.first_where(ending => exit_code(ending) == code) else :failed
 }
 
@@ -84,10 +87,12 @@ fn play() -> Ending {
   unread: net.Conn? = if Exec.inherited("3") is :ok(pipe) { pipe } else { none }
   child = start(command, lock, unread)
   (outcome, _) = tasks.race(() => exec.wait_for_end(child), () => listen_to_daemon(patience))
-  tasks.uncanceled(forever, () => keeping_room(unread, () => stop(child)))
+  has_exited = running_process(Exec.pid(child)) is none
+  last = tasks.uncanceled(forever, () => keeping_room(unread, () => stop(child)))
   match outcome {
     :exited(0) => :finished
-    :timed_out => :stopped
+    // A command that had already failed isn't excused by what it left running.
+    :timed_out if last is :exited(0) or not has_exited => :stopped
     else => :failed
   }
 }
@@ -96,8 +101,9 @@ fn start(command: Command, lock: io.File, unread: net.Conn?) -> exec.Child {
   error.check(Exec.adopt_orphans() is :done, "the player's processes can't be tracked")
   :ok(held) = Exec.from_file(lock.handle, 0) else fail error.other("the lock can't be shared")
 
-  // In a tree, whatever the command starts is stopped along with it, and if this process dies. It
-  // gets the lock twice, since a shell replaces a child's input, and others close all but that.
+  // A tree lasts until all that the command started has ended. It's stopped as a whole, as it is
+  // if this process dies. The command gets the lock twice, since a shell replaces a child's input,
+  // and others close all but that.
   var options = exec.Start {
     input: :conn(held.id()),
     output: :inherit,
@@ -106,7 +112,7 @@ fn start(command: Command, lock: io.File, unread: net.Conn?) -> exec.Child {
     first_extra_fd: 20,  // A script may use the low numbers.
     input_permit: exec.any_input(),
     settings: [exec.unset("SCARE_WATCHDOG_*")],
-    group: :tree(0s),
+    group: :tree(forever),
     parent_death_signal: :term,
     ends_group: :after(grace),
   }
@@ -134,26 +140,53 @@ fn listen_to_daemon(time: Duration) -> Silence {
 }
 
 // Returns once every process of the play has ended, even if one is stuck in a driver.
-fn stop(child: exec.Child) {
-  while not Exec.has_ended(child) { _ = exec.stop(child, :term, grace) }
+fn stop(child: exec.Child) -> exec.StopResult {
+  var outcome = exec.stop(child, :term, grace)
+  while outcome is :timed_out { outcome = exec.stop(child, :term, grace) }
 
   // A tree also ends if its tracker is killed, or gives up on a process that it may not kill.
+  stop_orphans()
+  outcome
+}
+
+// Unlike exec.stop_adopted, this spares a switch-off that's started in answer to its SIGTERM.
+fn stop_orphans() {
+  deadline = Clock.monotonic() + grace
+
+  // A start_time is in hundredths of a second.
+  began = Process.read_clock(:since_boot) / 10_000_000
+  var seen = Set<Int>()
   while Exec.adopted() is :ok(orphans) and not orphans.is_empty() {
-    exec.stop_adopted(:term, grace) catch _ { continue }
+    for pid in orphans {
+      if Clock.monotonic() >= deadline {
+        _ = Exec.signal_adopted(pid, :kill)
+      } else if seen.add(pid)
+          and running_process(pid)?.start_time is some(start)
+          and start < began {
+        _ = Exec.signal_adopted(pid, :term)
+      }
+    }
+
+    if tasks.sleep(10ms) is not :woke { break }
   }
 
   while Exec.reap() is :exited(_, _) | :killed(_, _) {}
 }
 
+fn running_process(pid: Int) -> unix.ProcessInfo? {
+  if pid > 0 and Machine.process(pid) is :ok(process) { process } else { none }
+}
+
 // Keeps the output's pipe empty during `work`, since the daemon may not be reading it, and a
 // command that's waiting to print can't switch off. As much as fits is then put back for the log.
-fn keeping_room(unread: net.Conn?, work: fn()) {
+fn keeping_room<R>(unread: net.Conn?, work: fn() -> R) -> R {
   pipe = unread?.id() else return work()
-  (_, printed) = tasks.race(work, () => {
+  (outcome, printed) = tasks.race(work, () => {
     var kept = List<u8>()
     while Net.read(pipe, edit kept, pipe_bytes) is :ok(_) { kept.truncate(pipe_bytes) }
     kept
   })
 
   if Exec.standard_stream(:output) is :ok(output) { _ = Net.write_some(output, printed) }
+  outcome
 }

@@ -37,7 +37,14 @@ def play_lasts_until_switched_off(player):
         assert not is_on() and time.monotonic() - began > 1.5 and "finished" in ask("status")
 
 
+def failure_is_not_hidden(seconds):
+    with switched_on(f"#!/bin/sh\nsleep {seconds} &\n: > on\nexit 1\n", bang(seconds=1, rest=600)):
+        wait_for(lambda: "playing" not in ask("status"), 5)
+        assert "player failed" in ask("status")
+
+
 if __name__ == "__main__":
     try_each(hold_waits_for_switch_off, [(HASTY,)] * 10 + [(WHOLE_JOB,)])
     crash_leaves_time_to_switch_off()
     try_each(play_lasts_until_switched_off, [(HASTY,), (WHOLE_JOB,)])
+    try_each(failure_is_not_hidden, [(0.5,), (20,)])
