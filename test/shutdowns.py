@@ -1,0 +1,40 @@
+#!/usr/bin/env python3
+"""Tests that signaling the built program's processes, as a service manager does, switches the speaker off."""
+import os
+import signal
+from pathlib import Path
+
+from harness import is_on, parent_of, switched_on, try_each, wait_for
+
+# It begins its switch-off at the first signal, and a second would end it at once.
+TOUCHY = """#!/usr/bin/env python3
+import os, signal, time
+stops = {signal.SIGTERM, signal.SIGINT, signal.SIGHUP}
+for number in stops:
+    signal.signal(number, signal.SIG_DFL)
+signal.pthread_sigmask(signal.SIG_BLOCK, stops)
+with open("pid", "w") as file:
+    print(os.getpid(), file=file)
+open("on", "w").close()
+signal.sigtimedwait(stops, 20)
+signal.pthread_sigmask(signal.SIG_UNBLOCK, stops)
+time.sleep(0.1)
+os.remove("on")
+"""
+
+CHAIN = ["daemon", "watchdog", "helper", "player"]
+
+
+def check(order):
+    with switched_on(TOUCHY) as daemon:
+        player = int(Path("pid").read_text())
+        helper = parent_of(player)
+        pids = dict(zip(CHAIN, [daemon.pid, parent_of(helper), helper, player]))
+        for name in order:
+            os.kill(pids[name], signal.SIGTERM)
+        wait_for(lambda: not is_on(), 1, "the speaker was left on")
+        assert "daemon" not in order or daemon.wait(1) == 0
+
+
+if __name__ == "__main__":
+    try_each(check, [(order,) for order in [CHAIN, CHAIN[::-1], ["daemon"], ["watchdog"]]])
