@@ -1,10 +1,12 @@
 #!/usr/bin/env python3
 """Tests that signaling the built program's processes, as a service manager does, switches the speaker off."""
+import itertools
 import os
 import signal
+import time
 from pathlib import Path
 
-from harness import is_on, parent_of, switched_on, try_each, wait_for
+from harness import command, is_on, parent_of, switched_on, try_each, wait_for
 
 # It begins its switch-off at the first signal, and a second would end it at once.
 TOUCHY = """#!/usr/bin/env python3
@@ -18,23 +20,35 @@ with open("pid", "w") as file:
 open("on", "w").close()
 signal.sigtimedwait(stops, 20)
 signal.pthread_sigmask(signal.SIG_UNBLOCK, stops)
-time.sleep(0.1)
+time.sleep(SECONDS)
 os.remove("on")
 """
 
 CHAIN = ["daemon", "watchdog", "helper", "player"]
 
 
-def check(order):
-    with switched_on(TOUCHY) as daemon:
+def check(order, number=signal.SIGTERM, interval=0, seconds=0.1, is_held=False):
+    with switched_on(TOUCHY.replace("SECONDS", str(seconds))) as daemon:
         player = int(Path("pid").read_text())
         helper = parent_of(player)
         pids = dict(zip(CHAIN, [daemon.pid, parent_of(helper), helper, player]))
         for name in order:
-            os.kill(pids[name], signal.SIGTERM)
+            os.kill(pids[name], number)
+            time.sleep(interval)
+        if is_held:
+            assert command("movement", "X").returncode == 0 and not is_on(), "a false ok"
         wait_for(lambda: not is_on(), 1, "the speaker was left on")
         assert "daemon" not in order or daemon.wait(1) == 0
 
 
 if __name__ == "__main__":
     try_each(check, [(order,) for order in [CHAIN, CHAIN[::-1], ["daemon"], ["watchdog"]]])
+
+    # Whoever else is signaled, and whenever, a player that's signaled has its whole 0.3 s.
+    orders = [order for n in [2, 3] for order in itertools.permutations(["daemon", "watchdog", "player"], n)]
+    cases = itertools.product(
+        [order for order in orders if "player" in order],
+        [signal.SIGTERM, signal.SIGINT, signal.SIGHUP],
+    )
+    try_each(check, [(order, number, 0.02, 0.3) for order, number in cases])
+    check(["player", "watchdog"], interval=0.02, seconds=0.3, is_held=True)
