@@ -133,6 +133,7 @@ pub fn run(setup: Setup) -> Exit {
     daemon.round()
   }
 
+  if tasks.is_canceled() { daemon.player.forbear() }
   daemon.stop_play(:stopped)
   if not daemon.has_socket {
     Log.line("{setup.socket.display()} no longer leads to this daemon, so no hold can reach it")

@@ -108,6 +108,13 @@ pub fn Player.collect(edit self) -> Ending? {
   ending
 }
 
+// Leaves the command time to act on a signal that it may have had along with the daemon.
+pub fn Player.forbear(self) {
+  if @running is some(running) {
+    _ = tasks.uncanceled(watchdog.forbearance, () => Exec.wait_without_reaping(running.child))
+  }
+}
+
 // Returns how the watchdog saw the play end, or none if some process of it is still running, as
 // when it's stuck in a driver.
 pub fn Player.stop(edit self) -> Ending? {

@@ -1,8 +1,8 @@
 // The process that runs the operator's speaker command for one play. It's another copy of this
 // program, so it can stop the play when the daemon can't.
 //
-// The daemon writes a byte to its input as it works. It stops the command when those cease or the
-// input ends, and its exit code says how the play ended.
+// The daemon writes a byte to its input as it works. It stops the command when those cease, the
+// input ends or it's signaled, and its exit code says how the play ended.
 import cli
 import error
 import exec { any_argument }
@@ -21,6 +21,13 @@ pub const name = "scare-watchdog"
 
 // How long the command has to switch its speaker off, between SIGTERM and SIGKILL.
 pub const grace = 300ms
+
+// Whoever signals the daemon or the watchdog may be signaling the command too, a little sooner or
+// later. A second signal could cut its switch-off short, so they first leave it alone for this
+// long.
+pub const forbearance = grace + 200ms
+
+expect forbearance + grace < 1s
 
 // A daemon that says nothing for this long is stuck.
 const patience = 1.4s
@@ -47,7 +54,7 @@ pub fn ending_of(outcome: exec.StopResult) -> Ending {
 }
 
 pub fn run() -> u8 {
-  (ending, _) = sockets.until_signal([:int, :term, :hup], forever, play) catch e {
+  ending = sockets.receive_signals([:int, :term, :hup], play) catch e {
     return io.report(exit_code(:failed), "{e}")
   }
 
@@ -72,25 +79,34 @@ fn orders() -> (Command, Path)? {
   (command, try settings.path("SCARE_WATCHDOG_LOCK"))
 }
 
-fn play() -> Ending {
+fn play(signals: sockets.SignalQueue) -> Ending {
   (command, lock_file) = orders() else fail error.other("only the daemon starts a watchdog")
 
   // The lock comes first, so a daemon that finds it free knows that no old watchdog can yet play.
   began = Clock.monotonic()
   lock = io.open_to_write(lock_file, durable: false)
   lock.lock(0s)
-  if listen_to_daemon(1ms) is :hung_up or Clock.monotonic() - began > start_time {
-    return :withdrawn
-  }
+  is_called_off = listen_to_daemon(1ms) is :hung_up or signals.next(wait: 0s) is not none
+  if is_called_off or Clock.monotonic() - began > start_time { return :withdrawn }
 
   // This is the daemon's end of the pipe that this process and the command print to.
   unread: net.Conn? = if Exec.inherited("3") is :ok(pipe) { pipe } else { none }
   child = start(command, lock, unread)
-  (outcome, _) = tasks.race(() => exec.wait_for_end(child), () => listen_to_daemon(patience))
+  (outcome, _, signal) = tasks.race(
+    () => exec.wait_for_end(child),
+    () => listen_to_daemon(patience),
+    () => signals.next(),
+  )
+
   has_exited = running_process(Exec.pid(child)) is none
-  last = tasks.uncanceled(forever, () => keeping_room(unread, () => stop(child)))
+  last = keeping_room(unread, () => {
+    if signal is some(kind) { forbear(child, kind) }
+    stop(child)
+  })
+
   match outcome {
     :exited(0) => :finished
+    _ if signal is not none => :stopped
     // A command that had already failed isn't excused by what it left running.
     :timed_out if last is :exited(0) or not has_exited => :stopped
     else => :failed
@@ -137,6 +153,14 @@ fn listen_to_daemon(time: Duration) -> Silence {
       else => return :hung_up
     }
   }
+}
+
+// SIGHUP also comes when the daemon dies, and then nobody has signaled the command.
+fn forbear(child: exec.Child, signal: unix.SignalKind) {
+  _ = tasks.race(
+    () => tasks.limit_waits(forbearance, () => Exec.wait_without_reaping(child)),
+    () => if signal is :hup { _ = listen_to_daemon(forever) } else { _ = tasks.sleep(forever) },
+  )
 }
 
 // Returns once every process of the play has ended, even if one is stuck in a driver.
