@@ -247,6 +247,81 @@ test "a hold stops the play before it's acknowledged, even one that ignores SIGT
   )
 }
 
+type Cause = request(Text) | daily_quiet | overrun | slow_disk | lost_socket | shutdown
+
+// Runs a scene from the start of a play on north, whose player never ends by itself.
+fn with_one_play(ignores_signals: Bool, scene: fn(HostProcess)) {
+  field = brisk.replace(`"y": -80`, `"y": -8000`)
+  with_gulls(
+    process => {
+      wait_for_play()
+      scene(process)
+    },
+    Script { steps: [:sleep(1h)], ignores_signals },
+    field,
+  )
+}
+
+const warning = "speaker north may still be on"
+
+test "whatever stops a play, there's one warning if its player is killed, and otherwise none" {
+  is_killed = each(true, false)
+  cause = each(
+    Cause.request("movement BA1"),
+    :request("quiet 1h"),
+    :request("sighting rooks 500 40"),
+    :daily_quiet,
+    :overrun,
+    :slow_disk,
+    :lost_socket,
+    :shutdown,
+  )
+
+  with_one_play(is_killed, process => {
+    match cause {
+      :request(command) => {
+        outcome = run_command(command)
+        expect outcome.exit_code == Int(is_killed) and outcome.stderr.contains(warning) == is_killed
+        _ = tell(command)
+      }
+      :daily_quiet => move_clock(3h)
+      :overrun => wait(3.5s)
+      :slow_disk => {
+        set_disk_fault(:slow(1s))
+        _ = start_command("sighting gulls 500 210")
+      }
+      :lost_socket => main_host().run_function(() => io.remove("scare.sock"))
+      :shutdown => process.signal(:term)
+    }
+
+    wait(1.5s)
+    expect Exec.signals.has(:kill) == is_killed
+    expect process.stderr().count(warning) == Int(is_killed)
+  })
+}
+
+test "a request isn't blamed for a kill that it didn't cause" {
+  is_quiet = each(true, false)
+  command = each("sighting gulls 500 210", "renew bang")
+  with_one_play(true, process => {
+    if is_quiet { move_clock(3h) }
+
+    // These wake the daemon more often than its tick, so one of them finds that the play must stop.
+    while not process.stderr().contains(warning) {
+      _ = tell(command)
+      expect tell("status").contains("playing") or process.stderr().contains(warning)
+    }
+  })
+}
+
+test "of several holds at once, just the one that had to kill the player is refused" {
+  with_one_play(true, process => {
+    codes = tasks.map_index(4, i => run_command("movement F{i}").exit_code)
+    expect codes.sorted() == [0, 0, 0, 1] and process.stderr().count(warning) == 1
+    expect tell("status").count("aircraft F") == 4
+  })
+}
+
 test "a daily quiet period stops the play when it begins" {
   with_gulls(_ => {
     wait_for_play()

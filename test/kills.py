@@ -1,9 +1,12 @@
 #!/usr/bin/env python3
 """Tests that the built daemon says so when it has to kill a play's process."""
+import itertools
+import os
+import signal
 import time
 from pathlib import Path
 
-from harness import ask, bang, command, is_on, running, switched_on, try_each, wait_for
+from harness import ask, bang, command, is_on, parent_of, running, switched_on, try_each, wait_for
 
 PATIENT = """#!/bin/sh
 trap './off; exit' TERM
@@ -47,6 +50,34 @@ def quick_switch_off():
         assert command("movement", "X").returncode == 0 and not is_on() and count_warnings() == 0
 
 
+# Ways for a process of the play to outlast SIGTERM, other than its first.
+LINGERERS = {
+    "in answer": "trap './off & exit' TERM",
+    "stubborn": "(trap '' TERM; exec sleep 20) &",
+    "detached": "(trap '' TERM; exec setsid -f sleep 20 < /dev/null > /dev/null 2>&1 20<&-)",
+}
+
+
+def any_kill_is_told(lingerer, cause):
+    job = f"({LINGERERS[lingerer]}\nsleep 20 & : > on; wait) &"
+    with switched_on(f"#!/bin/sh\necho $PPID > helper\n{job}\n", bang(rest=600), switch_off=5) as daemon:
+        helper = int(Path("helper").read_text())
+        if cause == "hold":
+            assert command("movement", "X").returncode == 1, "a false ok"
+        elif cause == "daemon stuck":
+            daemon.send_signal(signal.SIGSTOP)
+            time.sleep(2.5)
+            daemon.send_signal(signal.SIGCONT)
+        elif cause == "watchdog signaled":
+            os.kill(parent_of(helper), signal.SIGTERM)
+        else:
+            os.kill(helper if cause == "helper killed" else parent_of(helper), signal.SIGKILL)
+        wait_for(lambda: "playing" not in ask("status"), 5)
+        assert command("movement", "X").returncode == 0 and count_warnings() == 1, "no warning, or several"
+
+
 if __name__ == "__main__":
     try_each(slow_switch_off, [(False,), (True,)])
     quick_switch_off()
+    causes = ["hold", "daemon stuck", "watchdog signaled", "watchdog killed", "helper killed"]
+    try_each(any_kill_is_told, list(itertools.product(LINGERERS, causes)))
