@@ -19,6 +19,7 @@ None.
 10. Once a sound is renewed, no result of an earlier play counts for or against it.
 11. A renewal changes no speaker's results, and nothing about any other sound.
 12. A stop gives the player, and all that it started, 0.3 s to switch off.
+13. A hold that had to kill a player never gets `ok`.
 
 ## Other rules
 - Nothing plays when no flock is reported. But `gone` lets a play run on, even for the last flock.
@@ -81,6 +82,10 @@ None.
   had already failed.
 - A play lasts until its last process has ended, even across a restart. If one can't be stopped, that's
   logged once, nothing else plays, and a hold takes effect but exits with 1.
+- If the watchdog is killed, nothing can tell whether the play then ended in time, so the log warns that the
+  speaker may still be on.
+- Only a hold or a sighting that itself stops a play answers for a kill. So a hold that was waiting while a slow
+  disk or a stuck daemon ended the play is answered as usual, as are all but the first of several holds.
 - Once the socket's path doesn't lead to this daemon, nothing starts, and a play stops within 1 s. Within
   5 s the daemon logs why, saves and exits with 1, and leaves the path alone. The same goes for a socket
   that its user may no longer write to.

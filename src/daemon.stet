@@ -18,6 +18,7 @@ import ./steady { Instant, Now, Reading }
 import ./storage { Saved }
 import ./switchboard { Caller, Switchboard }
 import ./turns { Turns }
+import ./watchdog { Report }
 
 // How often a play is looked at, to see whether it has ended or a daily quiet period has begun.
 const tick = 100ms
@@ -134,7 +135,7 @@ pub fn run(setup: Setup) -> Exit {
   }
 
   if tasks.is_canceled() { daemon.player.forbear() }
-  daemon.stop_play(:stopped)
+  _ = daemon.stop_play(:stopped)
   if not daemon.has_socket {
     Log.line("{setup.socket.display()} no longer leads to this daemon, so no hold can reach it")
   }
@@ -400,7 +401,7 @@ fn Daemon.save(edit self) {
 fn Daemon.silence_after(edit self, time: Duration) {
   if tasks.sleep(time) is :woke and @player.is_running() {
     Log.line("the disk is slow, so the play has to stop")
-    @stop_play(:stopped)
+    _ = @stop_play(:stopped)
   }
 
   _ = tasks.sleep(forever)
@@ -486,41 +487,64 @@ fn Daemon.carry_out(edit self, request: Request) -> Text {
 // Acts on a change at once, without waiting for the disk.
 fn Daemon.enforce(edit self, change: Request, answer: Str) -> Reply {
   // No change is acknowledged while the player sounds in a hold, or with a flock in its way.
-  claim if result is :ok(_) { @is_in_order() } else { Player.stop returned none }
+  claim if result is :ok(_) { @is_in_order() } else { Player.stop returned none or has_killed() }
+
+  // Nor is a hold that had to kill it.
+  claim if result is :ok(_) and change is :movement(_) | :quiet(_) {
+    not (State.objection returned some(_) and has_killed())
+  }
 
   @is_saved = false
-  is_in_order = @supervise()
+  outcome = @supervise()
   Log.line("told {system.unquoted_line(change.words())}")
-  if is_in_order {
-    :ok(answer)
-  } else {
-    :error("noted, but the player won't stop, and may still be heard")
+  match outcome {
+    :in_order => :ok(answer)
+    :wont_stop => :error("noted, but the player won't stop, and may still be heard")
+    // A daily quiet period has just begun, which is no fault of this change's.
+    :killed(_, :held) if change is not :movement(_) | :quiet(_) => :ok(answer)
+    :killed(speaker, _) => :error("noted, but {kill_warning(speaker)}")
   }
 }
 
-// Ends the play if it's over, or mustn't go on. Returns false if its player wouldn't stop.
-fn Daemon.supervise(edit self) -> Bool {
-  claim if result { @is_in_order() } else { Player.stop returned none }
-  claim if result and State.objection returned some(_) { not @player.is_running() }
+spec fn has_killed() -> Bool {
+  any Player.stop returned some(report) { report.was_killed }
+}
 
-  play = @known.playing else return true
+fn kill_warning(speaker: Name) -> Text {
+  "a process of the play was killed, so speaker {speaker} may still be on"
+}
+
+// `killed` is only for a play that has just been objected to.
+type Supervision = in_order | wont_stop | killed(Name, state.Stop)
+
+// Ends the play if it's over, or mustn't go on.
+fn Daemon.supervise(edit self) -> Supervision {
+  claim if result is :wont_stop { Player.stop returned none } else { @is_in_order() }
+  claim if result is not :wont_stop and State.objection returned some(_) {
+    not @player.is_running()
+  }
+
+  claim (result is :killed(_, _)) == (State.objection returned some(_) and has_killed())
+
+  play = @known.playing else return :in_order
   now = @now()
-  if @player.collect() is some(ending) {
-    @end_play(ending)
-    return true
+  if @player.collect() is some(report) {
+    @end_reported_play(report)
+    return :in_order
   }
 
   if @known.objection(play, @setup.field, now) is some(objection) {
     is_retry = @player.is_stray
-    @stop_play(:stopped)
+    was_killed = @stop_play(:stopped)
     if not is_retry { log_objection(play, objection) }
+    if was_killed { return :killed(play.speaker, objection) }
   } else if now.steady >= @deadline {
-    @stop_play(:finished)
+    _ = @stop_play(:finished)
   } else {
-    return true
+    return :in_order
   }
 
-  not @player.is_running()
+  if @player.is_running() { :wont_stop } else { :in_order }
 }
 
 fn log_objection(play: state.Playing, objection: state.Stop) {
@@ -530,13 +554,38 @@ fn log_objection(play: state.Playing, objection: state.Stop) {
   }
 }
 
-// A play whose player won't stop stays on, so no other begins, and the next round tries again.
-fn Daemon.stop_play(edit self, ending: Ending) {
-  if not @player.is_running() { return @end_play(:withdrawn) }
-  seen = @player.stop() else return
+// Returns whether it ended with a kill. A play whose player won't stop stays on, so no other
+// begins, and the next round tries again.
+fn Daemon.stop_play(edit self, ending: Ending) -> Bool {
+  claim result == has_killed()
+  claim if @player.is_running() {
+    Player.stop returned none and not result
+  } else {
+    @known.playing is none
+  }
+
+  if not @player.is_running() {
+    @end_play(:withdrawn)
+    return false
+  }
+
+  var report = @player.stop() else return false
 
   // A player that failed hasn't finished, just because it left something running until the end.
-  @end_play(if ending is :finished and seen is :failed { :failed } else { ending })
+  if not (ending is :finished and report.ending is :failed) { report.ending = ending }
+  @end_reported_play(report)
+  report.was_killed
+}
+
+fn Daemon.end_reported_play(edit self, report: Report) {
+  proved require not @player.is_running()
+  claim not @player.is_running() and @known.playing is none
+
+  if report.was_killed and @known.playing is some(play) {
+    Log.line("play {play.number}: {system.unquoted_line(kill_warning(play.speaker))}")
+  }
+
+  @end_play(report.ending)
 }
 
 fn Daemon.end_play(edit self, ending: Ending) {

@@ -234,12 +234,12 @@ test "a play runs on when its flock has gone, even if that was the last" {
   })
 }
 
-test "a hold stops the play before it's acknowledged, even one that ignores SIGTERM" {
+test "a hold stops the play before it's answered, even one that ignores SIGTERM" {
   ignores_signals = each(false, true)
   with_gulls(
     _ => {
       wait_for_play()
-      _ = tell(each("movement BA1", "quiet 2m"))
+      expect run_command(each("movement BA1", "quiet 2m")).exit_code == Int(ignores_signals)
       expect Exec.signals.has(:term) and tell("status").contains("stopped early")
       expect is_silent_for(100s)
     },

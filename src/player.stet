@@ -6,9 +6,8 @@ import io
 import net
 import system
 import tasks
-import ./history { Ending }
 import ./state { Playing }
-import ./watchdog { pipe_bytes }
+import ./watchdog { Report, pipe_bytes }
 
 // How long a watchdog may take to stop its command.
 const stop_time = watchdog.grace + 1s
@@ -90,7 +89,7 @@ pub fn Player.log_output(self) {
 }
 
 // How the play ended, if it has just done so.
-pub fn Player.collect(edit self) -> Ending? {
+pub fn Player.collect(edit self) -> Report? {
   claim if result is none { @is_running() == (old self).is_running() } else { was_lock_free() }
 
   if not @is_running() or @is_watched() { return none }
@@ -100,12 +99,12 @@ pub fn Player.collect(edit self) -> Ending? {
   }
 
   outcome = @finish()
-  ending = watchdog.ending_of(outcome)
-  if outcome is :exited(_) and ending is :stopped {
+  report = watchdog.report_of(outcome)
+  if outcome is :exited(_) and report.ending is :stopped {
     Log.line("the watchdog has stopped the player")
   }
 
-  ending
+  report
 }
 
 // Leaves the command time to act on a signal that it may have had along with the daemon.
@@ -117,7 +116,7 @@ pub fn Player.forbear(self) {
 
 // Returns how the watchdog saw the play end, or none if some process of it is still running, as
 // when it's stuck in a driver.
-pub fn Player.stop(edit self) -> Ending? {
+pub fn Player.stop(edit self) -> Report? {
   require @is_running()
   claim (result is none) == @is_running()
   claim if result is not none { was_lock_free() }
@@ -128,7 +127,7 @@ pub fn Player.stop(edit self) -> Ending? {
   }
 
   is_silent = if @is_stray { @is_silent() } else { @falls_silent() }
-  if is_silent { return watchdog.ending_of(@finish()) }
+  if is_silent { return watchdog.report_of(@finish()) }
   @note_stray()
   none
 }

@@ -47,18 +47,26 @@ table exit_code(ending: Ending) -> u8 {
   :withdrawn => 4
 }
 
-// How the play ended, going by how its watchdog did.
-pub fn ending_of(outcome: exec.StopResult) -> Ending {
-  :exited(code) = outcome else return :stopped
-  Ending.all.first_where(ending => exit_code(ending) == code) else :failed
+// This is added to the exit code if a process had to be killed.
+const kill_code = 8
+
+// If a process of the play was killed, its speaker may still be on.
+pub data Report { ending: Ending, was_killed: Bool }
+
+// What became of the play, going by how its watchdog ended. If that was itself killed, it can't say
+// whether the rest ended in time.
+pub fn report_of(outcome: exec.StopResult) -> Report {
+  :exited(code) = outcome else return Report { ending: :stopped, was_killed: outcome is not :gone }
+  ending = Ending.all.first_where(each => exit_code(each) == code % kill_code)
+  Report { ending: ending else :failed, was_killed: code >= kill_code }
 }
 
 pub fn run() -> u8 {
-  ending = sockets.receive_signals([:int, :term, :hup], play) catch e {
+  report = sockets.receive_signals([:int, :term, :hup], play) catch e {
     return io.report(exit_code(:failed), "{e}")
   }
 
-  exit_code(ending)
+  exit_code(report.ending) + if report.was_killed { kill_code } else { 0 }
 }
 
 // Its orders come in variables, since the limits allow a program only one kind of command line.
@@ -79,7 +87,7 @@ fn orders() -> (Command, Path)? {
   (command, try settings.path("SCARE_WATCHDOG_LOCK"))
 }
 
-fn play(signals: sockets.SignalQueue) -> Ending {
+fn play(signals: sockets.SignalQueue) -> Report {
   (command, lock_file) = orders() else fail error.other("only the daemon starts a watchdog")
 
   // The lock comes first, so a daemon that finds it free knows that no old watchdog can yet play.
@@ -87,7 +95,9 @@ fn play(signals: sockets.SignalQueue) -> Ending {
   lock = io.open_to_write(lock_file, durable: false)
   lock.lock(0s)
   is_called_off = listen_to_daemon(1ms) is :hung_up or signals.next(wait: 0s) is not none
-  if is_called_off or Clock.monotonic() - began > start_time { return :withdrawn }
+  if is_called_off or Clock.monotonic() - began > start_time {
+    return Report { ending: :withdrawn, was_killed: false }
+  }
 
   // This is the daemon's end of the pipe that this process and the command print to.
   unread: net.Conn? = if Exec.inherited("3") is :ok(pipe) { pipe } else { none }
@@ -99,18 +109,20 @@ fn play(signals: sockets.SignalQueue) -> Ending {
   )
 
   has_exited = running_process(Exec.pid(child)) is none
-  last = keeping_room(unread, () => {
+  (last, was_killed) = keeping_room(unread, () => {
     if signal is some(kind) { forbear(child, kind) }
     stop(child)
   })
 
-  match outcome {
+  ending: Ending = match outcome {
     :exited(0) => :finished
     _ if signal is not none => :stopped
     // A command that had already failed isn't excused by what it left running.
     :timed_out if last is :exited(0) or not has_exited => :stopped
     else => :failed
   }
+
+  Report { ending, was_killed }
 }
 
 fn start(command: Command, lock: io.File, unread: net.Conn?) -> exec.Child {
@@ -163,38 +175,46 @@ fn forbear(child: exec.Child, signal: unix.SignalKind) {
   )
 }
 
-// Returns once every process of the play has ended, even if one is stuck in a driver.
-fn stop(child: exec.Child) -> exec.StopResult {
-  var outcome = exec.stop(child, :term, grace)
-  while outcome is :timed_out { outcome = exec.stop(child, :term, grace) }
+// Returns once every process of the play has ended, even if one is stuck in a driver. It says how
+// the command ended, and whether any process had to be killed.
+fn stop(child: exec.Child) -> (exec.StopResult, Bool) {
+  if not Exec.has_ended(child) {
+    _ = Exec.signal(child, :term, true)
+    _ = Exec.signal(child, :cont, true)
+    _ = tasks.limit_waits(grace, () => Exec.wait_without_reaping(child))
+  }
+
+  is_late = not Exec.has_ended(child)
+  if is_late { _ = Exec.signal(child, :kill, true) }
+  outcome = exec.wait_for_end(child)
 
   // A tree also ends if its tracker is killed, or gives up on a process that it may not kill.
-  stop_orphans()
-  outcome
+  (outcome, stop_orphans() or is_late)
 }
 
-// Unlike exec.stop_adopted, this spares a switch-off that's started in answer to its SIGTERM.
-fn stop_orphans() {
-  deadline = Clock.monotonic() + grace
-
-  // A start_time is in hundredths of a second.
+// Returns whether any had to be killed. Unlike exec.stop_adopted, this spares a switch-off that's
+// started in answer to its SIGTERM.
+fn stop_orphans() -> Bool {
+  // A process's start_time is in hundredths of a second. Nothing is signaled until the next one,
+  // so whatever starts in answer has a later time.
+  step = 10ms
   began = Process.read_clock(:since_boot) / 10_000_000
-  var seen = Set<Int>()
-  while Exec.adopted() is :ok(orphans) and not orphans.is_empty() {
+  deadline = Clock.monotonic() + step + grace
+  var seen = Set<Int>(), has_killed = false
+  while Exec.adopted() is :ok(orphans) and not orphans.is_empty() and tasks.sleep(step) is :woke {
     for pid in orphans {
+      start = running_process(pid)?.start_time else began
       if Clock.monotonic() >= deadline {
         _ = Exec.signal_adopted(pid, :kill)
-      } else if seen.add(pid)
-          and running_process(pid)?.start_time is some(start)
-          and start < began {
+        has_killed = true
+      } else if start <= began and seen.add(pid) {
         _ = Exec.signal_adopted(pid, :term)
       }
     }
-
-    if tasks.sleep(10ms) is not :woke { break }
   }
 
   while Exec.reap() is :exited(_, _) | :killed(_, _) {}
+  has_killed
 }
 
 fn running_process(pid: Int) -> unix.ProcessInfo? {

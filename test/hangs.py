@@ -9,8 +9,8 @@ import time
 from pathlib import Path
 
 from harness import (
-    AIRFIELD, RELAY, ask, connect, count_starts, is_switched_off, serving, start_play, try_each,
-    wait_for, write_script,
+    AIRFIELD, RELAY, ask, connect, count_starts, hold_has_to_kill, is_switched_off, serving,
+    start_play, try_each, wait_for, write_script,
 )
 
 RESTFUL = {**AIRFIELD, "sounds": [{"name": "hawk", "seconds": 8, "rest_seconds": 60}]}
@@ -71,7 +71,7 @@ def busy_daemon_plays_on():
         with hanging(daemon, "write", nth="1+", delay="100ms"):
             crowd = [post(b'{"sighting": ["gulls", {"x": 500, "y": 210}]}') for _ in range(30)]
             assert all(b"ok" in client.recv(1000) for client in crowd)
-        ask({"movement": "A"})
+        hold_has_to_kill()
         assert "watchdog" not in Path("log").read_text(), "a busy daemon was taken to be stuck"
 
 

@@ -95,6 +95,11 @@ def command(*words):
     return subprocess.run([PROGRAM, *words], capture_output=True, text=True)
 
 
+def hold_has_to_kill():
+    hold = command("movement", "A")
+    assert hold.returncode == 1 and "may still be on" in hold.stderr, hold
+
+
 def wait_for(condition, seconds=30, complaint="timed out"):
     deadline = time.monotonic() + seconds
     while not condition():

@@ -6,8 +6,8 @@ import time
 from pathlib import Path
 
 from harness import (
-    RELAY, ask, command, count_starts, is_switched_off, parent_of, serving, start_play, wait_for,
-    write_script,
+    RELAY, ask, count_starts, hold_has_to_kill, is_switched_off, parent_of, serving, start_play,
+    wait_for, write_script,
 )
 
 # This player notes when it started, and ends at once, so only the turns keep plays apart.
@@ -51,4 +51,5 @@ Path("starts").unlink()
 with serving(player="./relay"):
     start_play()
     os.kill(parent_of(int(Path("starts").read_text())), signal.SIGSTOP)
-    assert command("movement", "A").returncode == 0 and is_switched_off(), "a paused watchdog"
+    hold_has_to_kill()
+    assert is_switched_off(), "a paused watchdog"

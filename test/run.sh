@@ -62,8 +62,10 @@ test "$(stat -c %a data)" = 700
 "$PROGRAM" sighting gulls 500 200
 wait_for has_played 1
 if is_silent; then fail "the player isn't running"; fi
-"$PROGRAM" movement BA1
-is_silent || fail "a hold was acknowledged while the player ran"
+status=0
+"$PROGRAM" movement BA1 2> reply || status=$?
+is_silent || fail "a hold was answered while the player ran"
+test $status = 1 && grep -q "speaker verge may still be on" reply || fail "the kill wasn't reported"
 
 # The hold outlasts a crash.
 kill -KILL $daemon
