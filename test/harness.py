@@ -42,6 +42,14 @@ rm on
 # A relay's switch-off, as a command of its own.
 OFF = "#!/bin/sh\nsleep {seconds} && rm -f on\n"
 
+# It waits for that command when it's stopped.
+PATIENT = """#!/bin/sh
+trap './off; exit' TERM
+sleep $3 &
+: > on
+wait
+"""
+
 
 def bang(seconds=20, rest=0):
     """An airfield whose only speaker is n, and whose only sound is bang."""

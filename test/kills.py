@@ -6,14 +6,7 @@ import signal
 import time
 from pathlib import Path
 
-from harness import ask, bang, command, is_on, parent_of, running, switched_on, try_each, wait_for
-
-PATIENT = """#!/bin/sh
-trap './off; exit' TERM
-sleep $3 &
-: > on
-wait
-"""
+from harness import PATIENT, ask, bang, command, is_on, parent_of, running, switched_on, try_each, wait_for
 
 WARNING = "speaker n may still be on"
 
