@@ -1,11 +1,14 @@
 #!/usr/bin/env python3
 """Tests that the built daemon falls silent and exits once its socket's full path doesn't lead to it."""
+import itertools
 import os
 import subprocess
 import time
 from pathlib import Path
 
-from harness import PATIENT, ask, bang, command, is_on, running, switched_on, wait_for
+from harness import (
+    OFF, PATIENT, ask, bang, command, is_on, running, switched_on, try_each, wait_for, write_script,
+)
 
 
 def replaced_folder():
@@ -32,6 +35,42 @@ def long_path():
         assert is_on() and command("movement", "X").returncode == 0 and not is_on()
 
 
+def contents(folder):
+    return {path.relative_to(folder): path.stat().st_mtime_ns for path in folder.rglob("*")}
+
+
+def any_folder_on_the_path(moved, is_replaced, is_absolute, doing):
+    """The daemon runs in link/app, where link leads to site."""
+    top = Path.cwd()
+    os.makedirs("site/app")
+    os.symlink("site", "link")
+    here = top / "link/app"
+    os.chdir(here)
+    options = ["--socket", here / "scare.sock", "--state", here / "data"] if is_absolute else []
+    write_script("off", OFF.format(seconds=0.1))
+    with running(bang(), write_script("relay", PATIENT), open("log", "w"), options=options, PWD=str(here)) as old:
+        if doing == "playing":
+            ask({"sighting": ["a", {"x": 550, "y": 250}]})
+            wait_for(is_on)
+
+        # This process's own working folder goes along with the daemon's.
+        subprocess.run(["cp", "-aH", top / moved, top / "copy"], check=True)
+        before = contents(top / "copy")
+        os.rename(top / moved, top / f"{moved}.old")
+        if is_replaced:
+            os.rename(top / "copy", top / moved)
+        if doing == "told to stop":
+            old.terminate()
+
+        wait_for(lambda: not is_on(), 1, "the play went on")
+        assert old.wait(4) == 1 or doing == "told to stop"
+        assert doing == "told to stop" or "no longer leads to this daemon" in Path("log").read_text()
+        assert not is_replaced or contents(top / moved) == before, "the new folder was changed"
+
+
 if __name__ == "__main__":
-    replaced_folder()
-    long_path()
+    try_each(replaced_folder, [()])
+    try_each(long_path, [()])
+    moves = itertools.product(["site/app", "site", "link"], [True, False], [True, False])
+    cases = itertools.product(moves, ["playing", "idle", "told to stop"])
+    try_each(any_folder_on_the_path, [(*move, doing) for move, doing in cases])

@@ -169,14 +169,14 @@ def become_job():
 
 
 @contextlib.contextmanager
-def running(airfield=AIRFIELD, player="./player", log=None, is_restart=False, **variables):
+def running(airfield=AIRFIELD, player="./player", log=None, is_restart=False, options=(), **variables):
     """Runs a daemon, which has no saved state unless this is a restart."""
     if not is_restart:
         shutil.rmtree("data", ignore_errors=True)
     Path("airfield.json").write_text(json.dumps(airfield))
     write_script("player", PLAYER)
     daemon = subprocess.Popen(
-        [PROGRAM, "serve", "--airfield", "airfield.json", "--player", player],
+        [PROGRAM, "serve", "--airfield", "airfield.json", "--player", player, *options],
         stdout=log,
         stderr=log,
         env={**os.environ, **variables},
