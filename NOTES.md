@@ -20,6 +20,7 @@ None.
 11. A renewal changes no speaker's results, and nothing about any other sound.
 12. A stop gives the player, and all that it started, 0.3 s to switch off.
 13. A hold that had to kill a player never gets `ok`.
+14. A daemon that its socket's path no longer leads to falls silent by itself.
 
 ## Other rules
 - Nothing plays when no flock is reported. But `gone` lets a play run on, even for the last flock.
@@ -86,9 +87,10 @@ None.
   speaker may still be on.
 - Only a hold or a sighting that itself stops a play answers for a kill. So a hold that was waiting while a slow
   disk or a stuck daemon ended the play is answered as usual, as are all but the first of several holds.
-- Once the socket's path doesn't lead to this daemon, nothing starts, and a play stops within 1 s. Within
-  5 s the daemon logs why, saves and exits with 1, and leaves the path alone. The same goes for a socket
-  that its user may no longer write to.
+- Once the socket's path, as it was given or in full as it was at startup, doesn't lead to this daemon, nothing
+  starts, and a play stops within 1 s. Within 5 s the daemon logs why, saves and exits with 1, and leaves the
+  path alone. It doesn't save if the state's path now leads to another folder. The same goes for a socket that
+  its user may no longer write to.
 - A play stops within 2 s of the daemon's getting stuck, and shows as "stopped early". It counts as playing
   until the daemon goes on, so its rest runs from then, and a turn that came meanwhile is lost.
 - A new daemon doesn't wait before it acknowledges a hold, even if it has taken over another's socket.

@@ -2,6 +2,8 @@
 import cli
 import cores
 import error
+import file_details
+import io
 import random { Rng }
 import system
 import tasks
@@ -43,6 +45,7 @@ const clock_save = 1m
 
 pub data Setup {
   socket: Path,
+  folder: Path,
   file: Path,
   lock_file: Path,
   field: Airfield,
@@ -119,6 +122,8 @@ pub fn run(setup: Setup) -> Exit {
   claim never uses Exec.spawn except [Player.start]
   claim never uses Switchboard.reply except [Daemon.round]
 
+  folder =
+    file_details.metadata(setup.folder, follow: true) else fail io.error(setup.folder, :missing)
   var daemon = Daemon.resume(setup)
   daemon.save()
   Log.line("listening")
@@ -140,8 +145,16 @@ pub fn run(setup: Setup) -> Exit {
     Log.line("{setup.socket.display()} no longer leads to this daemon, so no hold can reach it")
   }
 
-  as_cleanup(() => daemon.save())
+  // If the socket and the state's folder have both been replaced, they're another daemon's.
+  as_cleanup(() => {
+    if daemon.board.is_reachable() or is_still_at(setup.folder, folder) { daemon.save() }
+  })
+
   if daemon.has_socket { :canceled } else { :lost_socket }
+}
+
+fn is_still_at(path: Path, folder: unix.Metadata) -> Bool {
+  file_details.metadata(path, follow: true) is some(found) and found.is_same_file(folder)
 }
 
 spec fn has_chosen_since_last_start() -> Bool {

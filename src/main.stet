@@ -74,6 +74,7 @@ fn serve(socket: Path, options: Serve) -> u8 {
 
   setup = daemon.Setup {
     socket,
+    folder,
     file: "{folder}/state.json",
     lock_file: "{folder}/playing",
     field,

@@ -4,6 +4,7 @@ import file_details
 import io
 import json
 import net
+import settings
 import system
 import tasks
 import unix
@@ -29,7 +30,8 @@ type Message = request(Request) | malformed(reason: Text)
 
 pub type Switchboard {
   listener: net.Conn,
-  socket: Path,
+  // The socket's path as it was given, and in full, since the working folder may be moved.
+  paths: List<Path>,
   // The file that listening made there. No other can get its inode while the listener is open.
   file: unix.Metadata,
   clients: Conns<Caller>,
@@ -45,13 +47,26 @@ pub type Switchboard {
 pub fn Switchboard.listen(socket: Path) -> Switchboard {
   listener = net.listen_at(socket)
   file = file_details.metadata(socket, follow: true) else fail io.error(socket, :missing)
-  Switchboard { listener, socket, file, clients: Conns<Caller>.new(limits) }
+  var paths = full_paths(socket).filter(path => leads_to(path, file))
+  paths.push(socket)
+  Switchboard { listener, paths, file, clients: Conns<Caller>.new(limits) }
 }
 
-// Whether the socket's path still leads here. A client can't use one that can't be looked up.
-pub fn Switchboard.is_reachable(self) -> Bool {
-  found = file_details.metadata(@socket, follow: true) catch _ { return false }
-  found is some(file) and file.is_same_file(@file) and may_connect(file)
+// What clients elsewhere may call the socket. Only PWD tells if the working folder was reached by a
+// link.
+fn full_paths(socket: Path) -> List<Path> {
+  var paths: List<Path> = [system.any_path(io.real_path(socket))]
+  if settings.path("PWD/scare.sock") is some(path) { paths.push(path) }
+  paths
+}
+
+// Whether the socket's path still leads here.
+pub fn Switchboard.is_reachable(self) -> Bool { @paths.all(path => leads_to(path, @file)) }
+
+// A client can't use a path that can't be looked up.
+fn leads_to(path: Path, socket: unix.Metadata) -> Bool {
+  found = file_details.metadata(path, follow: true) catch _ { return false }
+  found is some(file) and file.is_same_file(socket) and may_connect(file)
 }
 
 fn may_connect(socket: unix.Metadata) -> Bool { (socket.mode & 0o200) != 0 or Process.user() == 0 }

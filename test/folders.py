@@ -23,7 +23,7 @@ def replaced_folder():
         with running(bang(), "./relay", open("log", "w"), is_restart=True):
             wait_for(lambda: not Path("../old/on").exists(), renamed + 1 - time.monotonic(), "the play went on")
             assert old.wait(4) == 1 and "play 2" not in Path("../old/log").read_text()
-            assert "Holds" in ask("status")
+            assert '"stopped"' in Path("../old/data/state.json").read_text() and "Holds" in ask("status")
 
 
 def long_path():
