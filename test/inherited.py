@@ -1,15 +1,22 @@
 #!/usr/bin/env python3
-"""Tests that the built daemon works as usual, or refuses to start, with a signal ignored from the start."""
+"""Tests that the built daemon works as usual, or refuses to start, whatever signal it finds ignored or blocked."""
+import itertools
 import json
 import signal
 import subprocess
 from pathlib import Path
 
-from harness import OFF, PATIENT, PROGRAM, ask, bang, become_job, command, is_on, wait_for, write_script
+from harness import (
+    OFF, PATIENT, PROGRAM, ask, bang, become_job, command, is_on, try_each, wait_for, write_script,
+)
 
 
 def ignore(number):
     signal.signal(number, signal.SIG_IGN)
+
+
+def block(number):
+    signal.pthread_sigmask(signal.SIG_BLOCK, [number])
 
 
 def check(spoil, number):
@@ -37,4 +44,5 @@ def check(spoil, number):
 
 
 if __name__ == "__main__":
-    check(ignore, signal.SIGTERM)
+    numbers = sorted(set(signal.Signals) - {signal.SIGKILL, signal.SIGSTOP})
+    try_each(check, list(itertools.product([ignore, block], numbers)))
