@@ -59,6 +59,11 @@ Serve is cli.Cli {
 }
 
 fn serve(socket: Path, options: Serve) -> u8 {
+  // The player would inherit that, and there's no way to undo it for a child.
+  if is_term_ignored() {
+    return io.report(1, "scare: SIGTERM is ignored, so a player couldn't be told to switch off")
+  }
+
   field = settings.json_file<Airfield>(options.airfield.path()) catch e {
     return settings.report(e)
   }
@@ -90,6 +95,13 @@ fn serve(socket: Path, options: Serve) -> u8 {
       1
     }
   }
+}
+
+// A signal that was ignored at startup is left out of those that are caught.
+fn is_term_ignored() -> Bool {
+  :held(level, caught) = Signals.catch([:term], mutes: false, ms: 0) else return false
+  _ = Signals.release(level, failed: false)
+  caught.is_empty()
 }
 
 fn run_daemon(setup: daemon.Setup) -> daemon.Exit {
