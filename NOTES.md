@@ -6,7 +6,7 @@ None.
 ## Rules that must always hold
 1. Nothing starts to play during a hold: an aircraft movement, or a quiet period.
 2. A new hold stops what's playing. Once my hold has been acknowledged, the airfield is silent, even
-   just after a crash.
+   just after a crash. The daemon can't see a relay, so one that a killed player left on is only warned of.
 3. No speaker is chosen while a flock that I reported lies between it and the runway.
 4. Every sound gets its minimum rest, whichever birds it was played for, and even if it's renewed, the
    daemon restarts or someone sets the clock.
