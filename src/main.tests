@@ -13,6 +13,10 @@ import server/scenarios {
   remove_file, run_command, set_disk_fault, start_command, wait, write_file,
 }
 import ./helpers { example }
+import ./scenes/sites {
+  DailyQuiet, Place, Site, Sound, Speaker, bang, brisk, fence, gull_call, lapwing_call, mixed,
+  north, one_pair, only_gaps, south, speaker_n,
+}
 import ./steady { Reading }
 import ./storage { Saved }
 
@@ -27,11 +31,26 @@ fn start_daemon(time_zone: Str? = none) -> HostProcess {
   process
 }
 
-fn with_daemon(scene: fn(HostProcess), field: [u8] = example, time_zone: Str? = none) {
-  files: [(Str, [u8])] = [("airfield.json", field)]
+// Runs a scene on a machine that has this airfield's file and a player, but no daemon yet.
+fn with_machine(airfield: [u8], scene: fn()) {
+  files: [(Str, [u8])] = [("airfield.json", airfield)]
   scenarios.run(main, autostart: false, files: files, other_programs: _ => watchdog.run(), () => {
     Exec.register("speak", Script {})
-    scene(start_daemon(time_zone))
+    scene()
+  })
+}
+
+// Runs a scene with a daemon on example/airfield.json.
+fn with_example(scene: fn(HostProcess)) { with_machine(example, () => scene(start_daemon())) }
+
+fn with_daemon(site: Site, scene: fn(HostProcess)) {
+  with_machine(site.airfield(), () => {
+    process = start_daemon(site.time_zone)
+
+    // This comes second, since the daemon won't start with a player that can't be run.
+    Exec.register("speak", site.player)
+    if site.sighting is some(sighting) { _ = tell("sighting {sighting}") }
+    scene(process)
   })
 }
 
@@ -47,7 +66,7 @@ fn refusal(reason: Str) -> CommandResult {
 }
 
 test "each change to the holds says which are left" {
-  with_daemon(_ => {
+  with_example(_ => {
     expect tell("movement BA1") == "holding: aircraft BA1\n"
     expect tell("quiet 30m") == "holding: aircraft BA1, quiet for 30m0s more\n"
     expect tell("resume") == "holding: aircraft BA1\n"
@@ -59,7 +78,7 @@ test "each change to the holds says which are left" {
 }
 
 test "a sighting says which speakers and sounds can be used" {
-  with_daemon(_ => {
+  with_example(_ => {
     expect tell("sighting gulls 600 -250")
       == "speakers ready: north-west, south-west\nsounds ready for unknown: falcon, bang\n"
     expect tell("sighting rooks 600 -2500").starts_with("no speaker")
@@ -69,7 +88,7 @@ test "a sighting says which speakers and sounds can be used" {
 }
 
 test "a flock keeps its species until that's corrected, or the flock has gone" {
-  with_daemon(process => {
+  with_example(process => {
     for (command, shown) in [
       ("sighting a 550 250", "a  at 550 250  unknown  seen"),
       ("sighting a 550 -250 gull", "a  at 550 -250  gull  seen"),
@@ -98,7 +117,7 @@ fn exchange(request: Str) -> requests.Reply {
 }
 
 test "the socket takes a sighting with a species, or without one" {
-  with_daemon(_ => {
+  with_example(_ => {
     expect exchange(`{"sighting":["c",{"x":550,"y":250}]}`) is :ok(_)
     expect exchange(`{"sighting_of":["d",{"x":550,"y":250},"gull"]}`) is :ok(_)
     expect exchange(`{"sighting_of":["e",{"x":550,"y":250},"-gull"]}`) is :error(_)
@@ -108,7 +127,7 @@ test "the socket takes a sighting with a species, or without one" {
 }
 
 test "each change is logged" {
-  with_daemon(process => {
+  with_example(process => {
     for command in [
       "sighting gulls 600 -250",
       "sighting gulls 600 -250 gull",
@@ -124,7 +143,7 @@ test "each change is logged" {
 }
 
 test "mistakes are refused" {
-  with_daemon(_ => {
+  with_example(_ => {
     expect run_command("clear BA1") == refusal("there's no hold for BA1")
     expect run_command("resume") == refusal("no quiet period of yours is running")
     expect run_command("quiet 0s") == refusal("a quiet period has to last at least a second")
@@ -138,45 +157,12 @@ test "mistakes are refused" {
 }
 
 test "a client says so if the daemon isn't there" {
-  with_daemon(process => {
+  with_example(process => {
     process.signal(:term)
     expect process.wait_for_exit(1s) == 0
     outcome = run_command("movement BA1")
     expect outcome.exit_code == 3 and outcome.stderr.contains("don't assume that it heard")
   })
-}
-
-// Turns come every 2 to 4 s, and each sound lasts 3 s and rests for 20 s. Gulls at 500 200 lie
-// between the fence and the runway.
-const brisk = """
-  \{
-    "runway": \{ "from": \{ "x": 0, "y": 0 }, "to": \{ "x": 2000, "y": 0 } },
-    "speakers": [
-      \{ "name": "north", "at": \{ "x": 500, "y": 80 }, "reach": 500 },
-      \{ "name": "south", "at": \{ "x": 500, "y": -80 }, "reach": 500 },
-      \{ "name": "fence", "at": \{ "x": 500, "y": 400 }, "reach": 500 }
-    ],
-    "sounds": [
-      \{ "name": "hawk", "seconds": 3, "rest_seconds": 20 },
-      \{ "name": "bang", "seconds": 3, "rest_seconds": 20 }
-    ],
-    "quiet": [\{ "from": "12:00", "to": "13:00" }],
-    "gap": \{ "min_seconds": 2, "max_seconds": 4 },
-    "sighting_seconds": 86400
-  }
-  """
-
-// Runs a scene in which gulls have been reported, and the player follows this script.
-fn with_gulls(
-  scene: fn(HostProcess),
-  script: Script = Script { steps: [:sleep(3s)] },
-  field: Str = brisk,
-) {
-  with_daemon(process => {
-    Exec.register("speak", script)
-    _ = tell("sighting gulls 500 200")
-    scene(process)
-  }, field)
 }
 
 // The command line of each start of the player.
@@ -206,7 +192,7 @@ fn listen(time: Duration) -> List<(MonotonicTime, Text)> {
 }
 
 test "plays vary, avoid the speaker behind the flock, and leave each sound its rest" {
-  with_gulls(_ => {
+  with_daemon(brisk, _ => {
     heard = listen(5m)
     expect heard.size > 15
     expect Set.of(plays().map(call => call[1])) == Set.of(["north", "south"])
@@ -220,14 +206,14 @@ test "plays vary, avoid the speaker behind the flock, and leave each sound its r
 }
 
 test "nothing plays once the flock has gone" {
-  with_gulls(_ => {
+  with_daemon(brisk, _ => {
     _ = tell("gone gulls")
     expect is_silent_for(1m)
   })
 }
 
 test "a play runs on when its flock has gone, even if that was the last" {
-  with_gulls(_ => {
+  with_daemon(brisk, _ => {
     wait_for_play()
     _ = tell("gone gulls")
     expect is_silent_for(1m) and Exec.signals.is_empty() and tell("status").contains("finished")
@@ -236,30 +222,20 @@ test "a play runs on when its flock has gone, even if that was the last" {
 
 test "a hold stops the play before it's answered, even one that ignores SIGTERM" {
   ignores_signals = each(false, true)
-  with_gulls(
-    _ => {
-      wait_for_play()
-      expect run_command(each("movement BA1", "quiet 2m")).exit_code == Int(ignores_signals)
-      expect Exec.signals.has(:term) and tell("status").contains("stopped early")
-      expect is_silent_for(100s)
-    },
-    Script { steps: [:sleep(3s)], ignores_signals },
-  )
+  site = brisk.with_player(Script { steps: [:sleep(3s)], ignores_signals })
+  with_daemon(site, _ => {
+    wait_for_play()
+    expect run_command(each("movement BA1", "quiet 2m")).exit_code == Int(ignores_signals)
+    expect Exec.signals.has(:term) and tell("status").contains("stopped early")
+    expect is_silent_for(100s)
+  })
 }
 
 type Cause = request(Text) | daily_quiet | overrun | slow_disk | lost_socket | shutdown
 
-// Runs a scene from the start of a play on north, whose player never ends by itself.
-fn with_one_play(ignores_signals: Bool, scene: fn(HostProcess)) {
-  field = brisk.replace(`"y": -80`, `"y": -8000`)
-  with_gulls(
-    process => {
-      wait_for_play()
-      scene(process)
-    },
-    Script { steps: [:sleep(1h)], ignores_signals },
-    field,
-  )
+// North is the only speaker, and its player never ends by itself.
+fn endless(ignores_signals: Bool) -> Site {
+  Site { ..brisk, speakers: [north], player: Script { steps: [:sleep(1h)], ignores_signals } }
 }
 
 const warning = "speaker north may still be on"
@@ -277,7 +253,8 @@ test "whatever stops a play, there's one warning if its player is killed, and ot
     :shutdown,
   )
 
-  with_one_play(is_killed, process => {
+  with_daemon(endless(ignores_signals: is_killed), process => {
+    wait_for_play()
     match cause {
       :request(command) => {
         outcome = run_command(command)
@@ -303,7 +280,8 @@ test "whatever stops a play, there's one warning if its player is killed, and ot
 test "a request isn't blamed for a kill that it didn't cause" {
   is_quiet = each(true, false)
   command = each("sighting gulls 500 210", "renew bang")
-  with_one_play(true, process => {
+  with_daemon(endless(ignores_signals: true), process => {
+    wait_for_play()
     if is_quiet { move_clock(3h) }
 
     // These wake the daemon more often than its tick, so one of them finds that the play must stop.
@@ -315,7 +293,8 @@ test "a request isn't blamed for a kill that it didn't cause" {
 }
 
 test "of several holds at once, just the one that had to kill the player is refused" {
-  with_one_play(true, process => {
+  with_daemon(endless(ignores_signals: true), process => {
+    wait_for_play()
     codes = tasks.map_index(4, i => run_command("movement F{i}").exit_code)
     expect codes.sorted() == [0, 0, 0, 1] and process.stderr().count(warning) == 1
     expect tell("status").count("aircraft F") == 4
@@ -323,7 +302,7 @@ test "of several holds at once, just the one that had to kill the player is refu
 }
 
 test "a daily quiet period stops the play when it begins" {
-  with_gulls(_ => {
+  with_daemon(brisk, _ => {
     wait_for_play()
     move_clock(3h)
     wait(200ms)
@@ -336,12 +315,8 @@ test "a daily quiet period stops the play when it begins" {
 // In 2027 the clocks go forward on March 28, and back on October 31, both at 01:00 UTC.
 const london = "GMT0BST,M3.5.0/1,M10.5.0"
 
-fn with_daily_quiet(time_zone: Str, from: Str, to: Str, scene: fn()) {
-  field = brisk.replace("12:00", from).replace("13:00", to).replace(`"seconds": 3`, `"seconds": 60`)
-  with_daemon(_ => {
-    Exec.register("speak", Script { steps: [:sleep(1m)] })
-    scene()
-  }, field, time_zone)
+fn quiet_daily(time_zone: Str, from: Str, to: Str) -> Site {
+  Site { ..brisk.with_length(60), time_zone, quiet: [DailyQuiet { from, to }], sighting: none }
 }
 
 // Sets the date to 10 s before that moment, and reports gulls.
@@ -367,14 +342,14 @@ fn expect_quiet_ends(moment: Str) {
 
 test "a daily quiet period goes by the daemon's time zone" {
   (time_zone, offset) = each(("IST-5:30", "+05:30"), ("HST10", "-10:00"))
-  with_daily_quiet(time_zone, "23:00", "05:00", () => {
+  with_daemon(quiet_daily(time_zone, "23:00", "05:00"), _ => {
     expect_quiet_begins("2027-03-01T23:00:00{offset}")
     expect_quiet_ends("2027-03-02T05:00:00{offset}")
   })
 }
 
 test "a running daemon follows the clocks into summer time and out of it" {
-  with_daily_quiet(london, "23:00", "05:00", () => {
+  with_daemon(quiet_daily(london, "23:00", "05:00"), _ => {
     expect_quiet_begins("2027-03-27T23:00:00Z")
     expect_quiet_ends("2027-03-28T04:00:00Z")
     expect_quiet_begins("2027-03-28T22:00:00Z")
@@ -384,14 +359,14 @@ test "a running daemon follows the clocks into summer time and out of it" {
 }
 
 test "a quiet period whose start is skipped begins as the clocks go forward" {
-  with_daily_quiet(london, "01:30", "03:00", () => {
+  with_daemon(quiet_daily(london, "01:30", "03:00"), _ => {
     expect_quiet_begins("2027-03-28T01:00:00Z")
     expect_quiet_ends("2027-03-28T02:00:00Z")
   })
 }
 
 test "a quiet period comes again if the clocks go back into it" {
-  with_daily_quiet(london, "23:00", "01:30", () => {
+  with_daemon(quiet_daily(london, "23:00", "01:30"), _ => {
     expect_quiet_ends("2027-10-31T00:30:00Z")
     expect_quiet_begins("2027-10-31T01:00:00Z")
     expect_quiet_ends("2027-10-31T01:30:00Z")
@@ -399,14 +374,14 @@ test "a quiet period comes again if the clocks go back into it" {
 }
 
 test "an unknown time zone isn't taken for UTC" {
-  scenarios.run(main, autostart: false, files: [("airfield.json", example)], () => {
+  with_machine(example, () => {
     outcome = run_command("TZ=Europe/Lundon {serve_command}")
     expect outcome.exit_code == 2 and outcome.stderr.contains("zone")
   })
 }
 
 test "a flock that moves in front of the speaker stops the play" {
-  with_gulls(_ => {
+  with_daemon(brisk, _ => {
     wait_for_play()
     y = if plays()[0][1] == "north" { 40 } else { -40 }
     _ = tell("sighting rooks 500 {y}")
@@ -417,22 +392,18 @@ test "a flock that moves in front of the speaker stops the play" {
 }
 
 test "the plays that a long hold kept out aren't made up" {
-  with_gulls(
-    _ => {
-      _ = tell("movement BA1")
-      expect is_silent_for(5m)
-      _ = tell("clear BA1")
-      heard = listen(30s)
-      expect heard.size >= 7
-      expect every i in 1..heard.size { heard[i].0 - heard[i - 1].0 >= 2s }
-    },
-    Script {},
-    brisk.replace(`"rest_seconds": 20`, `"rest_seconds": 0`),
-  )
+  with_daemon(only_gaps, _ => {
+    _ = tell("movement BA1")
+    expect is_silent_for(5m)
+    _ = tell("clear BA1")
+    heard = listen(30s)
+    expect heard.size >= 7
+    expect every i in 1..heard.size { heard[i].0 - heard[i - 1].0 >= 2s }
+  })
 }
 
 test "setting the date forward cuts short neither a rest nor a quiet period" {
-  with_gulls(_ => {
+  with_daemon(brisk, _ => {
     wait_for_play()
     wait_for_play()
     move_clock(1h)
@@ -445,7 +416,7 @@ test "setting the date forward cuts short neither a rest nor a quiet period" {
 }
 
 test "sounds that are ignored are rested, and reported" {
-  with_gulls(_ => {
+  with_daemon(brisk, _ => {
     for play in 1..=6 {
       wait_for_play()
       expect tell("result {play} ignored") == "play {play}: ignored\n"
@@ -458,43 +429,35 @@ test "sounds that are ignored are rested, and reported" {
 
 test "what the player prints is logged, however it ends" {
   (length, code) = each((0s, 0), (1s, 1), (1h, 0))
-  with_gulls(
-    process => {
-      wait_for_play()
-      wait(5s)
-      expect process.stderr().contains("player: one\n")
-      expect process.stderr().contains("player: two\n")
-    },
-    Script { steps: [:stdout("one\n"), :stderr("two"), :sleep(length)], code },
-  )
+  site =
+    brisk.with_player(Script { steps: [:stdout("one\n"), :stderr("two"), :sleep(length)], code })
+  with_daemon(site, process => {
+    wait_for_play()
+    wait(5s)
+    expect process.stderr().contains("player: one\n")
+    expect process.stderr().contains("player: two\n")
+  })
 }
 
 test "a healthy daemon's long play runs to its end, with no request meanwhile" {
-  with_gulls(
-    _ => {
-      wait_for_play()
-      wait(40.5s)
-      expect Exec.signals.is_empty() and tell("status").contains("finished")
-    },
-    Script { steps: [:sleep(40s)] },
-    brisk.replace(`"seconds": 3`, `"seconds": 40`),
-  )
+  with_daemon(brisk.with_length(40), _ => {
+    wait_for_play()
+    wait(40.5s)
+    expect Exec.signals.is_empty() and tell("status").contains("finished")
+  })
 }
 
 test "a player that hangs is stopped" {
-  with_gulls(
-    _ => {
-      wait_for_play()
-      wait(4.5s)
-      expect Exec.signals.has(:term) and tell("status").contains("finished")
-      wait_for_play()
-    },
-    Script { steps: [:sleep(1h)] },
-  )
+  with_daemon(brisk.with_player(Script { steps: [:sleep(1h)] }), _ => {
+    wait_for_play()
+    wait(4.5s)
+    expect Exec.signals.has(:term) and tell("status").contains("finished")
+    wait_for_play()
+  })
 }
 
 test "a hold isn't acknowledged if the player isn't seen to end, but it's kept" {
-  with_gulls(_ => {
+  with_daemon(brisk, _ => {
     wait_for_play()
 
     // Neither SIGTERM nor SIGKILL seems to work.
@@ -508,7 +471,7 @@ test "a hold isn't acknowledged if the player isn't seen to end, but it's kept" 
 }
 
 test "neither end of the socket trusts another user" {
-  with_daemon(_ => {
+  with_example(_ => {
     _ = tell("movement BA1")
     stranger = sockets.Credentials { process: 1, user: 4321, group: 4321 }
 
@@ -526,30 +489,26 @@ test "neither end of the socket trusts another user" {
 }
 
 test "a player that fails is shown, and its play takes no result" {
-  with_gulls(
-    _ => {
-      wait(5s)
-      expect tell("status").contains("player failed")
-      expect run_command("result 1 ignored") == refusal("play 1 wasn't heard")
-    },
-    each(Script { code: 1 }, Script { runnable: false }),
-  )
+  site = brisk.with_player(each(Script { code: 1 }, Script { runnable: false }))
+  with_daemon(site, _ => {
+    wait(5s)
+    expect tell("status").contains("player failed")
+    expect run_command("result 1 ignored") == refusal("play 1 wasn't heard")
+  })
 }
 
 test "a result that's given before the player fails doesn't count against the sound" {
-  with_gulls(
-    _ => {
-      wait_for_play()
-      _ = tell("result 1 ignored")
-      wait(3s)
-      expect tell("status").contains("player failed") and not tell("report").contains("0 of 1")
-    },
-    Script { steps: [:sleep(2s)], code: 1 },
-  )
+  site = brisk.with_player(Script { steps: [:sleep(2s)], code: 1 })
+  with_daemon(site, _ => {
+    wait_for_play()
+    _ = tell("result 1 ignored")
+    wait(3s)
+    expect tell("status").contains("player failed") and not tell("report").contains("0 of 1")
+  })
 }
 
 test "several officers at once each keep their own hold" {
-  with_gulls(_ => {
+  with_daemon(brisk, _ => {
     wait_for_play()
     _ = tasks.map_index(8, i => tell("movement F{i}"))
     _ = tasks.map_index(7, i => tell("clear F{i}"))
@@ -559,7 +518,7 @@ test "several officers at once each keep their own hold" {
 
 test "a hold gets through at once, with more silent clients than there's room for" {
   is_playing = each(true, false)
-  with_gulls(_ => {
+  with_daemon(brisk, _ => {
     if is_playing { wait_for_play() }
     var crowd = List<net.Conn>()
     for _ in 0..300 { crowd.push(net.connect_at("scare.sock")) }
@@ -569,7 +528,7 @@ test "a hold gets through at once, with more silent clients than there's room fo
 }
 
 test "a client that's slow to speak is waited for, while there's room" {
-  with_daemon(_ => {
+  with_example(_ => {
     // These take up no room, since they've gone.
     for _ in 0..300 { _ = net.connect_at("scare.sock") }
     wait(1s)
@@ -609,7 +568,7 @@ fn lose_time_since_save() {
 }
 
 test "holds, flocks and results outlast a restart" {
-  with_gulls(process => {
+  with_daemon(brisk, process => {
     wait_for_play()
     for command in ["result 1 worked", "movement BA1", "quiet 1h"] { _ = tell(command) }
     _ = restart(process, each(Outage.all))
@@ -623,7 +582,7 @@ test "holds, flocks and results outlast a restart" {
 }
 
 test "a sound that was playing at a restart gets its whole rest, even if the date has changed" {
-  with_gulls(process => {
+  with_daemon(brisk, process => {
     wait_for_play()
     wait_for_play()
     move_clock(1h)
@@ -641,7 +600,7 @@ fn hold_players_lock(scene: fn()) {
 }
 
 test "a sound that outlives a crash counts as playing, and rests from its real end" {
-  with_gulls(process => {
+  with_daemon(brisk, process => {
     wait_for_play()
     process.signal(:kill)
     hold_players_lock(() => {
@@ -661,7 +620,7 @@ test "a sound that outlives a crash counts as playing, and rests from its real e
 }
 
 test "the daemon won't start beside a player that it has no record of" {
-  with_daemon(process => {
+  with_example(process => {
     process.signal(:term)
     expect process.wait_for_exit(1s) == 0
     hold_players_lock(() => {
@@ -672,7 +631,7 @@ test "the daemon won't start beside a player that it has no record of" {
 }
 
 test "a quiet period that's long over doesn't come back after a reboot" {
-  with_daemon(process => {
+  with_example(process => {
     _ = tell("quiet 1h")
     _ = tasks.sleep(2h)
     _ = restart(process, :rebooted)
@@ -682,25 +641,22 @@ test "a quiet period that's long over doesn't come back after a reboot" {
 
 test "no outage adds more than a minute or so to a quiet period or a rest" {
   (is_rest, outage, at) = (each(false, true), each(Outage.all), each(4m, 9m + 50s))
-  with_gulls(
-    process => {
-      if is_rest {
-        wait_for_play()
-        wait_for_play()
-      } else {
-        _ = tell("quiet 10m")
-      }
+  with_daemon(brisk.with_rest(600), process => {
+    if is_rest {
+      wait_for_play()
+      wait_for_play()
+    } else {
+      _ = tell("quiet 10m")
+    }
 
-      expect is_silent_for(at)
-      _ = restart(process, outage)
-      expect not is_silent_for(10m - at + 70s)
-    },
-    field: brisk.replace(`"rest_seconds": 20`, `"rest_seconds": 600`),
-  )
+    expect is_silent_for(at)
+    _ = restart(process, outage)
+    expect not is_silent_for(10m - at + 70s)
+  })
 }
 
 test "a daemon that's asked to stop lets the player switch its speaker off" {
-  with_gulls(process => {
+  with_daemon(brisk, process => {
     wait_for_play()
     process.signal(each(:term, :int, :hup))
     expect process.wait_for_exit(1s) == 0
@@ -709,27 +665,22 @@ test "a daemon that's asked to stop lets the player switch its speaker off" {
 }
 
 test "a play's end is saved without waiting for a request" {
-  with_gulls(process => {
+  with_daemon(brisk.with_player(Script {}), process => {
     wait_for_play()
     wait(500ms)
     _ = restart(process, :killed)
     expect tell("status").contains("finished")
-  }, Script {})
+  })
 }
 
-// With sounds that end at once and need no rest, only the turns keep plays apart. The scene begins
-// between two turns, or when a play has been chosen and is about to start.
+// The scene begins between two turns, or when a play has been chosen and is about to start.
 fn with_nothing_but_gaps(is_cued: Bool, scene: fn(HostProcess)) {
-  with_gulls(
-    process => {
-      wait_for_play()
-      wait(1s)
-      while is_cued and not process.stderr().contains("play 2:") { _ = tasks.sleep(20ms) }
-      scene(process)
-    },
-    Script {},
-    brisk.replace(`"rest_seconds": 20`, `"rest_seconds": 0`),
-  )
+  with_daemon(only_gaps, process => {
+    wait_for_play()
+    wait(1s)
+    while is_cued and not process.stderr().contains("play 2:") { _ = tasks.sleep(20ms) }
+    scene(process)
+  })
 }
 
 // Nothing has played since the first play. The next is a whole gap away, and so is each after it.
@@ -757,7 +708,7 @@ test "the plays that were missed while the daemon was down aren't made up" {
 }
 
 test "with a full disk a hold still works, and nothing starts until there's room" {
-  with_gulls(_ => {
+  with_daemon(brisk, _ => {
     wait_for_play()
     set_disk_fault(:full)
     outcome = run_command("movement BA1")
@@ -770,14 +721,14 @@ test "with a full disk a hold still works, and nothing starts until there's room
 }
 
 test "a play that can't be saved doesn't start, since a crash would then cost its sound a rest" {
-  with_gulls(_ => {
+  with_daemon(brisk, _ => {
     set_disk_fault(:full)
     expect is_silent_for(1m) and tell("status").contains("never started")
   })
 }
 
 test "a slow disk can't keep a play going, since it would keep a hold out" {
-  with_gulls(_ => {
+  with_daemon(brisk, _ => {
     wait_for_play()
     set_disk_fault(:slow(2s))
     _ = start_command("sighting gulls 500 210")
@@ -787,7 +738,7 @@ test "a slow disk can't keep a play going, since it would keep a hold out" {
 }
 
 test "nor can a disk that has hung, and the hold is taken once it answers" {
-  with_gulls(_ => {
+  with_daemon(brisk, _ => {
     wait_for_play()
     set_disk_fault(:stalled("data"))
     _ = start_command("sighting gulls 500 210")
@@ -801,7 +752,7 @@ test "nor can a disk that has hung, and the hold is taken once it answers" {
 }
 
 test "a hold that arrives while a play is being saved keeps it from starting" {
-  with_gulls(process => {
+  with_daemon(brisk, process => {
     set_disk_fault(:slow(1s))
     expect becomes_true(5s, () => process.stderr().contains("play 1:"))
     _ = tell("movement BA1")
@@ -830,26 +781,30 @@ test "whatever delays the daemon, nothing starts after a request that forbids it
   set_time_limit(120s)
   (delay, crowd_size) = (each(Delay.all), each(0, 255, 800))
   request = each(Request.movement("BA1"), :quiet(1h), :sighting("rooks", Point { x: 500, y: 40 }))
-  with_gulls(
-    process => {
-      if delay is :slow_save { set_disk_fault(:slow(500ms)) }
-      while not process.stderr().contains("play 1:") { _ = tasks.sleep(20ms) }
-      match delay {
-        :paused => main_host().pause(1s)
-        :slow_save => {
-          _ = start_command("sighting gulls 500 210")
-          _ = tasks.sleep(50ms)
-        }
-      }
 
-      var crowd = List<net.Conn>()
-      for _ in 0..crowd_size { crowd.push(net.connect_at("scare.sock")) }
-      _officer = post(request)
-      wait(10s)
-      expect plays().is_empty()
-    },
-    field: brisk.replace(`"y": -80`, `"y": 90`),
-  )
+  // The rooks rule out every speaker.
+  site = Site {
+    ..brisk,
+    speakers: [north, Speaker { ..south, at: Place { x: 500, y: 90 } }, fence],
+  }
+
+  with_daemon(site, process => {
+    if delay is :slow_save { set_disk_fault(:slow(500ms)) }
+    while not process.stderr().contains("play 1:") { _ = tasks.sleep(20ms) }
+    match delay {
+      :paused => main_host().pause(1s)
+      :slow_save => {
+        _ = start_command("sighting gulls 500 210")
+        _ = tasks.sleep(50ms)
+      }
+    }
+
+    var crowd = List<net.Conn>()
+    for _ in 0..crowd_size { crowd.push(net.connect_at("scare.sock")) }
+    _officer = post(request)
+    wait(10s)
+    expect plays().is_empty()
+  })
 }
 
 test "a watchdog that a hung disk has held up doesn't start the player late" {
@@ -863,7 +818,7 @@ test "a watchdog that a hung disk has held up doesn't start the player late" {
 }
 
 test "a flock that's reported many times a second is still scared" {
-  with_gulls(_ => {
+  with_daemon(brisk, _ => {
     for _ in 0..100 {
       _radar = post(:sighting("gulls", Point { x: 500, y: 200 }))
       _ = tasks.sleep(70ms)
@@ -884,7 +839,7 @@ test "no stream of harmless requests keeps a play from starting, or a hold from 
   set_time_limit(120s)
   (interval, disk) = (each(10ms, 20ms, 90ms, 300ms), each(scenarios.DiskFault.ok, :slow(50ms)))
   request = each(Request.sighting("rooks", Point { x: 500, y: 300 }), :gone("crows"), :status)
-  with_gulls(process => {
+  with_daemon(brisk, process => {
     set_disk_fault(disk)
     while not process.stderr().contains("play 1:") { _ = tasks.sleep(20ms) }
     keep_posting(request, interval, time: 1s)
@@ -897,7 +852,7 @@ test "no stream of harmless requests keeps a play from starting, or a hold from 
 }
 
 test "a hold doesn't wait for a save of each change that's ahead of it" {
-  with_gulls(_ => {
+  with_daemon(brisk, _ => {
     wait_for_play()
     set_disk_fault(:slow(50ms))
     for _ in 0..100 { _ = post(:sighting("gulls", Point { x: 500, y: 200 })) }
@@ -907,7 +862,7 @@ test "a hold doesn't wait for a save of each change that's ahead of it" {
 }
 
 test "the daemon falls silent and exits if its socket's file is removed" {
-  with_gulls(process => {
+  with_daemon(brisk, process => {
     wait_for_play()
     main_host().run_function(() => io.remove("scare.sock"))
     expect process.wait_for_exit(1s) == 1 and Exec.signals.has(:term) and is_silent_for(1m)
@@ -927,7 +882,7 @@ test "nothing starts once the socket is lost, whenever that happens" {
 }
 
 test "a socket that its user may no longer write to is lost, unless that's root" {
-  with_daemon(process => {
+  with_example(process => {
     main_host().run_function(() => file_details.chmod("scare.sock", 0o500))
     expect process.wait_for_exit(5s) is none
     Process.user.answer_next(1000)
@@ -936,7 +891,7 @@ test "a socket that its user may no longer write to is lost, unless that's root"
 }
 
 test "a damaged state file stops the daemon, and is left as it is" {
-  with_daemon(process => {
+  with_example(process => {
     process.signal(:term)
     expect process.wait_for_exit(1s) == 0
     write_file("data/state.json", `{"clock":`)
@@ -947,7 +902,7 @@ test "a damaged state file stops the daemon, and is left as it is" {
 }
 
 test "whatever fails, a hold that was acknowledged is kept" {
-  with_daemon(process => {
+  with_example(process => {
     var acknowledged = List<Int>()
     simulate(() => {
       codes = tasks.map_index(2, i => run_command("movement F{i}").exit_code)
@@ -1032,7 +987,7 @@ test "whatever the officer says, and despite restarts, plays come and keep the r
   steps: Steps,
 ) {
   set_time_limit(120s)
-  with_gulls(first => {
+  with_daemon(brisk, first => {
     began = Clock.monotonic()
     var process = first, officer = Officer { quiet_until: began, excused_until: began - 1m }
     for step in steps {
@@ -1082,30 +1037,6 @@ test "whatever the officer says, and despite restarts, plays come and keep the r
   })
 }
 
-const speaker_n = `{"name": "n", "at": {"x": 500, "y": 80}, "reach": 600}`
-const speaker_m = `{"name": "m", "at": {"x": 600, "y": 80}, "reach": 600}`
-const gull_call = `{"name": "gull-distress", "seconds": 1, "rest_seconds": 0, "species": ["gull"]}`
-
-const lapwing_call =
-  `{"name": "lapwing-alarm", "seconds": 1, "rest_seconds": 0, "species": ["lapwing"]}`
-
-const bang = `{"name": "bang", "seconds": 1, "rest_seconds": 0}`
-
-// An airfield whose turns come every 1 to 2 s.
-fn airfield_of(
-  speakers: [Str] = [speaker_n, speaker_m],
-  sounds: [Str] = [gull_call, lapwing_call, bang],
-) -> Text {
-  """
-    \{
-      "runway": \{"from": \{"x": 0, "y": 0}, "to": \{"x": 2000, "y": 0}},
-      "speakers": [{speakers.join(", ")}],
-      "sounds": [{sounds.join(", ")}],
-      "gap": \{"min_seconds": 1, "max_seconds": 2}
-    }
-    """
-}
-
 // Watches for that long, and returns each choice that's logged, such as "bang on n for a (gull)".
 fn choices(process: HostProcess, time: Duration) -> List<Text> {
   seen = process.stderr().size
@@ -1121,13 +1052,13 @@ fn all_contain(lines: [Text], part: Str) -> Bool {
 }
 
 test "each play is for the flock nearest the runway, and in a tie for the first by name" {
-  with_daemon(process => {
+  with_daemon(mixed, process => {
     for command in ["sighting b 550 150 lapwing", "sighting a 550 250 gull"] { _ = tell(command) }
     expect all_contain(choices(process, 30s), " for b (lapwing)")
     _ = tell("sighting b 560 250")
     expect all_contain(choices(process, 30s), " for a (gull)")
     expect tell("status").count(" for a (gull)") == 10
-  }, airfield_of())
+  })
 }
 
 // The sounds of the plays that are chosen in that time, in order of name.
@@ -1138,7 +1069,7 @@ fn sounds_chosen(process: HostProcess, time: Duration, flock: Str) -> Text {
 }
 
 test "a flock only gets the sounds that suit its species" {
-  with_daemon(process => {
+  with_daemon(mixed, process => {
     expect tell("sighting a 550 250 gull")
       == "speakers ready: n, m\nsounds ready for gull: gull-distress, bang\n"
     expect tell("sighting a 550 260").ends_with("sounds ready for gull: gull-distress, bang\n")
@@ -1146,24 +1077,22 @@ test "a flock only gets the sounds that suit its species" {
     for command in ["gone a", "sighting a 550 250"] { _ = tell(command) }
     expect sounds_chosen(process, 1m, "a (unknown)") == "bang"
     expect plays().all(call => call.size == 4 and call[2] != "lapwing-alarm")
-  }, airfield_of())
+  })
 }
 
 test "a flock that no sound suits gets no play, and still rules speakers out" {
-  with_daemon(
-    process => {
-      expect tell("sighting a 550 250 starling")
-        == "speakers ready: n, m\nno sound is ready for starling\n"
-      expect is_silent_for(30s)
-      expect process.stderr().ends_with("skipped a turn: no sound suits the birds in reach\n")
-      _ = tell("sighting b 550 300 gull")
-      expect sounds_chosen(process, 30s, "b (gull)") == "gull-distress"
-      _ = tell("sighting a 550 40")
-      expect is_silent_for(30s)
-      expect process.stderr().ends_with("no speaker is both safe and in reach\n")
-    },
-    airfield_of(sounds: [gull_call, lapwing_call]),
-  )
+  site = Site { ..mixed, sounds: [gull_call, lapwing_call] }
+  with_daemon(site, process => {
+    expect tell("sighting a 550 250 starling")
+      == "speakers ready: n, m\nno sound is ready for starling\n"
+    expect is_silent_for(30s)
+    expect process.stderr().ends_with("skipped a turn: no sound suits the birds in reach\n")
+    _ = tell("sighting b 550 300 gull")
+    expect sounds_chosen(process, 30s, "b (gull)") == "gull-distress"
+    _ = tell("sighting a 550 40")
+    expect is_silent_for(30s)
+    expect process.stderr().ends_with("no speaker is both safe and in reach\n")
+  })
 }
 
 // Whom the plays that are chosen in that time are for.
@@ -1172,35 +1101,30 @@ fn flocks_chosen(process: HostProcess, time: Duration) -> Text {
 }
 
 test "a farther flock gets the turn once the nearest has no sound left" {
-  with_daemon(
-    process => {
-      for command in ["sighting b 550 150 lapwing", "sighting a 550 250 gull"] { _ = tell(command) }
-      expect flocks_chosen(process, 5m) == "bba" and plays()[2][2] == "gull-distress"
-      expect process.stderr().ends_with("skipped a turn: every sound is resting\n")
-      _ = tell("gone b")
-      expect tell("sighting a 550 250").ends_with("no sound is ready for gull\n")
-      expect is_silent_for(5s)
-      expect process.stderr().ends_with("every sound for the birds in reach is resting\n")
-    },
-    airfield_of().replace(`"rest_seconds": 0`, `"rest_seconds": 600`),
-  )
+  with_daemon(mixed.with_rest(600), process => {
+    for command in ["sighting b 550 150 lapwing", "sighting a 550 250 gull"] { _ = tell(command) }
+    expect flocks_chosen(process, 5m) == "bba" and plays()[2][2] == "gull-distress"
+    expect process.stderr().ends_with("skipped a turn: every sound is resting\n")
+    _ = tell("gone b")
+    expect tell("sighting a 550 250").ends_with("no sound is ready for gull\n")
+    expect is_silent_for(5s)
+    expect process.stderr().ends_with("every sound for the birds in reach is resting\n")
+  })
 }
 
 test "a farther flock gets the turn if the nearest would hear the same pair twice running" {
-  with_daemon(
-    process => {
-      for command in ["sighting b 550 150 lapwing", "sighting a 550 250 gull"] { _ = tell(command) }
-      expect flocks_chosen(process, 30s).starts_with("bababababa")
-      _ = tell("gone a")
-      repeats = choices(process, 30s)
-      expect repeats.size >= 10 and all_contain(repeats, "lapwing-alarm on n for b (lapwing)")
-    },
-    airfield_of([speaker_n], [gull_call, lapwing_call]),
-  )
+  site = Site { speakers: [speaker_n], sounds: [gull_call, lapwing_call] }
+  with_daemon(site, process => {
+    for command in ["sighting b 550 150 lapwing", "sighting a 550 250 gull"] { _ = tell(command) }
+    expect flocks_chosen(process, 30s).starts_with("bababababa")
+    _ = tell("gone a")
+    repeats = choices(process, 30s)
+    expect repeats.size >= 10 and all_contain(repeats, "lapwing-alarm on n for b (lapwing)")
+  })
 }
 
 test "a sighting's reply leaves out the sound that's playing, for whichever birds" {
-  with_gulls(_ => {
+  with_daemon(brisk, _ => {
     wait_for_play()
     other = if plays()[0][2] == "hawk" { "bang" } else { "hawk" }
     expect tell("sighting rooks 500 300 rook").ends_with("\nsounds ready for rook: {other}\n")
@@ -1213,7 +1137,7 @@ fn report_rows() -> List<Text> {
 }
 
 test "a sound that one species ignores only rests for that species" {
-  with_daemon(first => {
+  with_daemon(mixed, first => {
     _ = tell("sighting a 550 250 lapwing")
     var ignored = List<Int>()
     while ignored.size < 3 {
@@ -1237,27 +1161,24 @@ test "a sound that one species ignores only rests for that species" {
     _ = tell("result {ignored[2]} worked")
     expect not tell("status").contains("worn out")
     expect report_rows()[1] == "bang lapwing wearing out 1 of 3 -"
-  }, airfield_of())
+  })
 }
 
 test "a corrected species changes neither the play, nor whom its result is for, nor its rest" {
-  with_daemon(
-    process => {
-      Exec.register("speak", Script { steps: [:sleep(8s)] })
-      _ = tell("sighting a 550 250 gull")
-      wait_for_play()
-      _ = tell("sighting a 550 250 lapwing")
-      while not process.stderr().contains("play 1: finished") { _ = tasks.sleep(10ms) }
-      expect is_silent_for(19.99s) and Exec.signals.is_empty()
-      expect tell("status").contains(" for a (gull)  ")
-      _ = tell("result 1 ignored")
-      expect report_rows().filter(line => line.starts_with("bang "))
-        == ["bang gull too few results 0 of 1 -"]
-      expect becomes_true(3s, () => plays().size == 2)
-      expect process.stderr().ends_with("play 2: bang on {plays()[1][1]} for a (lapwing)\n")
-    },
-    airfield_of(sounds: [`{"name": "bang", "seconds": 8, "rest_seconds": 20}`]),
-  )
+  site = Site { ..mixed, sounds: [bang] }.with_length(8).with_rest(20)
+  with_daemon(site, process => {
+    _ = tell("sighting a 550 250 gull")
+    wait_for_play()
+    _ = tell("sighting a 550 250 lapwing")
+    while not process.stderr().contains("play 1: finished") { _ = tasks.sleep(10ms) }
+    expect is_silent_for(19.99s) and Exec.signals.is_empty()
+    expect tell("status").contains(" for a (gull)  ")
+    _ = tell("result 1 ignored")
+    expect report_rows().filter(line => line.starts_with("bang "))
+      == ["bang gull too few results 0 of 1 -"]
+    expect becomes_true(3s, () => plays().size == 2)
+    expect process.stderr().ends_with("play 2: bang on {plays()[1][1]} for a (lapwing)\n")
+  })
 }
 
 // Restarts the daemon with this state, as if it had just been saved.
@@ -1285,7 +1206,7 @@ const state_without_species = """
   """
 
 test "a state from before there were species opens, and its birds are unknown" {
-  with_daemon(first => {
+  with_daemon(mixed, first => {
     process = restart_from(first, state_without_species, "308548")
     status = tell("status")
     expect status.contains("aircraft BA1") and status.contains("a  at 550 250  unknown")
@@ -1299,24 +1220,15 @@ test "a state from before there were species opens, and its birds are unknown" {
     expect sounds_chosen(process, 30s, "c (gull)") == "bang, gull-distress"
     _ = tell("result 3 worked")
     expect report_rows()[1] == "bang unknown wearing out 1 of 3 -"
-  }, airfield_of())
-}
-
-test "the daemon won't start with a sound that suits no species" {
-  field = airfield_of().replace(`["gull"]`, "[]")
-  scenarios.run(main, autostart: false, files: [("airfield.json", field.bytes)], () => {
-    outcome = run_command(serve_command)
-    expect outcome.exit_code == 2 and outcome.stderr.contains("list of species can't be empty")
   })
 }
 
-// Runs a scene in which n is the only speaker, and gulls have been reported.
-fn with_one_speaker(scene: fn(HostProcess), sounds: [Str] = [bang], length: Duration = 1s) {
-  with_daemon(process => {
-    Exec.register("speak", Script { steps: [:sleep(length)] })
-    _ = tell("sighting a 550 250 gull")
-    scene(process)
-  }, airfield_of([speaker_n], sounds))
+test "the daemon won't start with a sound that suits no species" {
+  site = Site { ..mixed, sounds: [Sound { ..gull_call, species: [] }, lapwing_call, bang] }
+  with_machine(site.airfield(), () => {
+    outcome = run_command(serve_command)
+    expect outcome.exit_code == 2 and outcome.stderr.contains("list of species can't be empty")
+  })
 }
 
 // Marks each of the next plays as ignored, as soon as it starts.
@@ -1337,7 +1249,7 @@ fn wear_out_bang() {
 }
 
 test "a worn-out sound that's renewed plays again, and its speaker keeps the results" {
-  with_one_speaker(_ => {
+  with_daemon(one_pair, _ => {
     wear_out_bang()
     expect tell("renew bang") == "bang renewed\n"
     status = tell("status")
@@ -1349,7 +1261,7 @@ test "a worn-out sound that's renewed plays again, and its speaker keeps the res
 }
 
 test "a renewed sound takes three new failures to wear out, and can be renewed again" {
-  with_one_speaker(_ => {
+  with_daemon(one_pair, _ => {
     wear_out_bang()
     _ = tell("renew bang")
     ignore_plays(1)
@@ -1363,7 +1275,7 @@ test "a renewed sound takes three new failures to wear out, and can be renewed a
 }
 
 test "an old recording's result can be corrected, and only counts for its speaker" {
-  with_one_speaker(_ => {
+  with_daemon(one_pair, _ => {
     wear_out_bang()
     for command in ["renew bang", "result 1 worked"] { _ = tell(command) }
     expect rows_of("n") == ["n wearing out 1 of 3 -"] and rows_of("bang") == untried_bang
@@ -1377,58 +1289,49 @@ fn falcon_status() -> Text {
 }
 
 test "a renewal ends a sound's long rests for every species, and no other sound's" {
-  with_one_speaker(
-    process => {
-      ignore_plays(6)
-      _ = tell("sighting a 550 250 lapwing")
-      ignore_plays(6)
-      expect is_silent_for(30s)
-      (rests, rows) = (falcon_status(), rows_of("falcon"))
-      expect rests.count("worn out") == 2 and rows.size == 2
-      _ = tell("renew bang")
-      expect falcon_status() == rests
-      expect sounds_chosen(process, 30s, "a (lapwing)") == "bang"
-      _ = tell("sighting a 550 250 gull")
-      expect sounds_chosen(process, 30s, "a (gull)") == "bang"
-      expect rows_of("falcon") == rows and rows_of("bang") == untried_bang
-    },
-    [bang, bang.replace("bang", "falcon")],
-  )
+  site = Site { ..one_pair, sounds: [bang, Sound { name: "falcon" }] }
+  with_daemon(site, process => {
+    ignore_plays(6)
+    _ = tell("sighting a 550 250 lapwing")
+    ignore_plays(6)
+    expect is_silent_for(30s)
+    (rests, rows) = (falcon_status(), rows_of("falcon"))
+    expect rests.count("worn out") == 2 and rows.size == 2
+    _ = tell("renew bang")
+    expect falcon_status() == rests
+    expect sounds_chosen(process, 30s, "a (lapwing)") == "bang"
+    _ = tell("sighting a 550 250 gull")
+    expect sounds_chosen(process, 30s, "a (gull)") == "bang"
+    expect rows_of("falcon") == rows and rows_of("bang") == untried_bang
+  })
 }
 
 test "a play runs on when its sound is renewed, and belongs to the old recording" {
-  with_one_speaker(
-    process => {
-      wait_for_play()
-      _ = tell("renew bang")
-      wait(7s)
-      expect tell("status").contains("  bang  playing\n")
-      expect becomes_true(2s, () => process.stderr().contains("play 1: finished"))
-      expect Exec.signals.is_empty()
-      _ = tell("result 1 ignored")
-      expect rows_of("n") == ["n too few results 0 of 1 -"] and rows_of("bang") == untried_bang
-    },
-    [`{"name": "bang", "seconds": 8, "rest_seconds": 0}`],
-    8s,
-  )
+  with_daemon(one_pair.with_length(8), process => {
+    wait_for_play()
+    _ = tell("renew bang")
+    wait(7s)
+    expect tell("status").contains("  bang  playing\n")
+    expect becomes_true(2s, () => process.stderr().contains("play 1: finished"))
+    expect Exec.signals.is_empty()
+    _ = tell("result 1 ignored")
+    expect rows_of("n") == ["n too few results 0 of 1 -"] and rows_of("bang") == untried_bang
+  })
 }
 
 test "a sound that's renewed during its play or its minimum rest still gets all of that rest" {
-  with_one_speaker(
-    process => {
-      wait_for_play()
-      _ = tell("renew bang")
-      while not process.stderr().contains("play 1: finished") { _ = tasks.sleep(10ms) }
-      expect tell("renew bang") == "bang renewed\n"
-      expect tell("status").contains("  bang  resting for 20s more\n")
-      expect is_silent_for(19.9s) and not is_silent_for(2.5s)
-    },
-    [`{"name": "bang", "seconds": 1, "rest_seconds": 20}`],
-  )
+  with_daemon(one_pair.with_rest(20), process => {
+    wait_for_play()
+    _ = tell("renew bang")
+    while not process.stderr().contains("play 1: finished") { _ = tasks.sleep(10ms) }
+    expect tell("renew bang") == "bang renewed\n"
+    expect tell("status").contains("  bang  resting for 20s more\n")
+    expect is_silent_for(19.9s) and not is_silent_for(2.5s)
+  })
 }
 
 test "a renewal that was acknowledged outlasts a restart" {
-  with_one_speaker(process => {
+  with_daemon(one_pair, process => {
     wear_out_bang()
     _ = tell("movement X")
     expect exchange(`{"renew":"bang"}`) == :ok("bang renewed\n")
@@ -1441,12 +1344,12 @@ test "a renewal that was acknowledged outlasts a restart" {
 }
 
 test "only a sound in the airfield can be renewed, even before it has played" {
-  with_daemon(_ => {
+  with_daemon(Site { speakers: [speaker_n], sounds: [bang] }, _ => {
     expect run_command("renew horn") == refusal("no sound is called horn")
     expect run_command("renew Bang") == refusal("no sound is called Bang")
     expect run_command("renew").exit_code == 2
     expect tell("renew bang") == "bang renewed\n"
-  }, airfield_of([speaker_n], [bang]))
+  })
 }
 
 // The program saved this before a sound could be renewed, 0.22 s after bang's third play began.
@@ -1464,17 +1367,17 @@ const state_without_renewals = """
   """
 
 test "a sound that's worn out in a state from before renewals stays so until it's renewed" {
-  with_daemon(first => {
+  with_daemon(Site { speakers: [speaker_n], sounds: [bang] }, first => {
     _ = restart_from(first, state_without_renewals, "201628")
     expect tell("sighting a 550 250").ends_with("no sound is ready for gull\n")
     expect is_silent_for(30s) and rows_of("bang") == ["bang gull worn out 0 of 3 -"]
     _ = tell("renew bang")
     expect not is_silent_for(2.5s) and rows_of("bang") == untried_bang
-  }, airfield_of([speaker_n], [bang]))
+  })
 }
 
 test "renewals and results that are sent at once all take effect, in whichever order" {
-  with_one_speaker(_ => {
+  with_daemon(one_pair, _ => {
     wear_out_bang()
     commands = ["result 1 worked", "renew bang", "result 2 worked", "renew bang", "result 3 worked"]
     _ = tasks.map_index(commands.size, i => tell(commands[i]))
