@@ -17,18 +17,31 @@ import ./scenes/sites {
   DailyQuiet, Place, Site, Sound, Speaker, bang, brisk, fence, gull_call, lapwing_call, mixed,
   north, one_pair, only_gaps, south, speaker_n,
 }
-import ./steady { Reading }
-import ./storage { Saved }
 
 with scenarios
 
 const serve_command = "serve --airfield airfield.json --player speak"
 
+// Unlike `becomes_true`, this looks often enough to return between a play's choice and its start.
+fn wait_for_log(process: HostProcess, text: Str, limit: Duration = 1m) {
+  deadline = Clock.monotonic() + limit
+  while not process.stderr().contains(text) and Clock.monotonic() < deadline {
+    _ = tasks.sleep(10ms)
+  }
+
+  expect process.stderr().contains(text)
+}
+
 fn start_daemon(time_zone: Str? = none) -> HostProcess {
   process =
     start_command(if time_zone is some(tz) { "TZ={tz} {serve_command}" } else { serve_command })
-  expect becomes_true(5s, () => process.stderr().contains("listening"))
+  wait_for_log(process, "listening", limit: 5s)
   process
+}
+
+fn stop_daemon(process: HostProcess) {
+  process.signal(:term)
+  expect process.wait_for_exit(1s) == 0
 }
 
 // Runs a scene on a machine that has this airfield's file and a player, but no daemon yet.
@@ -158,8 +171,7 @@ test "mistakes are refused" {
 
 test "a client says so if the daemon isn't there" {
   with_example(process => {
-    process.signal(:term)
-    expect process.wait_for_exit(1s) == 0
+    stop_daemon(process)
     outcome = run_command("movement BA1")
     expect outcome.exit_code == 3 and outcome.stderr.contains("don't assume that it heard")
   })
@@ -554,18 +566,26 @@ fn restart(process: HostProcess, outage: Outage, down_for: Duration = 0s) -> Hos
   expect process.wait_for_exit(2s) is not none
   if down_for > 0s { wait(down_for) }
   if outage is :power_cut | :rebooted { main_host().start() }
-  if outage is :rebooted { lose_time_since_save() }
+
+  // A simulated machine's uptime runs on through a power cut, but a real one's starts again. At
+  // worst it's back where it was at the last save, so that no time seems to have passed.
+  if outage is :rebooted {
+    save_just_now(read_file("data/state.json") else panic("the daemon has run"))
+  }
+
   start_daemon()
 }
 
-// A simulated machine's uptime runs on through a power cut, but a real one's starts again. At worst
-// it's back where it was at the last save, so that no time seems to have passed.
-fn lose_time_since_save() {
-  saved = json.decode<Saved>(read_file("data/state.json") else panic("the daemon has run"))
-  uptime = Duration.from_ms(Process.read_clock(:since_boot) / 1_000_000)
-  clock = Reading { ..saved.clock, uptime }
-  write_file("data/state.json", json.encode(Saved { ..saved, clock }))
+// Writes the state's file, as if the daemon had saved it at this moment. It's edited as text, so
+// that a state from an older program stays as that wrote it.
+fn save_just_now(state: Str) {
+  (before, some(rest)) = state.cut_text(`"uptime":`) else panic("it has a clock")
+  uptime = Process.read_clock(:since_boot) / 1_000_000
+  after = rest[rest.skip(0, digits)..]
+  write_file("data/state.json", "{before}\"uptime\":{uptime}{after}")
 }
+
+const digits = ascii_set("0123456789")
 
 test "holds, flocks and results outlast a restart" {
   with_daemon(brisk, process => {
@@ -621,8 +641,7 @@ test "a sound that outlives a crash counts as playing, and rests from its real e
 
 test "the daemon won't start beside a player that it has no record of" {
   with_example(process => {
-    process.signal(:term)
-    expect process.wait_for_exit(1s) == 0
+    stop_daemon(process)
     hold_players_lock(() => {
       outcome = run_command(serve_command)
       expect outcome.exit_code == 1 and outcome.stderr.contains("isn't on record")
@@ -678,7 +697,7 @@ fn with_nothing_but_gaps(is_cued: Bool, scene: fn(HostProcess)) {
   with_daemon(only_gaps, process => {
     wait_for_play()
     wait(1s)
-    while is_cued and not process.stderr().contains("play 2:") { _ = tasks.sleep(20ms) }
+    if is_cued { wait_for_log(process, "play 2:") }
     scene(process)
   })
 }
@@ -754,7 +773,7 @@ test "nor can a disk that has hung, and the hold is taken once it answers" {
 test "a hold that arrives while a play is being saved keeps it from starting" {
   with_daemon(brisk, process => {
     set_disk_fault(:slow(1s))
-    expect becomes_true(5s, () => process.stderr().contains("play 1:"))
+    wait_for_log(process, "play 1:", limit: 5s)
     _ = tell("movement BA1")
     expect plays().is_empty() and tell("status").contains("never started")
   })
@@ -790,7 +809,7 @@ test "whatever delays the daemon, nothing starts after a request that forbids it
 
   with_daemon(site, process => {
     if delay is :slow_save { set_disk_fault(:slow(500ms)) }
-    while not process.stderr().contains("play 1:") { _ = tasks.sleep(20ms) }
+    wait_for_log(process, "play 1:")
     match delay {
       :paused => main_host().pause(1s)
       :slow_save => {
@@ -841,7 +860,7 @@ test "no stream of harmless requests keeps a play from starting, or a hold from 
   request = each(Request.sighting("rooks", Point { x: 500, y: 300 }), :gone("crows"), :status)
   with_daemon(brisk, process => {
     set_disk_fault(disk)
-    while not process.stderr().contains("play 1:") { _ = tasks.sleep(20ms) }
+    wait_for_log(process, "play 1:")
     keep_posting(request, interval, time: 1s)
     expect plays().size == 1 and Exec.signals.is_empty()
 
@@ -892,8 +911,7 @@ test "a socket that its user may no longer write to is lost, unless that's root"
 
 test "a damaged state file stops the daemon, and is left as it is" {
   with_example(process => {
-    process.signal(:term)
-    expect process.wait_for_exit(1s) == 0
+    stop_daemon(process)
     write_file("data/state.json", `{"clock":`)
     outcome = run_command(serve_command)
     expect outcome.exit_code == 1 and outcome.stderr.contains("is damaged")
@@ -1170,7 +1188,7 @@ test "a corrected species changes neither the play, nor whom its result is for, 
     _ = tell("sighting a 550 250 gull")
     wait_for_play()
     _ = tell("sighting a 550 250 lapwing")
-    while not process.stderr().contains("play 1: finished") { _ = tasks.sleep(10ms) }
+    wait_for_log(process, "play 1: finished")
     expect is_silent_for(19.99s) and Exec.signals.is_empty()
     expect tell("status").contains(" for a (gull)  ")
     _ = tell("result 1 ignored")
@@ -1179,15 +1197,6 @@ test "a corrected species changes neither the play, nor whom its result is for, 
     expect becomes_true(3s, () => plays().size == 2)
     expect process.stderr().ends_with("play 2: bang on {plays()[1][1]} for a (lapwing)\n")
   })
-}
-
-// Restarts the daemon with this state, as if it had just been saved.
-fn restart_from(process: HostProcess, state: Str, saved_uptime: Str) -> HostProcess {
-  process.signal(:term)
-  expect process.wait_for_exit(1s) == 0
-  uptime = Process.read_clock(:since_boot) / 1_000_000
-  write_file("data/state.json", state.replace(saved_uptime, "{uptime}"))
-  start_daemon()
 }
 
 // The program saved this before there were species, 0.228 s after bang's third play began.
@@ -1207,7 +1216,9 @@ const state_without_species = """
 
 test "a state from before there were species opens, and its birds are unknown" {
   with_daemon(mixed, first => {
-    process = restart_from(first, state_without_species, "308548")
+    stop_daemon(first)
+    save_just_now(state_without_species)
+    process = start_daemon()
     status = tell("status")
     expect status.contains("aircraft BA1") and status.contains("a  at 550 250  unknown")
     expect status.contains("ready, worn out for unknown for 6h0m0s more\n")
@@ -1312,7 +1323,7 @@ test "a play runs on when its sound is renewed, and belongs to the old recording
     _ = tell("renew bang")
     wait(7s)
     expect tell("status").contains("  bang  playing\n")
-    expect becomes_true(2s, () => process.stderr().contains("play 1: finished"))
+    wait_for_log(process, "play 1: finished", limit: 2s)
     expect Exec.signals.is_empty()
     _ = tell("result 1 ignored")
     expect rows_of("n") == ["n too few results 0 of 1 -"] and rows_of("bang") == untried_bang
@@ -1323,7 +1334,7 @@ test "a sound that's renewed during its play or its minimum rest still gets all 
   with_daemon(one_pair.with_rest(20), process => {
     wait_for_play()
     _ = tell("renew bang")
-    while not process.stderr().contains("play 1: finished") { _ = tasks.sleep(10ms) }
+    wait_for_log(process, "play 1: finished")
     expect tell("renew bang") == "bang renewed\n"
     expect tell("status").contains("  bang  resting for 20s more\n")
     expect is_silent_for(19.9s) and not is_silent_for(2.5s)
@@ -1368,7 +1379,9 @@ const state_without_renewals = """
 
 test "a sound that's worn out in a state from before renewals stays so until it's renewed" {
   with_daemon(Site { speakers: [speaker_n], sounds: [bang] }, first => {
-    _ = restart_from(first, state_without_renewals, "201628")
+    stop_daemon(first)
+    save_just_now(state_without_renewals)
+    _ = start_daemon()
     expect tell("sighting a 550 250").ends_with("no sound is ready for gull\n")
     expect is_silent_for(30s) and rows_of("bang") == ["bang gull worn out 0 of 3 -"]
     _ = tell("renew bang")
