@@ -1,81 +1,31 @@
 // These tests run the real daemon and its clients on a simulated machine, from 09:00 UTC.
 import exec { Script }
 import file_details
-import json
-import net
-import sockets
-import streams
-import tasks
 import time as calendar
-import unix
 import server/scenarios {
-  CommandResult, HostProcess, becomes_true, checkpoint, main_host, move_clock, read_file,
-  remove_file, run_command, set_disk_fault, start_command, wait, write_file,
+  HostProcess, becomes_true, checkpoint, main_host, move_clock, read_file, run_command,
+  set_disk_fault, start_command, wait, write_file,
 }
 import ./helpers { example }
 import ./scenes/sites {
   DailyQuiet, Place, Site, Sound, Speaker, bang, brisk, fence, gull_call, lapwing_call, mixed,
   north, one_pair, only_gaps, south, speaker_n,
 }
+import ./scenes/common {
+  Outage, all_contain, choices, exchange, hold_players_lock, is_silent_for, listen, plays, post,
+  refusal, report_rows, restart, rows_of, save_just_now, serve_command, sounds_chosen, start_daemon,
+  stop_daemon, tell, wait_for_log, wait_for_play, with_daemon, with_example, with_nothing_but_gaps,
+}
 
 with scenarios
 
-const serve_command = "serve --airfield airfield.json --player speak"
-
-// Unlike `becomes_true`, this looks often enough to return between a play's choice and its start.
-fn wait_for_log(process: HostProcess, text: Str, limit: Duration = 1m) {
-  deadline = Clock.monotonic() + limit
-  while not process.stderr().contains(text) and Clock.monotonic() < deadline {
-    _ = tasks.sleep(10ms)
-  }
-
-  expect process.stderr().contains(text)
-}
-
-fn start_daemon(time_zone: Str? = none) -> HostProcess {
-  process =
-    start_command(if time_zone is some(tz) { "TZ={tz} {serve_command}" } else { serve_command })
-  wait_for_log(process, "listening", limit: 5s)
-  process
-}
-
-fn stop_daemon(process: HostProcess) {
-  process.signal(:term)
-  expect process.wait_for_exit(1s) == 0
-}
-
 // Runs a scene on a machine that has this airfield's file and a player, but no daemon yet.
-fn with_machine(airfield: [u8], scene: fn()) {
+pub fn with_machine(airfield: [u8], scene: fn()) {
   files: [(Str, [u8])] = [("airfield.json", airfield)]
   scenarios.run(main, autostart: false, files: files, other_programs: _ => watchdog.run(), () => {
     Exec.register("speak", Script {})
     scene()
   })
-}
-
-// Runs a scene with a daemon on example/airfield.json.
-fn with_example(scene: fn(HostProcess)) { with_machine(example, () => scene(start_daemon())) }
-
-fn with_daemon(site: Site, scene: fn(HostProcess)) {
-  with_machine(site.airfield(), () => {
-    process = start_daemon(site.time_zone)
-
-    // This comes second, since the daemon won't start with a player that can't be run.
-    Exec.register("speak", site.player)
-    if site.sighting is some(sighting) { _ = tell("sighting {sighting}") }
-    scene(process)
-  })
-}
-
-// Runs a command that has to succeed, and returns what it prints.
-fn tell(command: Str) -> Text {
-  outcome = run_command(command)
-  expect outcome.stderr == "" and outcome.exit_code == 0
-  outcome.stdout
-}
-
-fn refusal(reason: Str) -> CommandResult {
-  CommandResult { exit_code: 1, stderr: "scare: {reason}\n" }
 }
 
 test "each change to the holds says which are left" {
@@ -118,15 +68,6 @@ test "a flock keeps its species until that's corrected, or the flock has gone" {
     _ = restart(process, :power_cut)
     expect tell("status").contains("a  at 550 250  rook  seen")
   })
-}
-
-// Sends a line to the socket, and returns the reply.
-fn exchange(request: Str) -> requests.Reply {
-  connection = net.connect_at("scare.sock")
-  connection.add("{request}\n")
-  var lines = streams.LineReader.new(system.no_limit)
-  expect connection.next_line(edit lines)
-  json.decode<requests.Reply>(lines.line())
 }
 
 test "the socket takes a sighting with a species, or without one" {
@@ -175,32 +116,6 @@ test "a client says so if the daemon isn't there" {
     outcome = run_command("movement BA1")
     expect outcome.exit_code == 3 and outcome.stderr.contains("don't assume that it heard")
   })
-}
-
-// The command line of each start of the player.
-fn plays() -> List<List<Text>> { Exec.calls.filter(call => call[0] == "speak") }
-
-fn wait_for_play() {
-  before = plays().size
-  expect becomes_true(1m, () => plays().size > before)
-}
-
-fn is_silent_for(time: Duration) -> Bool {
-  before = plays().size
-  _ = tasks.sleep(time)
-  plays().size == before
-}
-
-// Watches for that long, and returns when each play started and what its sound was.
-fn listen(time: Duration) -> List<(MonotonicTime, Text)> {
-  var heard = List<(MonotonicTime, Text)>(), seen = plays().size
-  for _ in 0..time / 100ms {
-    _ = tasks.sleep(100ms)
-    for call in plays()[seen..] { heard.push((Clock.monotonic(), call[2])) }
-    seen = plays().size
-  }
-
-  heard
 }
 
 test "plays vary, avoid the speaker behind the flock, and leave each sound its rest" {
@@ -554,39 +469,6 @@ test "a client that's slow to speak is waited for, while there's room" {
   })
 }
 
-type Outage = terminated | killed | power_cut | rebooted
-
-fn restart(process: HostProcess, outage: Outage, down_for: Duration = 0s) -> HostProcess {
-  match outage {
-    :terminated => process.signal(:term)
-    :killed => process.signal(:kill)
-    :power_cut | :rebooted => main_host().power_loss()
-  }
-
-  expect process.wait_for_exit(2s) is not none
-  if down_for > 0s { wait(down_for) }
-  if outage is :power_cut | :rebooted { main_host().start() }
-
-  // A simulated machine's uptime runs on through a power cut, but a real one's starts again. At
-  // worst it's back where it was at the last save, so that no time seems to have passed.
-  if outage is :rebooted {
-    save_just_now(read_file("data/state.json") else panic("the daemon has run"))
-  }
-
-  start_daemon()
-}
-
-// Writes the state's file, as if the daemon had saved it at this moment. It's edited as text, so
-// that a state from an older program stays as that wrote it.
-fn save_just_now(state: Str) {
-  (before, some(rest)) = state.cut_text(`"uptime":`) else panic("it has a clock")
-  uptime = Process.read_clock(:since_boot) / 1_000_000
-  after = rest[rest.skip(0, digits)..]
-  write_file("data/state.json", "{before}\"uptime\":{uptime}{after}")
-}
-
-const digits = ascii_set("0123456789")
-
 test "holds, flocks and results outlast a restart" {
   with_daemon(brisk, process => {
     wait_for_play()
@@ -611,12 +493,6 @@ test "a sound that was playing at a restart gets its whole rest, even if the dat
     expect listen(19s).all(play => play.1 != interrupted)
     expect listen(15s).any(play => play.1 == interrupted)
   })
-}
-
-// Stands for a process of the play that has outlived both the daemon and the watchdog.
-fn hold_players_lock(scene: fn()) {
-  _lock = io.lock("data/playing")
-  scene()
 }
 
 test "a sound that outlives a crash counts as playing, and rests from its real end" {
@@ -689,16 +565,6 @@ test "a play's end is saved without waiting for a request" {
     wait(500ms)
     _ = restart(process, :killed)
     expect tell("status").contains("finished")
-  })
-}
-
-// The scene begins between two turns, or when a play has been chosen and is about to start.
-fn with_nothing_but_gaps(is_cued: Bool, scene: fn(HostProcess)) {
-  with_daemon(only_gaps, process => {
-    wait_for_play()
-    wait(1s)
-    if is_cued { wait_for_log(process, "play 2:") }
-    scene(process)
   })
 }
 
@@ -777,13 +643,6 @@ test "a hold that arrives while a play is being saved keeps it from starting" {
     _ = tell("movement BA1")
     expect plays().is_empty() and tell("status").contains("never started")
   })
-}
-
-// Sends a request, and doesn't wait for its reply.
-fn post(request: Request) -> net.Conn {
-  connection = net.connect_at("scare.sock")
-  connection.add("{json.encode(request)}\n")
-  connection
 }
 
 test "a hold that's waiting in the socket keeps a play from starting" {
@@ -1055,20 +914,6 @@ test "whatever the officer says, and despite restarts, plays come and keep the r
   })
 }
 
-// Watches for that long, and returns each choice that's logged, such as "bang on n for a (gull)".
-fn choices(process: HostProcess, time: Duration) -> List<Text> {
-  seen = process.stderr().size
-  _ = tasks.sleep(time)
-  log = process.stderr()
-  log[seen..].lines()
-    .filter(line => line.starts_with("play ") and line.contains(" on "))
-    .map(line => copy (line.cut(':').1 else "").trim())
-}
-
-fn all_contain(lines: [Text], part: Str) -> Bool {
-  not lines.is_empty() and lines.all(line => line.contains(part))
-}
-
 test "each play is for the flock nearest the runway, and in a tie for the first by name" {
   with_daemon(mixed, process => {
     for command in ["sighting b 550 150 lapwing", "sighting a 550 250 gull"] { _ = tell(command) }
@@ -1077,13 +922,6 @@ test "each play is for the flock nearest the runway, and in a tie for the first 
     expect all_contain(choices(process, 30s), " for a (gull)")
     expect tell("status").count(" for a (gull)") == 10
   })
-}
-
-// The sounds of the plays that are chosen in that time, in order of name.
-fn sounds_chosen(process: HostProcess, time: Duration, flock: Str) -> Text {
-  chosen = choices(process, time)
-  expect all_contain(chosen, " for {flock}")
-  Set.of(chosen.map(line => copy line.cut(' ').0)).keys().sorted().join(", ")
 }
 
 test "a flock only gets the sounds that suit its species" {
@@ -1147,11 +985,6 @@ test "a sighting's reply leaves out the sound that's playing, for whichever bird
     other = if plays()[0][2] == "hawk" { "bang" } else { "hawk" }
     expect tell("sighting rooks 500 300 rook").ends_with("\nsounds ready for rook: {other}\n")
   })
-}
-
-// The words of each row of the report.
-fn report_rows() -> List<Text> {
-  tell("report").lines().map(line => line.words().list().join(" "))
 }
 
 test "a sound that one species ignores only rests for that species" {
@@ -1249,8 +1082,6 @@ fn ignore_plays(count: Int) {
     _ = tell("result {plays().size} ignored")
   }
 }
-
-fn rows_of(name: Str) -> List<Text> { report_rows().filter(line => line.starts_with("{name} ")) }
 
 const untried_bang: List<Text> = ["bang - too few results - -"]
 
