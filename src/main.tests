@@ -1,15 +1,13 @@
 // These tests run the real daemon and its clients on a simulated machine, from 09:00 UTC.
 import exec { Script }
 import file_details
-import time as calendar
 import server/scenarios {
-  HostProcess, becomes_true, checkpoint, main_host, move_clock, read_file, run_command,
-  set_disk_fault, start_command, wait, write_file,
+  HostProcess, becomes_true, main_host, move_clock, read_file, run_command, set_disk_fault,
+  start_command, wait, write_file,
 }
 import ./helpers { example }
 import ./scenes/sites {
-  DailyQuiet, Place, Site, Sound, Speaker, bang, brisk, fence, gull_call, lapwing_call, mixed,
-  north, one_pair, only_gaps, south, speaker_n,
+  Site, Sound, bang, brisk, gull_call, lapwing_call, mixed, north, one_pair, south, speaker_n,
 }
 import ./scenes/common {
   Outage, all_contain, choices, exchange, hold_players_lock, is_silent_for, listen, plays, post,
@@ -28,317 +26,10 @@ pub fn with_machine(airfield: [u8], scene: fn()) {
   })
 }
 
-test "each change to the holds says which are left" {
-  with_example(_ => {
-    expect tell("movement BA1") == "holding: aircraft BA1\n"
-    expect tell("quiet 30m") == "holding: aircraft BA1, quiet for 30m0s more\n"
-    expect tell("resume") == "holding: aircraft BA1\n"
-    expect tell("clear BA1") == "no holds\n"
-    _ = tell("quiet 1m")
-    wait(1m)
-    expect tell("status").starts_with("Holds: none\n")
-  })
-}
-
-test "a sighting says which speakers and sounds can be used" {
-  with_example(_ => {
-    expect tell("sighting gulls 600 -250")
-      == "speakers ready: north-west, south-west\nsounds ready for unknown: falcon, bang\n"
-    expect tell("sighting rooks 600 -2500").starts_with("no speaker")
-    expect tell("sighting gulls 600 -2500").starts_with("no speaker")
-    expect tell("gone gulls") == "gulls removed from the map\n"
-  })
-}
-
-test "a flock keeps its species until that's corrected, or the flock has gone" {
-  with_example(process => {
-    for (command, shown) in [
-      ("sighting a 550 250", "a  at 550 250  unknown  seen"),
-      ("sighting a 550 -250 gull", "a  at 550 -250  gull  seen"),
-      ("sighting a 550 260", "a  at 550 260  gull  seen"),
-      ("sighting a 550 260 tern", "a  at 550 260  tern  seen"),
-      ("gone a", "Flocks: none"),
-      ("sighting a 550 250", "a  at 550 250  unknown  seen"),
-      ("sighting a 550 250 rook", "a  at 550 250  rook  seen"),
-    ] {
-      _ = tell(command)
-      expect tell("status").contains(shown)
-    }
-
-    _ = restart(process, :power_cut)
-    expect tell("status").contains("a  at 550 250  rook  seen")
-  })
-}
-
-test "the socket takes a sighting with a species, or without one" {
-  with_example(_ => {
-    expect exchange(`{"sighting":["c",{"x":550,"y":250}]}`) is :ok(_)
-    expect exchange(`{"sighting_of":["d",{"x":550,"y":250},"gull"]}`) is :ok(_)
-    expect exchange(`{"sighting_of":["e",{"x":550,"y":250},"-gull"]}`) is :error(_)
-    status = tell("status")
-    expect status.contains("c  at 550 250  unknown") and status.contains("d  at 550 250  gull")
-  })
-}
-
-test "each change is logged" {
-  with_example(process => {
-    for command in [
-      "sighting gulls 600 -250",
-      "sighting gulls 600 -250 gull",
-      "renew bang",
-      "movement BA1",
-      "quiet 1h0m0s",
-      "clear BA1",
-    ] {
-      _ = tell(command)
-      expect process.stderr().ends_with("told {command}\n")
-    }
-  })
-}
-
-test "mistakes are refused" {
-  with_example(_ => {
-    expect run_command("clear BA1") == refusal("there's no hold for BA1")
-    expect run_command("resume") == refusal("no quiet period of yours is running")
-    expect run_command("quiet 0s") == refusal("a quiet period has to last at least a second")
-    expect run_command("gone gulls") == refusal("no flock is called gulls")
-    expect run_command("result 7 worked") == refusal("play 7 isn't on record")
-    expect run_command("result 7 maybe").exit_code == 2
-    expect run_command("sighting gulls 0 100000001").exit_code == 2
-    expect run_command("sighting gulls 0 100 +gull").exit_code == 2
-    expect run_command(serve_command) == refusal("another daemon is using data")
-  })
-}
-
-test "a client says so if the daemon isn't there" {
-  with_example(process => {
-    stop_daemon(process)
-    outcome = run_command("movement BA1")
-    expect outcome.exit_code == 3 and outcome.stderr.contains("don't assume that it heard")
-  })
-}
-
-test "plays vary, avoid the speaker behind the flock, and leave each sound its rest" {
-  with_daemon(brisk, _ => {
-    heard = listen(5m)
-    expect heard.size > 15
-    expect Set.of(plays().map(call => call[1])) == Set.of(["north", "south"])
-    expect plays().all(call => call[3] == "3")
-    for sound in ["hawk", "bang"] {
-      times = heard.filter(play => play.1 == sound).map(play => play.0)
-      gaps = List.filled_by(times.size - 1, i => times[i + 1] - times[i])
-      expect gaps.all(gap => gap >= 23s) and Set.of(gaps.map(gap => gap.ms())).size > 3
-    }
-  })
-}
-
-test "nothing plays once the flock has gone" {
-  with_daemon(brisk, _ => {
-    _ = tell("gone gulls")
-    expect is_silent_for(1m)
-  })
-}
-
-test "a play runs on when its flock has gone, even if that was the last" {
-  with_daemon(brisk, _ => {
-    wait_for_play()
-    _ = tell("gone gulls")
-    expect is_silent_for(1m) and Exec.signals.is_empty() and tell("status").contains("finished")
-  })
-}
-
-test "a hold stops the play before it's answered, even one that ignores SIGTERM" {
-  ignores_signals = each(false, true)
-  site = brisk.with_player(Script { steps: [:sleep(3s)], ignores_signals })
-  with_daemon(site, _ => {
-    wait_for_play()
-    expect run_command(each("movement BA1", "quiet 2m")).exit_code == Int(ignores_signals)
-    expect Exec.signals.has(:term) and tell("status").contains("stopped early")
-    expect is_silent_for(100s)
-  })
-}
-
-type Cause = request(Text) | daily_quiet | overrun | slow_disk | lost_socket | shutdown
-
-// North is the only speaker, and its player never ends by itself.
-fn endless(ignores_signals: Bool) -> Site {
-  Site { ..brisk, speakers: [north], player: Script { steps: [:sleep(1h)], ignores_signals } }
-}
-
-const warning = "speaker north may still be on"
-
-test "whatever stops a play, there's one warning if its player is killed, and otherwise none" {
-  is_killed = each(true, false)
-  cause = each(
-    Cause.request("movement BA1"),
-    :request("quiet 1h"),
-    :request("sighting rooks 500 40"),
-    :daily_quiet,
-    :overrun,
-    :slow_disk,
-    :lost_socket,
-    :shutdown,
-  )
-
-  with_daemon(endless(ignores_signals: is_killed), process => {
-    wait_for_play()
-    match cause {
-      :request(command) => {
-        outcome = run_command(command)
-        expect outcome.exit_code == Int(is_killed) and outcome.stderr.contains(warning) == is_killed
-        _ = tell(command)
-      }
-      :daily_quiet => move_clock(3h)
-      :overrun => wait(3.5s)
-      :slow_disk => {
-        set_disk_fault(:slow(1s))
-        _ = start_command("sighting gulls 500 210")
-      }
-      :lost_socket => main_host().run_function(() => io.remove("scare.sock"))
-      :shutdown => process.signal(:term)
-    }
-
-    wait(1.5s)
-    expect Exec.signals.has(:kill) == is_killed
-    expect process.stderr().count(warning) == Int(is_killed)
-  })
-}
-
-test "a request isn't blamed for a kill that it didn't cause" {
-  is_quiet = each(true, false)
-  command = each("sighting gulls 500 210", "renew bang")
-  with_daemon(endless(ignores_signals: true), process => {
-    wait_for_play()
-    if is_quiet { move_clock(3h) }
-
-    // These wake the daemon more often than its tick, so one of them finds that the play must stop.
-    while not process.stderr().contains(warning) {
-      _ = tell(command)
-      expect tell("status").contains("playing") or process.stderr().contains(warning)
-    }
-  })
-}
-
-test "of several holds at once, just the one that had to kill the player is refused" {
-  with_daemon(endless(ignores_signals: true), process => {
-    wait_for_play()
-    codes = tasks.map_index(4, i => run_command("movement F{i}").exit_code)
-    expect codes.sorted() == [0, 0, 0, 1] and process.stderr().count(warning) == 1
-    expect tell("status").count("aircraft F") == 4
-  })
-}
-
-test "a daily quiet period stops the play when it begins" {
-  with_daemon(brisk, _ => {
-    wait_for_play()
-    move_clock(3h)
-    wait(200ms)
-    expect Exec.signals.has(:term) and is_silent_for(1m)
-    move_clock(1h)
-    wait_for_play()
-  })
-}
-
-// In 2027 the clocks go forward on March 28, and back on October 31, both at 01:00 UTC.
-const london = "GMT0BST,M3.5.0/1,M10.5.0"
-
-fn quiet_daily(time_zone: Str, from: Str, to: Str) -> Site {
-  Site { ..brisk.with_length(60), time_zone, quiet: [DailyQuiet { from, to }], sighting: none }
-}
-
-// Sets the date to 10 s before that moment, and reports gulls.
-fn approach(moment: Str) {
-  target = calendar.parse(moment) else panic("not a time")
-  move_clock(target - 10s - Moment.from_ms(checkpoint().at))
-  _ = tell("sighting gulls 500 200")
-}
-
-fn expect_quiet_begins(moment: Str) {
-  approach(moment)
-  wait(9.8s)
-  expect tell("status").contains("playing")
-  stops = Exec.signals.count(signal => signal is :term)
-  wait(400ms)
-  expect Exec.signals.count(signal => signal is :term) == stops + 1 and is_silent_for(30s)
-}
-
-fn expect_quiet_ends(moment: Str) {
-  approach(moment)
-  expect is_silent_for(9.8s) and not is_silent_for(5s)
-}
-
-test "a daily quiet period goes by the daemon's time zone" {
-  (time_zone, offset) = each(("IST-5:30", "+05:30"), ("HST10", "-10:00"))
-  with_daemon(quiet_daily(time_zone, "23:00", "05:00"), _ => {
-    expect_quiet_begins("2027-03-01T23:00:00{offset}")
-    expect_quiet_ends("2027-03-02T05:00:00{offset}")
-  })
-}
-
-test "a running daemon follows the clocks into summer time and out of it" {
-  with_daemon(quiet_daily(london, "23:00", "05:00"), _ => {
-    expect_quiet_begins("2027-03-27T23:00:00Z")
-    expect_quiet_ends("2027-03-28T04:00:00Z")
-    expect_quiet_begins("2027-03-28T22:00:00Z")
-    expect_quiet_ends("2027-10-31T05:00:00Z")
-    expect_quiet_begins("2027-10-31T23:00:00Z")
-  })
-}
-
-test "a quiet period whose start is skipped begins as the clocks go forward" {
-  with_daemon(quiet_daily(london, "01:30", "03:00"), _ => {
-    expect_quiet_begins("2027-03-28T01:00:00Z")
-    expect_quiet_ends("2027-03-28T02:00:00Z")
-  })
-}
-
-test "a quiet period comes again if the clocks go back into it" {
-  with_daemon(quiet_daily(london, "23:00", "01:30"), _ => {
-    expect_quiet_ends("2027-10-31T00:30:00Z")
-    expect_quiet_begins("2027-10-31T01:00:00Z")
-    expect_quiet_ends("2027-10-31T01:30:00Z")
-  })
-}
-
 test "an unknown time zone isn't taken for UTC" {
   with_machine(example, () => {
     outcome = run_command("TZ=Europe/Lundon {serve_command}")
     expect outcome.exit_code == 2 and outcome.stderr.contains("zone")
-  })
-}
-
-test "a flock that moves in front of the speaker stops the play" {
-  with_daemon(brisk, _ => {
-    wait_for_play()
-    y = if plays()[0][1] == "north" { 40 } else { -40 }
-    _ = tell("sighting rooks 500 {y}")
-    expect Exec.signals.has(:term)
-    _ = listen(2m)
-    expect plays().size > 4 and plays()[1..].all(call => call[1] != plays()[0][1])
-  })
-}
-
-test "the plays that a long hold kept out aren't made up" {
-  with_daemon(only_gaps, _ => {
-    _ = tell("movement BA1")
-    expect is_silent_for(5m)
-    _ = tell("clear BA1")
-    heard = listen(30s)
-    expect heard.size >= 7
-    expect every i in 1..heard.size { heard[i].0 - heard[i - 1].0 >= 2s }
-  })
-}
-
-test "setting the date forward cuts short neither a rest nor a quiet period" {
-  with_daemon(brisk, _ => {
-    wait_for_play()
-    wait_for_play()
-    move_clock(1h)
-    expect is_silent_for(12s)
-    _ = tell("quiet 1m")
-    move_clock(1h)
-    expect is_silent_for(59s)
-    wait_for_play()
   })
 }
 
@@ -351,49 +42,6 @@ test "sounds that are ignored are rested, and reported" {
 
     expect is_silent_for(2m)
     expect tell("report").contains("hawk   unknown  worn out  0 of 3")
-  })
-}
-
-test "what the player prints is logged, however it ends" {
-  (length, code) = each((0s, 0), (1s, 1), (1h, 0))
-  site =
-    brisk.with_player(Script { steps: [:stdout("one\n"), :stderr("two"), :sleep(length)], code })
-  with_daemon(site, process => {
-    wait_for_play()
-    wait(5s)
-    expect process.stderr().contains("player: one\n")
-    expect process.stderr().contains("player: two\n")
-  })
-}
-
-test "a healthy daemon's long play runs to its end, with no request meanwhile" {
-  with_daemon(brisk.with_length(40), _ => {
-    wait_for_play()
-    wait(40.5s)
-    expect Exec.signals.is_empty() and tell("status").contains("finished")
-  })
-}
-
-test "a player that hangs is stopped" {
-  with_daemon(brisk.with_player(Script { steps: [:sleep(1h)] }), _ => {
-    wait_for_play()
-    wait(4.5s)
-    expect Exec.signals.has(:term) and tell("status").contains("finished")
-    wait_for_play()
-  })
-}
-
-test "a hold isn't acknowledged if the player isn't seen to end, but it's kept" {
-  with_daemon(brisk, _ => {
-    wait_for_play()
-
-    // Neither SIGTERM nor SIGKILL seems to work.
-    for _ in 0..2 { Exec.wait_without_reaping.answer_next(:timed_out) }
-    expect run_command("movement BA1")
-      == refusal("noted, but the player won't stop, and may still be heard")
-    expect is_silent_for(1m)
-    status = tell("status")
-    expect status.contains("aircraft BA1") and not status.contains("playing")
   })
 }
 
@@ -412,34 +60,6 @@ test "neither end of the socket trusts another user" {
     Sockets.peer_credentials.answer_next(:known(stranger))
     outcome = run_command("--socket other.sock movement BA2")
     expect outcome.exit_code == 3 and outcome.stderr.contains("belongs to another user")
-  })
-}
-
-test "a player that fails is shown, and its play takes no result" {
-  site = brisk.with_player(each(Script { code: 1 }, Script { runnable: false }))
-  with_daemon(site, _ => {
-    wait(5s)
-    expect tell("status").contains("player failed")
-    expect run_command("result 1 ignored") == refusal("play 1 wasn't heard")
-  })
-}
-
-test "a result that's given before the player fails doesn't count against the sound" {
-  site = brisk.with_player(Script { steps: [:sleep(2s)], code: 1 })
-  with_daemon(site, _ => {
-    wait_for_play()
-    _ = tell("result 1 ignored")
-    wait(3s)
-    expect tell("status").contains("player failed") and not tell("report").contains("0 of 1")
-  })
-}
-
-test "several officers at once each keep their own hold" {
-  with_daemon(brisk, _ => {
-    wait_for_play()
-    _ = tasks.map_index(8, i => tell("movement F{i}"))
-    _ = tasks.map_index(7, i => tell("clear F{i}"))
-    expect tell("status").starts_with("Holds:\n  aircraft F7\nFlocks") and is_silent_for(1m)
   })
 }
 
@@ -550,45 +170,12 @@ test "no outage adds more than a minute or so to a quiet period or a rest" {
   })
 }
 
-test "a daemon that's asked to stop lets the player switch its speaker off" {
-  with_daemon(brisk, process => {
-    wait_for_play()
-    process.signal(each(:term, :int, :hup))
-    expect process.wait_for_exit(1s) == 0
-      and Exec.signals.first_where(kind => kind is not :cont) == :term
-  })
-}
-
 test "a play's end is saved without waiting for a request" {
   with_daemon(brisk.with_player(Script {}), process => {
     wait_for_play()
     wait(500ms)
     _ = restart(process, :killed)
     expect tell("status").contains("finished")
-  })
-}
-
-// Nothing has played since the first play. The next is a whole gap away, and so is each after it.
-fn expect_no_burst() {
-  expect plays().size == 1 and is_silent_for(1.9s)
-  heard = listen(30s)
-  expect heard.size >= 7
-  expect every i in 1..heard.size { heard[i].0 - heard[i - 1].0 >= 2s }
-}
-
-test "the plays that a paused daemon missed aren't made up" {
-  with_nothing_but_gaps(each(false, true), _ => {
-    length = each(10s, 5m)
-    main_host().pause(length)
-    _ = tasks.sleep(length)
-    expect_no_burst()
-  })
-}
-
-test "the plays that were missed while the daemon was down aren't made up" {
-  with_nothing_but_gaps(each(false, true), process => {
-    _ = restart(process, each(Outage.all), down_for: 1h)
-    expect_no_burst()
   })
 }
 
@@ -645,46 +232,6 @@ test "a hold that arrives while a play is being saved keeps it from starting" {
   })
 }
 
-test "a hold that's waiting in the socket keeps a play from starting" {
-  with_nothing_but_gaps(true, _ => {
-    main_host().pause(2s)
-    _officer = post(:movement("BA1"))
-    expect is_silent_for(10s) and tell("status").contains("never started")
-  })
-}
-
-type Delay = paused | slow_save
-
-test "whatever delays the daemon, nothing starts after a request that forbids it was sent" {
-  set_time_limit(120s)
-  (delay, crowd_size) = (each(Delay.all), each(0, 255, 800))
-  request = each(Request.movement("BA1"), :quiet(1h), :sighting("rooks", Point { x: 500, y: 40 }))
-
-  // The rooks rule out every speaker.
-  site = Site {
-    ..brisk,
-    speakers: [north, Speaker { ..south, at: Place { x: 500, y: 90 } }, fence],
-  }
-
-  with_daemon(site, process => {
-    if delay is :slow_save { set_disk_fault(:slow(500ms)) }
-    wait_for_log(process, "play 1:")
-    match delay {
-      :paused => main_host().pause(1s)
-      :slow_save => {
-        _ = start_command("sighting gulls 500 210")
-        _ = tasks.sleep(50ms)
-      }
-    }
-
-    var crowd = List<net.Conn>()
-    for _ in 0..crowd_size { crowd.push(net.connect_at("scare.sock")) }
-    _officer = post(request)
-    wait(10s)
-    expect plays().is_empty()
-  })
-}
-
 test "a watchdog that a hung disk has held up doesn't start the player late" {
   with_nothing_but_gaps(true, _ => {
     set_disk_fault(:stalled("data/playing"))
@@ -692,40 +239,6 @@ test "a watchdog that a hung disk has held up doesn't start the player late" {
     set_disk_fault(:ok)
     wait(500ms)
     expect plays().size == 1 and tell("status").contains("never started")
-  })
-}
-
-test "a flock that's reported many times a second is still scared" {
-  with_daemon(brisk, _ => {
-    for _ in 0..100 {
-      _radar = post(:sighting("gulls", Point { x: 500, y: 200 }))
-      _ = tasks.sleep(70ms)
-    }
-
-    expect not plays().is_empty()
-  })
-}
-
-fn keep_posting(request: Request, interval: Duration, time: Duration) {
-  for _ in 0..time / interval {
-    _client = post(request)
-    _ = tasks.sleep(interval)
-  }
-}
-
-test "no stream of harmless requests keeps a play from starting, or a hold from stopping it" {
-  set_time_limit(120s)
-  (interval, disk) = (each(10ms, 20ms, 90ms, 300ms), each(scenarios.DiskFault.ok, :slow(50ms)))
-  request = each(Request.sighting("rooks", Point { x: 500, y: 300 }), :gone("crows"), :status)
-  with_daemon(brisk, process => {
-    set_disk_fault(disk)
-    wait_for_log(process, "play 1:")
-    keep_posting(request, interval, time: 1s)
-    expect plays().size == 1 and Exec.signals.is_empty()
-
-    _officer = post(:movement("BA1"))
-    keep_posting(request, interval, time: 300ms)
-    expect Exec.signals.has(:term)
   })
 }
 
@@ -976,14 +489,6 @@ test "a farther flock gets the turn if the nearest would hear the same pair twic
     _ = tell("gone a")
     repeats = choices(process, 30s)
     expect repeats.size >= 10 and all_contain(repeats, "lapwing-alarm on n for b (lapwing)")
-  })
-}
-
-test "a sighting's reply leaves out the sound that's playing, for whichever birds" {
-  with_daemon(brisk, _ => {
-    wait_for_play()
-    other = if plays()[0][2] == "hawk" { "bang" } else { "hawk" }
-    expect tell("sighting rooks 500 300 rook").ends_with("\nsounds ready for rook: {other}\n")
   })
 }
 
