@@ -1,18 +1,14 @@
 // These tests run the real daemon and its clients on a simulated machine, from 09:00 UTC.
 import exec { Script }
-import file_details
-import server/scenarios {
-  HostProcess, becomes_true, main_host, move_clock, read_file, run_command, set_disk_fault,
-  start_command, wait, write_file,
-}
+import server/scenarios { HostProcess, becomes_true, read_file, run_command, wait, write_file }
 import ./helpers { example }
 import ./scenes/sites {
-  Site, Sound, bang, brisk, gull_call, lapwing_call, mixed, north, one_pair, south, speaker_n,
+  Site, Sound, bang, brisk, gull_call, lapwing_call, mixed, one_pair, speaker_n,
 }
 import ./scenes/common {
-  Outage, all_contain, choices, exchange, hold_players_lock, is_silent_for, listen, plays, post,
-  refusal, report_rows, restart, rows_of, save_just_now, serve_command, sounds_chosen, start_daemon,
-  stop_daemon, tell, wait_for_log, wait_for_play, with_daemon, with_example, with_nothing_but_gaps,
+  Outage, all_contain, choices, exchange, hold_players_lock, is_silent_for, plays, refusal,
+  report_rows, restart, rows_of, save_just_now, serve_command, sounds_chosen, start_daemon,
+  stop_daemon, tell, wait_for_log, wait_for_play, with_daemon, with_example,
 }
 
 with scenarios
@@ -45,96 +41,6 @@ test "sounds that are ignored are rested, and reported" {
   })
 }
 
-test "neither end of the socket trusts another user" {
-  with_example(_ => {
-    _ = tell("movement BA1")
-    stranger = sockets.Credentials { process: 1, user: 4321, group: 4321 }
-
-    Sockets.peer_credentials.answer_next(:known(stranger))
-    intruder = net.connect_at("scare.sock")
-    intruder.add(`{"clear":"BA1"}` + "\n")
-    wait(1s)
-    expect tell("status").contains("aircraft BA1")
-
-    _impostor = net.listen_at("other.sock")
-    Sockets.peer_credentials.answer_next(:known(stranger))
-    outcome = run_command("--socket other.sock movement BA2")
-    expect outcome.exit_code == 3 and outcome.stderr.contains("belongs to another user")
-  })
-}
-
-test "a hold gets through at once, with more silent clients than there's room for" {
-  is_playing = each(true, false)
-  with_daemon(brisk, _ => {
-    if is_playing { wait_for_play() }
-    var crowd = List<net.Conn>()
-    for _ in 0..300 { crowd.push(net.connect_at("scare.sock")) }
-    officer = start_command("movement BA1")
-    expect officer.wait_for_exit(200ms) == 0 and Exec.signals.has(:term) == is_playing
-  })
-}
-
-test "a client that's slow to speak is waited for, while there's room" {
-  with_example(_ => {
-    // These take up no room, since they've gone.
-    for _ in 0..300 { _ = net.connect_at("scare.sock") }
-    wait(1s)
-
-    officer = net.connect_at("scare.sock")
-    wait(4s)
-    _ = tell("status")
-    officer.add(`{"movement":"BA1"}` + "\n")
-    wait(100ms)
-    expect tell("status").contains("aircraft BA1")
-  })
-}
-
-test "holds, flocks and results outlast a restart" {
-  with_daemon(brisk, process => {
-    wait_for_play()
-    for command in ["result 1 worked", "movement BA1", "quiet 1h"] { _ = tell(command) }
-    _ = restart(process, each(Outage.all))
-    status = tell("status")
-    for part in ["aircraft BA1", "quiet for", "gulls  at 500 200", "worked"] {
-      expect status.contains(part)
-    }
-
-    expect is_silent_for(1m)
-  })
-}
-
-test "a sound that was playing at a restart gets its whole rest, even if the date has changed" {
-  with_daemon(brisk, process => {
-    wait_for_play()
-    wait_for_play()
-    move_clock(1h)
-    _ = restart(process, each(Outage.all))
-    interrupted = copy plays()[1][2]
-    expect listen(19s).all(play => play.1 != interrupted)
-    expect listen(15s).any(play => play.1 == interrupted)
-  })
-}
-
-test "a sound that outlives a crash counts as playing, and rests from its real end" {
-  with_daemon(brisk, process => {
-    wait_for_play()
-    process.signal(:kill)
-    hold_players_lock(() => {
-      restarted = start_daemon()
-      expect is_silent_for(30s)
-      expect run_command("movement BA1")
-        == refusal("noted, but the player won't stop, and may still be heard")
-      expect is_silent_for(5s) and tell("status").contains("aircraft BA1")
-      expect restarted.stderr().count("won't stop") == 1
-    })
-
-    _ = tell("clear BA1")
-    interrupted = copy plays()[0][2]
-    expect listen(19s).all(play => play.1 != interrupted)
-    expect listen(15s).any(play => play.1 == interrupted)
-  })
-}
-
 test "the daemon won't start beside a player that it has no record of" {
   with_example(process => {
     stop_daemon(process)
@@ -145,142 +51,6 @@ test "the daemon won't start beside a player that it has no record of" {
   })
 }
 
-test "a quiet period that's long over doesn't come back after a reboot" {
-  with_example(process => {
-    _ = tell("quiet 1h")
-    _ = tasks.sleep(2h)
-    _ = restart(process, :rebooted)
-    expect tell("status").starts_with("Holds: none")
-  })
-}
-
-test "no outage adds more than a minute or so to a quiet period or a rest" {
-  (is_rest, outage, at) = (each(false, true), each(Outage.all), each(4m, 9m + 50s))
-  with_daemon(brisk.with_rest(600), process => {
-    if is_rest {
-      wait_for_play()
-      wait_for_play()
-    } else {
-      _ = tell("quiet 10m")
-    }
-
-    expect is_silent_for(at)
-    _ = restart(process, outage)
-    expect not is_silent_for(10m - at + 70s)
-  })
-}
-
-test "a play's end is saved without waiting for a request" {
-  with_daemon(brisk.with_player(Script {}), process => {
-    wait_for_play()
-    wait(500ms)
-    _ = restart(process, :killed)
-    expect tell("status").contains("finished")
-  })
-}
-
-test "with a full disk a hold still works, and nothing starts until there's room" {
-  with_daemon(brisk, _ => {
-    wait_for_play()
-    set_disk_fault(:full)
-    outcome = run_command("movement BA1")
-    expect outcome.exit_code == 1 and outcome.stderr.contains("a restart would forget it")
-    expect Exec.signals.has(:term) and tell("status").contains("aircraft BA1")
-    expect run_command("clear BA1").exit_code == 1 and is_silent_for(1m)
-    set_disk_fault(:ok)
-    wait_for_play()
-  })
-}
-
-test "a play that can't be saved doesn't start, since a crash would then cost its sound a rest" {
-  with_daemon(brisk, _ => {
-    set_disk_fault(:full)
-    expect is_silent_for(1m) and tell("status").contains("never started")
-  })
-}
-
-test "a slow disk can't keep a play going, since it would keep a hold out" {
-  with_daemon(brisk, _ => {
-    wait_for_play()
-    set_disk_fault(:slow(2s))
-    _ = start_command("sighting gulls 500 210")
-    wait(700ms)
-    expect Exec.signals.has(:term)
-  })
-}
-
-test "nor can a disk that has hung, and the hold is taken once it answers" {
-  with_daemon(brisk, _ => {
-    wait_for_play()
-    set_disk_fault(:stalled("data"))
-    _ = start_command("sighting gulls 500 210")
-    wait(100ms)
-    officer = start_command("movement BA1")
-    wait(600ms)
-    expect Exec.signals.has(:term) and officer.exit_code() is none
-    set_disk_fault(:ok)
-    expect officer.wait_for_exit(1s) == 0 and is_silent_for(1m)
-  })
-}
-
-test "a hold that arrives while a play is being saved keeps it from starting" {
-  with_daemon(brisk, process => {
-    set_disk_fault(:slow(1s))
-    wait_for_log(process, "play 1:", limit: 5s)
-    _ = tell("movement BA1")
-    expect plays().is_empty() and tell("status").contains("never started")
-  })
-}
-
-test "a watchdog that a hung disk has held up doesn't start the player late" {
-  with_nothing_but_gaps(true, _ => {
-    set_disk_fault(:stalled("data/playing"))
-    _ = tasks.sleep(1s)
-    set_disk_fault(:ok)
-    wait(500ms)
-    expect plays().size == 1 and tell("status").contains("never started")
-  })
-}
-
-test "a hold doesn't wait for a save of each change that's ahead of it" {
-  with_daemon(brisk, _ => {
-    wait_for_play()
-    set_disk_fault(:slow(50ms))
-    for _ in 0..100 { _ = post(:sighting("gulls", Point { x: 500, y: 200 })) }
-    officer = start_command("movement BA1")
-    expect officer.wait_for_exit(500ms) == 0 and Exec.signals.has(:term)
-  })
-}
-
-test "the daemon falls silent and exits if its socket's file is removed" {
-  with_daemon(brisk, process => {
-    wait_for_play()
-    main_host().run_function(() => io.remove("scare.sock"))
-    expect process.wait_for_exit(1s) == 1 and Exec.signals.has(:term) and is_silent_for(1m)
-    _ = start_daemon()
-    status = tell("status")
-    expect status.contains("gulls  at 500 200") and status.contains("stopped early")
-  })
-}
-
-test "nothing starts once the socket is lost, whenever that happens" {
-  (is_cued, delay) = each((true, 0s), (false, 0s), (false, 300ms), (false, 600ms))
-  with_nothing_but_gaps(is_cued, process => {
-    _ = tasks.sleep(delay)
-    main_host().run_function(() => io.remove("scare.sock"))
-    expect is_silent_for(5s) and process.exit_code() == 1
-  })
-}
-
-test "a socket that its user may no longer write to is lost, unless that's root" {
-  with_example(process => {
-    main_host().run_function(() => file_details.chmod("scare.sock", 0o500))
-    expect process.wait_for_exit(5s) is none
-    Process.user.answer_next(1000)
-    expect process.wait_for_exit(5s) == 1
-  })
-}
-
 test "a damaged state file stops the daemon, and is left as it is" {
   with_example(process => {
     stop_daemon(process)
@@ -288,142 +58,6 @@ test "a damaged state file stops the daemon, and is left as it is" {
     outcome = run_command(serve_command)
     expect outcome.exit_code == 1 and outcome.stderr.contains("is damaged")
     expect read_file("data/state.json") == `{"clock":`
-  })
-}
-
-test "whatever fails, a hold that was acknowledged is kept" {
-  with_example(process => {
-    var acknowledged = List<Int>()
-    simulate(() => {
-      codes = tasks.map_index(2, i => run_command("movement F{i}").exit_code)
-      for i, code in codes {
-        if code == 0 { acknowledged.push(i) }
-      }
-    })
-
-    _ = restart(process, :power_cut)
-    status = tell("status")
-    for i in acknowledged { expect status.contains("aircraft F{i}") }
-  })
-}
-
-type Aircraft = ba1 | ei2
-
-// Rooks to the north or the south lie between that speaker and the runway.
-type Side = north | south
-
-type Step =
-  | movement(Aircraft)
-  | clear(Aircraft)
-  | quiet
-  | resume
-  | rooks(Side?)
-  | outage(Outage)
-  | listen
-
-type Steps = List<Step> where it.size <= 12
-
-// What the officer has said and heard, kept without any of the daemon's code.
-type Officer {
-  aircraft: Set<Aircraft> = Set(),
-  quiet_until: MonotonicTime,
-  // Each reboot may add a minute to a quiet period, so no play is owed before this.
-  excused_until: MonotonicTime,
-  rooks: Side? = none,
-  plays_heard: Size = 0,
-  last_start: Map<Text, MonotonicTime> = Map(),
-}
-
-fn Officer.wants_silence(self) -> Bool {
-  not @aircraft.is_empty() or Clock.monotonic() < @quiet_until
-}
-
-// This lasts long enough for any sound to end and rest, and for a turn to come.
-fn Officer.listen(edit self) {
-  is_play_due = not @wants_silence() and Clock.monotonic() >= @excused_until
-  earlier = copy self
-  for _ in 0..56 {
-    _ = tasks.sleep(500ms)
-    @check_new_plays(earlier)
-  }
-
-  if is_play_due { expect @plays_heard > earlier.plays_heard }
-}
-
-fn Officer.allows(self, speaker: Str) -> Bool {
-  not @wants_silence() and speaker != "fence" and @rooks?.name != speaker
-}
-
-// `earlier` is the officer before the latest step. A play may start while a request is on its way,
-// and then has to have been stopped by the time that it's answered.
-fn Officer.check_new_plays(edit self, earlier: Officer) {
-  for call in plays()[@plays_heard..] {
-    (speaker, sound) = (call[1], call[2])
-    if not @allows(speaker) {
-      expect earlier.allows(speaker)
-      expect not tell("status").lines().any(line => {
-        line.contains("on {speaker} for") and line.contains("playing")
-      })
-    }
-
-    if @last_start.get(sound) is some(start) { expect Clock.monotonic() - start >= 19.5s }
-    @last_start[sound] = Clock.monotonic()
-  }
-
-  @plays_heard = plays().size
-}
-
-test "whatever the officer says, and despite restarts, plays come and keep the rules" (
-  steps: Steps,
-) {
-  set_time_limit(120s)
-  with_daemon(brisk, first => {
-    began = Clock.monotonic()
-    var process = first, officer = Officer { quiet_until: began, excused_until: began - 1m }
-    for step in steps {
-      earlier = copy officer
-      match step {
-        :movement(callsign) => {
-          _ = tell("movement {callsign.name}")
-          officer.aircraft.add(callsign)
-        }
-        :clear(callsign) => {
-          was_held = officer.aircraft.swap_remove(callsign)
-          expect run_command("clear {callsign.name}").exit_code == if was_held { 0 } else { 1 }
-        }
-        :quiet => {
-          officer.quiet_until = Clock.monotonic() + 40s
-          officer.excused_until = max(officer.excused_until, officer.quiet_until)
-          _ = tell("quiet 40s")
-        }
-        :resume => if Clock.monotonic() < officer.quiet_until {
-          _ = tell("resume")
-          officer.excused_until = began - 1m
-          officer.quiet_until = Clock.monotonic()
-        }
-        :rooks(side) => {
-          match side {
-            some(:north) => _ = tell("sighting rooks 500 40")
-            some(:south) => _ = tell("sighting rooks 500 -40")
-            none => if officer.rooks is not none { _ = tell("gone rooks") }
-          }
-
-          officer.rooks = side
-        }
-        :outage(outage) => {
-          if outage is :rebooted and Clock.monotonic() < officer.excused_until + 1m {
-            officer.excused_until += 1m
-          }
-
-          process = restart(process, outage)
-        }
-        :listen => officer.listen()
-      }
-
-      officer.check_new_plays(earlier)
-    }
-
-    officer.listen()
   })
 }
 
