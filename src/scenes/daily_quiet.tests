@@ -1,8 +1,8 @@
 // The quiet periods that come every day, by the local clock.
 import time as calendar
-import server/scenarios { checkpoint, move_clock, wait }
-import ./sites { DailyQuiet, Site, brisk }
-import ./common { is_silent_for, tell, wait_for_play, with_daemon }
+import server/scenarios { checkpoint, move_clock, run_command, wait }
+import ./sites { DailyQuiet, Site, brisk, unsighted }
+import ./common { is_silent_for, refusal, tell, wait_for_play, with_daemon }
 
 with scenarios
 
@@ -75,5 +75,21 @@ test "a quiet period comes again if the clocks go back into it" {
     expect_quiet_ends("2027-10-31T00:30:00Z")
     expect_quiet_begins("2027-10-31T01:00:00Z")
     expect_quiet_ends("2027-10-31T01:30:00Z")
+  })
+}
+
+test "resume ends the officer's own quiet period, and not a daily one" {
+  with_daemon(Site { ..unsighted, quiet: [DailyQuiet { from: "12:00", to: "13:00" }] }, _ => {
+    move_clock(3h + 30m)
+    _ = tell("sighting a 550 250")
+    expect run_command("resume") == refusal("no quiet period of yours is running")
+    expect tell("quiet 1h") == "holding: quiet for 1h0m0s more, daily quiet until 13:00:00\n"
+    expect tell("resume") == "holding: daily quiet until 13:00:00\n"
+    expect is_silent_for(5s)
+
+    // It was only the daily quiet period that kept the flock from a play.
+    move_clock(-1h)
+    _ = tell("sighting a 550 250")
+    expect not is_silent_for(2.5s)
   })
 }

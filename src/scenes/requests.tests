@@ -1,6 +1,6 @@
 // The officer's requests, and the replies and log lines that they get.
 import server/scenarios { run_command, wait }
-import ./sites { brisk }
+import ./sites { brisk, unsighted }
 import ./common {
   exchange, plays, refusal, restart, serve_command, stop_daemon, tell, wait_for_play, with_daemon,
   with_example,
@@ -103,5 +103,14 @@ test "a sighting's reply leaves out the sound that's playing, for whichever bird
     wait_for_play()
     other = if plays()[0][2] == "hawk" { "bang" } else { "hawk" }
     expect tell("sighting rooks 500 300 rook").ends_with("\nsounds ready for rook: {other}\n")
+  })
+}
+
+test "a quiet period lasts at least a second, and what's left of it is rounded up" {
+  with_daemon(unsighted, _ => {
+    expect run_command("quiet 999ms") == refusal("a quiet period has to last at least a second")
+    expect tell("quiet 1500ms") == "holding: quiet for 2s more\n"
+    wait(2s)
+    expect tell("status").starts_with("Holds: none")
   })
 }

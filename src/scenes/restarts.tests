@@ -1,11 +1,11 @@
 // What outlasts a stop, a crash, a power cut or a reboot.
 import exec { Script }
 import tasks
-import server/scenarios { move_clock, run_command, wait }
-import ./sites { brisk }
+import server/scenarios { move_clock, run_command, wait, write_file }
+import ./sites { Site, Sound, brisk, unsighted }
 import ./common {
-  Outage, hold_players_lock, is_silent_for, listen, plays, refusal, restart, start_daemon, tell,
-  wait_for_play, with_daemon, with_example,
+  Outage, hold_players_lock, is_silent_for, listen, plays, refusal, restart, rows_of, start_daemon,
+  tell, wait_for_log, wait_for_play, with_daemon, with_example,
 }
 
 with scenarios
@@ -103,5 +103,25 @@ test "whatever fails, a hold that was acknowledged is kept" {
     _ = restart(process, :power_cut)
     status = tell("status")
     for i in acknowledged { expect status.contains("aircraft F{i}") }
+  })
+}
+
+test "a sound that's left out of the airfield for a while keeps its play, its result and its rest" {
+  with_daemon(unsighted, first => {
+    _ = tell("sighting a 550 250")
+    wait_for_log(first, "play 1: finished")
+    _ = tell("gone a")
+
+    write_file("airfield.json", Site { ..unsighted, sounds: [Sound { name: "horn" }] }.airfield())
+    second = restart(first, :terminated)
+    expect tell("status").contains("bang on n for a (unknown)")
+    expect tell("result 1 worked") == "play 1: worked\n"
+    expect rows_of("n") == ["n too few results 1 of 1 -"] and rows_of("bang").is_empty()
+    expect run_command("renew bang") == refusal("no sound is called bang")
+
+    write_file("airfield.json", unsighted.airfield())
+    _ = restart(second, :terminated)
+    expect tell("status").contains("  bang  resting for ")
+    expect rows_of("bang") == ["bang unknown too few results 1 of 1 -"]
   })
 }

@@ -88,3 +88,6 @@ pub const mixed = Site { speakers: [speaker_n, speaker_m], sounds: [gull_call, l
 // Every play is bang on n, for the gulls called a.
 pub const one_pair =
   Site { speakers: [speaker_n], sounds: [bang], sighting: "a 550 250 gull" }.with_length(1)
+
+// The same pair, with a rest of 10 minutes, and no flock yet.
+pub const unsighted = Site { ..one_pair.with_rest(600), sighting: none }

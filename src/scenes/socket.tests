@@ -3,10 +3,12 @@ import file_details
 import io
 import net
 import sockets
+import streams
+import system
 import tasks
 import unix
 import server/scenarios { main_host, run_command, start_command, wait }
-import ./sites { brisk }
+import ./sites { brisk, unsighted }
 import ./common {
   is_silent_for, start_daemon, tell, wait_for_play, with_daemon, with_example,
   with_nothing_but_gaps,
@@ -84,5 +86,16 @@ test "a socket that its user may no longer write to is lost, unless that's root"
     expect process.wait_for_exit(5s) is none
     Process.user.answer_next(1000)
     expect process.wait_for_exit(5s) == 1
+  })
+}
+
+test "only the first line on a connection is carried out and answered" {
+  with_daemon(unsighted, _ => {
+    client = net.connect_at("scare.sock")
+    client.add(`{"movement":"A"}` + "\n" + `{"clear":"A"}` + "\n")
+    var replies = streams.LineReader.new(system.no_limit)
+    expect client.next_line(edit replies) and replies.line() == `{"ok":"holding: aircraft A\n"}`
+    expect not client.next_line(edit replies)
+    expect tell("status").contains("aircraft A")
   })
 }
