@@ -15,6 +15,9 @@ from pathlib import Path
 
 PROGRAM = os.environ["PROGRAM"]
 
+# Each of these starts the next, as src/watchdog.stet describes.
+PROCESSES = ["daemon", "watchdog", "helper", "player"]
+
 AIRFIELD = {
     "runway": {"from": {"x": 0, "y": 0}, "to": {"x": 2000, "y": 0}},
     "speakers": [{"name": "verge", "at": {"x": 500, "y": 80}, "reach": 500}],
@@ -32,7 +35,7 @@ exec flock sounding sleep "$3"
 # that only the kill can end.
 RELAY = """#!/bin/sh
 trap 'echo off; sleep 0.1; rm on; exit' TERM
-echo $PPID >> starts
+echo >> starts
 : > on
 (trap '' TERM; exec setsid flock sounding sleep "$3") &
 wait
@@ -136,16 +139,38 @@ def count_starts():
     return Path("starts").read_text().count("\n") if Path("starts").exists() else 0
 
 
-def parent_of(pid):
-    return int(Path(f"/proc/{pid}/stat").read_text().split()[3])
+def children_of(pid):
+    children = []
+    for stat in Path("/proc").glob("[0-9]*/stat"):
+        with contextlib.suppress(OSError):  # The process has ended meanwhile.
+            if int(stat.read_bytes().rpartition(b")")[2].split()[1]) == pid:
+                children.append(int(stat.parent.name))
+    return children
 
 
-def kill_together(pids):
+def pids_of(daemon, *names):
+    """The ids of these of the PROCESSES, in the play that's under way."""
+    pids = [daemon.pid]
+    while len(pids) <= max(map(PROCESSES.index, names)):
+        [child] = children_of(pids[-1])
+        pids.append(child)
+    return [pids[PROCESSES.index(name)] for name in names]
+
+
+def send_signal(daemon, name, number):
+    [pid] = pids_of(daemon, name)
+    os.kill(pid, number)
+
+
+def kill_together(daemon, *names):
     """Pauses them first, so that none can act on another's death. Parents come before children."""
+    pids = pids_of(daemon, *names)
     for pid in pids:
         os.kill(pid, signal.SIGSTOP)
     for pid in reversed(pids):
         os.kill(pid, signal.SIGKILL)
+    if "daemon" in names:
+        daemon.wait()
 
 
 def log_ends(kind):

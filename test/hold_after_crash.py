@@ -2,14 +2,12 @@
 """Tests a play and a hold, with each choice of the built program's three processes killed."""
 import contextlib
 import itertools
-import os
-import signal
 import time
 from pathlib import Path
 
 from harness import (
-    RELAY, ask, command, count_starts, is_sounding, is_switched_off, kill_together, parent_of,
-    running, start_play, try_each, wait_for, write_script,
+    RELAY, ask, command, count_starts, is_sounding, is_switched_off, kill_together, running, start_play,
+    try_each, wait_for, write_script,
 )
 
 SOUND = "flock sounding timeout 30 sh -c 'until test -e end; do sleep 0.05; done'"
@@ -24,28 +22,20 @@ CHILDREN = {
 }
 
 
-def crash(daemon, victims):
-    helper = int(Path("starts").read_text())
-    pids = {"daemon": daemon.pid, "watchdog": parent_of(helper), "helper": helper}
-    kill_together([pids[victim] for victim in victims])
-    if "daemon" in victims:
-        daemon.wait()
-
-
 def speaker_is_switched_off(*victims):
     with running(player=write_script("relay", RELAY), log=open("log", "w")) as daemon:
         start_play()
-        crash(daemon, victims)
+        kill_together(daemon, *victims)
         wait_for(is_switched_off, 1, "the speaker was left on")
 
 
 def hold_tells_the_truth(victims, child):
-    player = write_script("forks", f"#!/bin/sh\necho $PPID >> starts\n{CHILDREN[child]}\nexec sleep 30\n")
+    player = write_script("forks", f"#!/bin/sh\necho >> starts\n{CHILDREN[child]}\nexec sleep 30\n")
     with open("log", "a") as log, contextlib.ExitStack() as stack:
         stack.callback(Path("end").touch)
         daemon = stack.enter_context(running(player=player, log=log))
         start_play()
-        crash(daemon, victims)
+        kill_together(daemon, *victims)
         if "daemon" in victims:
             stack.enter_context(running(player=player, log=log, is_restart=True))
 

@@ -1,6 +1,5 @@
 #!/usr/bin/env python3
 """Tests that a player that prints, as aplay does, is heard whatever has become of the log."""
-import os
 from pathlib import Path
 
 from harness import hold_stops_play, log_ends, serving, start_play

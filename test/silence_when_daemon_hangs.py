@@ -9,8 +9,8 @@ import time
 from pathlib import Path
 
 from harness import (
-    AIRFIELD, RELAY, ask, connect, count_starts, hold_has_to_kill, is_switched_off, serving,
-    start_play, try_each, wait_for, write_script,
+    AIRFIELD, RELAY, ask, connect, count_starts, hold_has_to_kill, is_switched_off, serving, start_play,
+    try_each, wait_for, write_script,
 )
 
 RESTFUL = {**AIRFIELD, "sounds": [{"name": "hawk", "seconds": 8, "rest_seconds": 60}]}

@@ -1,12 +1,11 @@
 #!/usr/bin/env python3
 """Tests that SIGSTOP ends the built daemon's play, and that the plays it missed aren't made up."""
-import os
 import signal
 import time
 from pathlib import Path
 
 from harness import (
-    RELAY, ask, count_starts, hold_has_to_kill, is_switched_off, parent_of, serving, start_play,
+    RELAY, ask, count_starts, hold_has_to_kill, is_switched_off, send_signal, serving, start_play,
     wait_for, write_script,
 )
 
@@ -48,8 +47,8 @@ for seconds in [3, 10]:
         assert time.monotonic() >= woke + 1 and "stopped early" in ask("status")
 
 Path("starts").unlink()
-with serving(player="./relay"):
+with serving(player="./relay") as daemon:
     start_play()
-    os.kill(parent_of(int(Path("starts").read_text())), signal.SIGSTOP)
+    send_signal(daemon, "watchdog", signal.SIGSTOP)
     hold_has_to_kill()
     assert is_switched_off(), "a paused watchdog"

@@ -7,8 +7,8 @@ import subprocess
 from pathlib import Path
 
 from harness import (
-    AIRFIELD, PROGRAM, RELAY, command, count_starts, full_pipe, is_switched_off, running,
-    start_play, try_each, wait_for, write_script,
+    AIRFIELD, PROGRAM, RELAY, command, count_starts, full_pipe, is_switched_off, running, start_play,
+    try_each, wait_for, write_script,
 )
 
 IDLE = {**AIRFIELD, "gap": {"min_seconds": 60, "max_seconds": 61}}

@@ -4,9 +4,8 @@ import itertools
 import os
 import signal
 import time
-from pathlib import Path
 
-from harness import command, is_on, parent_of, switched_on, try_each, wait_for
+from harness import PROCESSES, command, is_on, pids_of, switched_on, try_each, wait_for
 
 # It begins its switch-off at the first signal, and a second would end it at once.
 TOUCHY = """#!/usr/bin/env python3
@@ -15,8 +14,6 @@ stops = {signal.SIGTERM, signal.SIGINT, signal.SIGHUP}
 for number in stops:
     signal.signal(number, signal.SIG_DFL)
 signal.pthread_sigmask(signal.SIG_BLOCK, stops)
-with open("pid", "w") as file:
-    print(os.getpid(), file=file)
 open("on", "w").close()
 signal.sigtimedwait(stops, 20)
 signal.pthread_sigmask(signal.SIG_UNBLOCK, stops)
@@ -24,16 +21,11 @@ time.sleep(SECONDS)
 os.remove("on")
 """
 
-CHAIN = ["daemon", "watchdog", "helper", "player"]
-
 
 def check(order, number=signal.SIGTERM, interval=0, seconds=0.1, is_held=False):
     with switched_on(TOUCHY.replace("SECONDS", str(seconds))) as daemon:
-        player = int(Path("pid").read_text())
-        helper = parent_of(player)
-        pids = dict(zip(CHAIN, [daemon.pid, parent_of(helper), helper, player]))
-        for name in order:
-            os.kill(pids[name], number)
+        for pid in pids_of(daemon, *order):
+            os.kill(pid, number)
             time.sleep(interval)
         if is_held:
             assert command("movement", "X").returncode == 0 and not is_on(), "a false ok"
@@ -42,7 +34,7 @@ def check(order, number=signal.SIGTERM, interval=0, seconds=0.1, is_held=False):
 
 
 if __name__ == "__main__":
-    try_each(check, [(order,) for order in [CHAIN, CHAIN[::-1], ["daemon"], ["watchdog"]]])
+    try_each(check, [(order,) for order in [PROCESSES, PROCESSES[::-1], ["daemon"], ["watchdog"]]])
 
     # Whoever else is signaled, and whenever, a player that's signaled has its whole 0.3 s.
     orders = [order for n in [2, 3] for order in itertools.permutations(["daemon", "watchdog", "player"], n)]

@@ -1,12 +1,11 @@
 #!/usr/bin/env python3
 """Tests that the built daemon says so when it has to kill a play's process."""
 import itertools
-import os
 import signal
 import time
 from pathlib import Path
 
-from harness import PATIENT, ask, bang, command, is_on, parent_of, running, switched_on, try_each, wait_for
+from harness import PATIENT, ask, bang, command, is_on, running, send_signal, switched_on, try_each, wait_for
 
 WARNING = "speaker n may still be on"
 
@@ -53,8 +52,7 @@ LINGERERS = {
 
 def any_kill_is_told(lingerer, cause):
     job = f"({LINGERERS[lingerer]}\nsleep 20 & : > on; wait) &"
-    with switched_on(f"#!/bin/sh\necho $PPID > helper\n{job}\n", bang(rest=600), switch_off=5) as daemon:
-        helper = int(Path("helper").read_text())
+    with switched_on(f"#!/bin/sh\n{job}\n", bang(rest=600), switch_off=5) as daemon:
         if cause == "hold":
             assert command("movement", "X").returncode == 1, "a false ok"
         elif cause == "daemon stuck":
@@ -62,9 +60,9 @@ def any_kill_is_told(lingerer, cause):
             time.sleep(2.5)
             daemon.send_signal(signal.SIGCONT)
         elif cause == "watchdog signaled":
-            os.kill(parent_of(helper), signal.SIGTERM)
+            send_signal(daemon, "watchdog", signal.SIGTERM)
         else:
-            os.kill(helper if cause == "helper killed" else parent_of(helper), signal.SIGKILL)
+            send_signal(daemon, cause.split()[0], signal.SIGKILL)
         wait_for(lambda: "playing" not in ask("status"), 5)
         assert command("movement", "X").returncode == 0 and count_warnings() == 1, "no warning, or several"
 
