@@ -1,4 +1,9 @@
-"""What the Python scripts share. Each runs the built program, $PROGRAM, in an empty folder."""
+"""What the Python scripts share. Each runs the built program, $PROGRAM, in an empty folder.
+
+A script calls `set_up`, runs a daemon with `running` or `serving`, and calls `start_play`. A player
+stands for a speaker that's sounding with the file `on`, which is a relay that stays on until it's
+removed, or with a lock on the file `sounding`, which lasts as long as the process that holds it.
+"""
 import contextlib
 import fcntl
 import json
@@ -18,55 +23,107 @@ PROGRAM = os.environ["PROGRAM"]
 # Each of these starts the next, as src/watchdog.stet describes.
 PROCESSES = ["daemon", "watchdog", "helper", "player"]
 
-AIRFIELD = {
-    "runway": {"from": {"x": 0, "y": 0}, "to": {"x": 2000, "y": 0}},
-    "speakers": [{"name": "verge", "at": {"x": 500, "y": 80}, "reach": 500}],
-    "sounds": [{"name": "hawk", "seconds": 60, "rest_seconds": 0}],
-    "gap": {"min_seconds": 1, "max_seconds": 2},
-}
+# The players, as the bodies of shell scripts. This one sounds for as long as it lives.
+PLAIN = 'exec flock sounding sleep "$3"\n'
 
-# It holds a lock for as long as it lives, and notes a variable that the daemon should pass on.
-PLAYER = """#!/bin/sh
-echo "$SOUND_CARD" > card
-exec flock sounding sleep "$3"
-"""
-
-# It switches a relay, which is the file `on`, and takes 0.1 s to switch it off. It leaves a process
-# that only the kill can end.
-RELAY = """#!/bin/sh
-trap 'echo off; sleep 0.1; rm on; exit' TERM
-echo >> starts
-: > on
-(trap '' TERM; exec setsid flock sounding sleep "$3") &
-wait
-rm on
-"""
-
-# A relay's switch-off, as a command of its own.
-OFF = "#!/bin/sh\nsleep {seconds} && rm -f on\n"
-
-# It waits for that command when it's stopped.
-PATIENT = """#!/bin/sh
-trap './off; exit' TERM
-sleep $3 &
+# It switches a relay on, and waits for ./off to switch that off when it's stopped.
+POLITE = """trap './off; exit' TERM
+sleep "$3" &
 : > on
 wait
 """
 
+# It also prints as it switches off, and leaves a process sounding that only the kill can end.
+STUBBORN = """exec 9> sounding
+trap '' TERM
+setsid sleep "$3" &
+trap 'echo off; ./off; exit' TERM
+flock 9
+: > on
+wait
+./off
+"""
 
-def bang(seconds=20, rest=0):
-    """An airfield whose only speaker is n, and whose only sound is bang."""
+# A command that sounds until the script makes the file `end`.
+SOUND_UNTIL_END = "flock sounding timeout 30 sh -c 'until test -e end; do sleep 0.05; done'"
+
+
+def airfield(seconds=60, rest=0, **fields):
+    """Its only speaker is n, its only sound is bang, and turns come every 1 to 2 s."""
     return {
-        **AIRFIELD,
+        "runway": {"from": {"x": 0, "y": 0}, "to": {"x": 2000, "y": 0}},
         "speakers": [{"name": "n", "at": {"x": 500, "y": 80}, "reach": 600}],
         "sounds": [{"name": "bang", "seconds": seconds, "rest_seconds": rest}],
+        "gap": {"min_seconds": 1, "max_seconds": 2},
+        **fields,
     }
 
 
-def write_script(name, text):
-    Path(name).write_text(text)
+def large_airfield(reach=3000, rest=0, **sound):
+    """It has 500 speakers and 500 sounds, which is far more than a real one."""
+    return airfield(
+        speakers=[{"name": f"speaker{i}", "at": {"x": i * 4, "y": 80}, "reach": reach} for i in range(500)],
+        sounds=[{"name": f"sound{i}", "seconds": 1, "rest_seconds": rest, **sound} for i in range(500)],
+    )
+
+
+def set_up(player=PLAIN, field=airfield(), switch_off=0.1):
+    """Writes the files for a daemon that starts afresh. Its ./off takes `switch_off` seconds."""
+    shutil.rmtree("data", ignore_errors=True)
+    for name in ["on", "end"]:
+        Path(name).unlink(missing_ok=True)
+    Path("airfield.json").write_text(json.dumps(field))
+    Path("log").write_text("")
+    Path("starts").write_text("")
+    write_script("player", f"read now _ < /proc/uptime\necho $now >> starts\n{player}")
+    write_script("off", f"sleep {switch_off} && rm -f on\n")
+
+
+def write_script(name, body, interpreter="/bin/sh"):
+    Path(name).write_text(f"#!{interpreter}\n{body}")
     Path(name).chmod(0o755)
-    return f"./{name}"
+
+
+def become_job():
+    """Gives signals their usual effects, whatever the runner of the tests has done with them."""
+    os.setpgid(0, 0)
+    for number in signal.valid_signals() - {signal.SIGKILL, signal.SIGSTOP}:
+        signal.signal(number, signal.SIG_DFL)
+
+
+@contextlib.contextmanager
+def launched(*options, program="./player", log=None, prepare=lambda: None, **variables):
+    """Starts a daemon on the files that are there. `prepare` is called in its process first."""
+    with open("log", "a") as file:
+        daemon = subprocess.Popen(
+            [PROGRAM, "serve", "--airfield", "airfield.json", "--player", program, *options],
+            stdout=log or file,
+            stderr=log or file,
+            env={**os.environ, **variables},
+            preexec_fn=lambda: (become_job(), prepare()),
+        )
+    try:
+        yield daemon
+    finally:
+        daemon.kill()
+
+
+@contextlib.contextmanager
+def running(*options, **settings):
+    """Launches a daemon, and waits until it answers."""
+    with launched(*options, **settings) as daemon:
+        wait_for(is_answering)
+        yield daemon
+
+
+@contextlib.contextmanager
+def serving(*options, stop=signal.SIGTERM, **settings):
+    """Runs a daemon, and then checks that it stops cleanly."""
+    with running(*options, **settings) as daemon:
+        yield daemon
+        assert daemon.poll() is None, "the daemon has ended"
+        daemon.send_signal(stop)
+        assert daemon.wait(30) == 0
 
 
 def try_each(check, cases):
@@ -106,9 +163,12 @@ def command(*words):
     return subprocess.run([PROGRAM, *words], capture_output=True, text=True)
 
 
-def hold_has_to_kill():
-    hold = command("movement", "A")
-    assert hold.returncode == 1 and "may still be on" in hold.stderr, hold
+def is_answering():
+    return command("status").returncode == 0
+
+
+def log_text():
+    return Path("log").read_text()
 
 
 def wait_for(condition, seconds=30, complaint="timed out"):
@@ -119,24 +179,27 @@ def wait_for(condition, seconds=30, complaint="timed out"):
 
 
 def is_sounding():
-    with open("sounding", "w") as lock:
-        try:
-            fcntl.flock(lock, fcntl.LOCK_EX | fcntl.LOCK_NB)
-        except BlockingIOError:
-            return True
+    return is_locked("sounding") or Path("on").exists()
+
+
+def is_silent():
+    return not is_sounding()
+
+
+def is_locked(name):
+    try:
+        with open(name) as file:
+            fcntl.flock(file, fcntl.LOCK_EX | fcntl.LOCK_NB)
+    except FileNotFoundError:
+        return False
+    except BlockingIOError:
+        return True
     return False
 
 
-def is_on():
-    return Path("on").exists()
-
-
-def is_switched_off():
-    return not is_on() and not is_sounding()
-
-
-def count_starts():
-    return Path("starts").read_text().count("\n") if Path("starts").exists() else 0
+def starts():
+    """The machine's uptime at each start of the player since `set_up`."""
+    return [float(line) for line in Path("starts").read_text().split()]
 
 
 def children_of(pid):
@@ -186,57 +249,9 @@ def full_pipe():
     return writer
 
 
-def become_job():
-    """Gives signals their usual effects, whatever the runner of the tests has done with them."""
-    os.setpgid(0, 0)
-    for number in signal.valid_signals() - {signal.SIGKILL, signal.SIGSTOP}:
-        signal.signal(number, signal.SIG_DFL)
-
-
-@contextlib.contextmanager
-def running(airfield=AIRFIELD, player="./player", log=None, is_restart=False, options=(), **variables):
-    """Runs a daemon, which has no saved state unless this is a restart."""
-    if not is_restart:
-        shutil.rmtree("data", ignore_errors=True)
-    Path("airfield.json").write_text(json.dumps(airfield))
-    write_script("player", PLAYER)
-    daemon = subprocess.Popen(
-        [PROGRAM, "serve", "--airfield", "airfield.json", "--player", player, *options],
-        stdout=log,
-        stderr=log,
-        env={**os.environ, **variables},
-        preexec_fn=become_job,
-    )
-    try:
-        wait_for(lambda: command("status").returncode == 0)
-        yield daemon
-    finally:
-        daemon.kill()
-
-
-@contextlib.contextmanager
-def serving(*arguments, stop=signal.SIGTERM, **options):
-    """Runs such a daemon, and then checks that it stops cleanly."""
-    with running(*arguments, **options) as daemon:
-        yield daemon
-        assert daemon.poll() is None, "the daemon has ended"
-        daemon.send_signal(stop)
-        assert daemon.wait(30) == 0
-
-
 def start_play():
-    ask({"sighting": ["gulls", {"x": 500, "y": 200}]})
-    wait_for(is_sounding)
-
-
-@contextlib.contextmanager
-def switched_on(player, airfield=bang(), switch_off=0.1):
-    """Runs a daemon, from when this player has made the file `on`. It can run ./off to remove that."""
-    write_script("off", OFF.format(seconds=switch_off))
-    with running(airfield, write_script("relay", player), open("log", "w")) as daemon:
-        ask({"sighting": ["a", {"x": 550, "y": 250}]})
-        wait_for(is_on, 10, "nothing was heard")
-        yield daemon
+    ask({"sighting": ["a", {"x": 550, "y": 250}]})
+    wait_for(is_sounding, 10, "nothing was heard")
 
 
 def hold_stops_play(obstacle):
@@ -247,3 +262,8 @@ def hold_stops_play(obstacle):
     took = time.monotonic() - began
     print(f"with {obstacle}, a hold took {took:.3f} s")
     assert not is_sounding() and hold.wait() == 0 and took < 2
+
+
+def hold_has_to_kill():
+    hold = command("movement", "A")
+    assert hold.returncode == 1 and "may still be on" in hold.stderr, hold

@@ -6,58 +6,57 @@ import time
 from pathlib import Path
 
 from harness import (
-    RELAY, ask, command, count_starts, is_sounding, is_switched_off, kill_together, running, start_play,
-    try_each, wait_for, write_script,
+    SOUND_UNTIL_END, STUBBORN, ask, command, is_silent, kill_together, log_text, running, set_up,
+    start_play, starts, try_each, wait_for,
 )
-
-SOUND = "flock sounding timeout 30 sh -c 'until test -e end; do sleep 0.05; done'"
 
 # Ways for a player to start the process that makes its sound.
 PYTHON = "python3 -c 'import sys; from subprocess import *; Popen(sys.argv[1:], {})'"
 CHILDREN = {
-    "plain": f"{SOUND} &",
-    "redirected": f"(trap '' TERM; exec setsid {SOUND}) > /dev/null 2>&1 &",
-    "only input": PYTHON.format("stdout=DEVNULL, stderr=DEVNULL") + f" {SOUND}",
-    "nothing": PYTHON.format("stdin=DEVNULL, stdout=DEVNULL, stderr=DEVNULL") + f" setsid {SOUND}",
+    "plain": f"{SOUND_UNTIL_END} &",
+    "redirected": f"(trap '' TERM; exec setsid {SOUND_UNTIL_END}) > /dev/null 2>&1 &",
+    "only input": PYTHON.format("stdout=DEVNULL, stderr=DEVNULL") + f" {SOUND_UNTIL_END}",
+    "nothing": PYTHON.format("stdin=DEVNULL, stdout=DEVNULL, stderr=DEVNULL") + f" setsid {SOUND_UNTIL_END}",
 }
 
 
 def speaker_is_switched_off(*victims):
-    with running(player=write_script("relay", RELAY), log=open("log", "w")) as daemon:
+    set_up(STUBBORN)
+    with running() as daemon:
         start_play()
         kill_together(daemon, *victims)
-        wait_for(is_switched_off, 1, "the speaker was left on")
+        wait_for(is_silent, 1, "the speaker was left on")
 
 
 def hold_tells_the_truth(victims, child):
-    player = write_script("forks", f"#!/bin/sh\necho >> starts\n{CHILDREN[child]}\nexec sleep 30\n")
-    with open("log", "a") as log, contextlib.ExitStack() as stack:
+    set_up(f"{CHILDREN[child]}\nexec sleep 30\n")
+    with contextlib.ExitStack() as stack:
         stack.callback(Path("end").touch)
-        daemon = stack.enter_context(running(player=player, log=log))
+        daemon = stack.enter_context(running())
         start_play()
         kill_together(daemon, *victims)
         if "daemon" in victims:
-            stack.enter_context(running(player=player, log=log, is_restart=True))
+            stack.enter_context(running())
 
         if is_out_of_reach(victims):
             time.sleep(2.5)  # A turn comes within 2 s.
-            assert count_starts() == 1, "another play began on top of it"
+            assert len(starts()) == 1, "another play began on top of it"
         hold = command("movement", "A")
-        assert hold.returncode == 1 or not is_sounding(), "a false ok"
+        assert hold.returncode == 1 or is_silent(), "a false ok"
         assert "aircraft A" in ask("status")
         if is_out_of_reach(victims):
             assert hold.returncode == 1 and "may still be heard" in hold.stderr
             time.sleep(1)
-            lines = [line for line in Path("log").read_text().splitlines() if "skipped a turn" not in line]
+            lines = [line for line in log_text().splitlines() if "skipped a turn" not in line]
             assert sum("won't stop" in line for line in lines) == 1 and len(lines) < 10, "a noisy log"
             Path("end").touch()
 
-        wait_for(lambda: not is_sounding(), 2, "the sound went on")
+        wait_for(is_silent, 2, "the sound went on")
         wait_for(lambda: "playing" not in ask("status"))
         assert command("movement", "A").returncode == 0
-        before = count_starts()
+        before = len(starts())
         ask({"clear": "A"})
-        wait_for(lambda: count_starts() > before)
+        wait_for(lambda: len(starts()) > before)
 
 
 def is_out_of_reach(victims):

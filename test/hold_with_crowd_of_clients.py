@@ -5,7 +5,7 @@ import json
 import signal
 import threading
 
-from harness import ask, connect, hold_stops_play, serving, start_play
+from harness import ask, connect, hold_stops_play, serving, set_up, start_play
 
 
 @contextlib.contextmanager
@@ -60,7 +60,8 @@ def prompt_clients_are_all_answered(daemon):
     assert ask("status").count("aircraft F") == 600
 
 
-with serving(log=open("log", "w")) as daemon:
+set_up()
+with serving() as daemon:
     for size in [256, 300, 900]:
         stalled(size, "say nothing", b"")
     stalled(900, "don't hang up", b'"status"\n')

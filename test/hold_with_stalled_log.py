@@ -6,11 +6,15 @@ import signal
 from concurrent.futures import ThreadPoolExecutor
 from pathlib import Path
 
-from harness import ask, full_pipe, hold_stops_play, is_sounding, log_ends, serving, start_play, wait_for
+from harness import (
+    PLAIN, ask, full_pipe, hold_stops_play, is_silent, is_sounding, log_ends, serving, set_up,
+    start_play, wait_for,
+)
 
 
 def unread_log(kind):
     reader, writer = log_ends(kind)
+    set_up(f'echo "$SOUND_CARD" > card\n{PLAIN}')
     with serving(log=writer, SOUND_CARD="hw:1"):
         start_play()
         assert Path("card").read_text() == "hw:1\n", "the player lacks the daemon's variables"
@@ -38,6 +42,7 @@ def unread_log(kind):
 
 def closed_log():
     reader, writer = os.pipe()
+    set_up()
     with serving(log=writer):
         os.close(reader)
         start_play()
@@ -45,12 +50,13 @@ def closed_log():
 
 
 def log_that_is_always_full(stop):
+    set_up()
     with serving(log=full_pipe(), stop=stop):
         start_play()
         hold_stops_play("the log full from the start")
         ask({"clear": "A"})
         wait_for(is_sounding)
-    assert not is_sounding(), "the player outlived the daemon"
+    assert is_silent(), "the player outlived the daemon"
 
 
 for kind in ["pipe", "socket", "terminal"]:

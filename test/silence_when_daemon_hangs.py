@@ -9,14 +9,14 @@ import time
 from pathlib import Path
 
 from harness import (
-    AIRFIELD, RELAY, ask, connect, count_starts, hold_has_to_kill, is_switched_off, serving, start_play,
-    try_each, wait_for, write_script,
+    STUBBORN, airfield, ask, connect, hold_has_to_kill, is_silent, log_text, serving, set_up, start_play,
+    starts, try_each, wait_for,
 )
 
-RESTFUL = {**AIRFIELD, "sounds": [{"name": "hawk", "seconds": 8, "rest_seconds": 60}]}
+RESTFUL = airfield(seconds=8, rest=60)
 
 # It fills the pipe that the daemon has stopped reading, and still has to print as it switches off.
-CHATTY = RELAY.replace("wait\n", "(sleep 1; yes $(seq 100)) &\nwait\n")
+CHATTY = STUBBORN.replace("wait\n", "(sleep 1; yes $(seq 100)) &\nwait\n")
 
 
 @contextlib.contextmanager
@@ -40,39 +40,41 @@ def post(request):
 
 
 def check(call, is_chatty):
-    player = CHATTY if is_chatty else RELAY
-    with serving(RESTFUL, write_script("relay", player), open("log", "w")) as daemon:
+    set_up(CHATTY if is_chatty else STUBBORN, RESTFUL)
+    with serving() as daemon:
         start_play()
         with hanging(daemon, call):
-            client = post(b'{"sighting": ["gulls", {"x": 500, "y": 210}]}')
-            wait_for(is_switched_off, 2, "the play went on")
+            client = post(b'{"sighting": ["a", {"x": 550, "y": 260}]}')
+            wait_for(is_silent, 2, "the play went on")
             assert b"ok" in client.recv(1000)
         wait_for(lambda: "stopped early" in ask("status"))
         assert "resting for" in ask("status")
-        assert is_chatty or "player: off" in Path("log").read_text()
+        assert is_chatty or "player: off" in log_text()
 
 
 def hold_comes_as_log_hangs():
-    with serving(RESTFUL, write_script("relay", RELAY), open("log", "w")) as daemon:
+    set_up(STUBBORN, RESTFUL)
+    with serving() as daemon:
         # The third line is written between the play's choice and its start.
         with hanging(daemon, "write", nth=3):
-            ask({"sighting": ["gulls", {"x": 500, "y": 200}]})
-            wait_for(lambda: "play 1" in Path("log").read_text())
-            post(b'{"sighting": ["gulls", {"x": 500, "y": 210}]}')
+            ask({"sighting": ["a", {"x": 550, "y": 250}]})
+            wait_for(lambda: "play 1" in log_text())
+            post(b'{"sighting": ["a", {"x": 550, "y": 260}]}')
             time.sleep(2)
-            had_started = count_starts() > 0  # On a busy machine, that sighting may come too late.
+            had_started = len(starts()) > 0  # On a busy machine, that sighting may come too late.
             assert b"ok" in post(b'{"movement": "A"}').recv(1000)
         assert had_started or "never started" in ask("status"), "a play started after the hold"
 
 
 def busy_daemon_plays_on():
-    with serving(player=write_script("relay", RELAY), log=open("log", "w")) as daemon:
+    set_up(STUBBORN)
+    with serving() as daemon:
         start_play()
         with hanging(daemon, "write", nth="1+", delay="100ms"):
-            crowd = [post(b'{"sighting": ["gulls", {"x": 500, "y": 210}]}') for _ in range(30)]
+            crowd = [post(b'{"sighting": ["a", {"x": 550, "y": 260}]}') for _ in range(30)]
             assert all(b"ok" in client.recv(1000) for client in crowd)
         hold_has_to_kill()
-        assert "watchdog" not in Path("log").read_text(), "a busy daemon was taken to be stuck"
+        assert "watchdog" not in log_text(), "a busy daemon was taken to be stuck"
 
 
 if __name__ == "__main__":

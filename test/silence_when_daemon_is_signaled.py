@@ -4,20 +4,21 @@ import os
 import resource
 import signal
 
-from harness import RELAY, command, is_switched_off, running, start_play, try_each, wait_for, write_script
+from harness import STUBBORN, command, is_silent, running, set_up, start_play, try_each, wait_for
 
 PAUSES = {signal.SIGSTOP, signal.SIGTTIN, signal.SIGTTOU}
 
 
 def check(number):
-    with running(player=write_script("relay", RELAY), log=open("log", "w")) as daemon:
+    set_up(STUBBORN)
+    with running() as daemon:
         start_play()
         os.killpg(daemon.pid, number)
 
         # Either the daemon takes the hold, or the play has to stop by itself.
         if number not in PAUSES:
             command("movement", "A")
-        wait_for(is_switched_off, 2, "the speaker was left on")
+        wait_for(is_silent, 2, "the speaker was left on")
 
 
 if __name__ == "__main__":

@@ -7,20 +7,23 @@ import time
 from pathlib import Path
 
 from harness import (
-    OFF, PATIENT, ask, bang, command, is_on, running, switched_on, try_each, wait_for, write_script,
+    POLITE, ask, command, is_silent, is_sounding, log_text, running, set_up, start_play, try_each,
+    wait_for,
 )
 
 
 def replaced_folder():
     os.mkdir("app")
     os.chdir("app")
-    with switched_on(PATIENT) as old:
+    set_up(POLITE)
+    with running() as old:
+        start_play()
         os.chdir("..")
         os.rename("app", "old")
         renamed = time.monotonic()
         subprocess.run(["cp", "-a", "old", "app"], check=True)
         os.chdir("app")
-        with running(bang(), "./relay", open("log", "w"), is_restart=True):
+        with running():
             wait_for(lambda: not Path("../old/on").exists(), renamed + 1 - time.monotonic(), "the play went on")
             assert old.wait(4) == 1 and "play 2" not in Path("../old/log").read_text()
             assert '"stopped"' in Path("../old/data/state.json").read_text() and "Holds" in ask("status")
@@ -30,9 +33,11 @@ def long_path():
     folder = "/".join(["x" * 100] * 4)
     os.makedirs(folder)
     os.chdir(folder)
-    with switched_on(PATIENT):
+    set_up(POLITE)
+    with running():
+        start_play()
         time.sleep(0.5)
-        assert is_on() and command("movement", "X").returncode == 0 and not is_on()
+        assert is_sounding() and command("movement", "X").returncode == 0 and is_silent()
 
 
 def contents(folder):
@@ -47,11 +52,10 @@ def any_folder_on_the_path(moved, is_replaced, is_absolute, doing):
     here = top / "link/app"
     os.chdir(here)
     options = ["--socket", here / "scare.sock", "--state", here / "data"] if is_absolute else []
-    write_script("off", OFF.format(seconds=0.1))
-    with running(bang(), write_script("relay", PATIENT), open("log", "w"), options=options, PWD=str(here)) as old:
+    set_up(POLITE)
+    with running(*options, PWD=str(here)) as old:
         if doing == "playing":
-            ask({"sighting": ["a", {"x": 550, "y": 250}]})
-            wait_for(is_on)
+            start_play()
 
         # This process's own working folder goes along with the daemon's.
         subprocess.run(["cp", "-aH", top / moved, top / "copy"], check=True)
@@ -62,9 +66,9 @@ def any_folder_on_the_path(moved, is_replaced, is_absolute, doing):
         if doing == "told to stop":
             old.terminate()
 
-        wait_for(lambda: not is_on(), 1, "the play went on")
+        wait_for(is_silent, 1, "the play went on")
         assert old.wait(4) == 1 or doing == "told to stop"
-        assert doing == "told to stop" or "no longer leads to this daemon" in Path("log").read_text()
+        assert doing == "told to stop" or "no longer leads to this daemon" in log_text()
         assert not is_replaced or contents(top / moved) == before, "the new folder was changed"
 
 

@@ -3,15 +3,14 @@
 import contextlib
 import itertools
 import os
-import subprocess
 from pathlib import Path
 
 from harness import (
-    AIRFIELD, PROGRAM, RELAY, command, count_starts, full_pipe, is_switched_off, running, start_play,
-    try_each, wait_for, write_script,
+    STUBBORN, airfield, full_pipe, is_answering, is_silent, launched, log_text, running, set_up,
+    start_play, starts, try_each, wait_for,
 )
 
-IDLE = {**AIRFIELD, "gap": {"min_seconds": 60, "max_seconds": 61}}
+IDLE = airfield(gap={"min_seconds": 60, "max_seconds": 61})
 
 
 def take_socket(loss, stack):
@@ -23,27 +22,25 @@ def take_socket(loss, stack):
     elif loss == "a loop":
         os.symlink("scare.sock", "scare.sock")
     elif loss == "a daemon":
-        words = "serve --airfield airfield.json --player ./relay --state other".split()
-        stack.callback(subprocess.Popen([PROGRAM, *words]).kill)
+        stack.enter_context(launched("--state", "other"))
 
 
 def check(loss, is_playing, is_log_read):
-    airfield = AIRFIELD if is_playing else IDLE
-    log = open("log", "w") if is_log_read else full_pipe()
-    with running(airfield, write_script("relay", RELAY), log) as daemon, contextlib.ExitStack() as stack:
+    set_up(STUBBORN, airfield() if is_playing else IDLE)
+    with running(log=None if is_log_read else full_pipe()) as daemon, contextlib.ExitStack() as stack:
         if is_playing:
             start_play()
         take_socket(loss, stack)
-        wait_for(is_switched_off, 1.5, "the play went on")
-        assert daemon.wait(4) == 1 and count_starts() == is_playing
+        wait_for(is_silent, 1.5, "the play went on")
+        assert daemon.wait(4) == 1 and len(starts()) == is_playing
         assert ('"stopped"' in Path("data/state.json").read_text()) == is_playing
-        assert not is_log_read or "no longer leads to this daemon" in Path("log").read_text()
+        assert not is_log_read or "no longer leads to this daemon" in log_text()
 
         assert os.path.lexists("scare.sock") == loss.startswith("a ")
         if loss == "a file":
             assert Path("scare.sock").read_text() == "mine"
         elif loss == "a daemon":
-            wait_for(lambda: command("status").returncode == 0)
+            wait_for(is_answering)
 
 
 if __name__ == "__main__":

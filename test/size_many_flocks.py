@@ -1,21 +1,34 @@
 #!/usr/bin/env python3
-"""Tests the built daemon with 500 speakers, 500 sounds and 1,000 flocks, each of its own species."""
+"""Tests the built daemon with 500 speakers, 500 sounds and 1,000 flocks."""
 import time
 from concurrent.futures import ThreadPoolExecutor
-from pathlib import Path
 
-from harness import AIRFIELD, ask, serving, wait_for
-
-SPEAKERS = [{"name": f"speaker{i}", "at": {"x": i * 4, "y": 80}, "reach": 3000} for i in range(500)]
+from harness import ask, large_airfield, log_text, serving, set_up, wait_for
 
 
-def sight(number):
+def flocks_without_species():
+    def sight(number):
+        ask({"sighting": [f"flock{number}", {"x": number * 2, "y": 300}]})
+
+    set_up(field=large_airfield(reach=500, rest=60))
+    with serving(program="true"):
+        with ThreadPoolExecutor(16) as pool:
+            list(pool.map(sight, range(1000)))
+        assert ask("status").count("  seen ") == 1000
+        wait_for(lambda: times_logged(": finished"))
+        began = time.monotonic()
+        ask({"movement": "BA2"})
+        print(f"a hold took {time.monotonic() - began:.3f} s")
+        assert ask("report").count("too few results") == 1000
+
+
+def sight_with_species(number):
     reply = ask({"sighting_of": [f"flock{number}", {"x": number * 2, "y": 300}, f"species{number}"]})
     assert reply.splitlines()[0].count(", ") == 499
 
 
 def times_logged(text):
-    return Path("log").read_text().count(text)
+    return log_text().count(text)
 
 
 def slowest_hold(seconds):
@@ -29,11 +42,11 @@ def slowest_hold(seconds):
     return slowest
 
 
-def check(title, each_turn, **sound):
-    sounds = [{"name": f"sound{i}", "seconds": 1, "rest_seconds": 0, **sound} for i in range(500)]
-    with serving({**AIRFIELD, "speakers": SPEAKERS, "sounds": sounds}, player="true", log=open("log", "w")):
+def a_species_each(title, each_turn, **sound):
+    set_up(field=large_airfield(**sound))
+    with serving(program="true"):
         with ThreadPoolExecutor(16) as pool:
-            list(pool.map(sight, range(1000)))
+            list(pool.map(sight_with_species, range(1000)))
         before = times_logged(each_turn)
         wait_for(lambda: times_logged(each_turn) >= before + 2)
         took = slowest_hold(4)
@@ -43,10 +56,12 @@ def check(title, each_turn, **sound):
         assert ask("report").count("too few results") == 1000
 
 
-check("sounds that suit all", ": finished")
+flocks_without_species()
+a_species_each("sounds that suit all", ": finished")
 assert times_logged(" for flock0 (species0)\n") >= 2
 
 # In these, a turn has to look at every flock.
 others = [f"species{i}" for i in range(1000, 2000)]
-check("sounds that only suit the last flock", " for flock999 (species999)", species=[*others, "species999"])
-check("sounds that suit none", "no sound suits", species=others)
+last = [*others, "species999"]
+a_species_each("sounds that only suit the last flock", " for flock999 (species999)", species=last)
+a_species_each("sounds that suit none", "no sound suits", species=others)

@@ -5,13 +5,8 @@ import time
 from concurrent.futures import ThreadPoolExecutor
 from pathlib import Path
 
-from harness import AIRFIELD, ask, command, serving
+from harness import ask, command, large_airfield, serving, set_up
 
-FIELD = {
-    **AIRFIELD,
-    "speakers": [{"name": f"speaker{i}", "at": {"x": i * 4, "y": 80}, "reach": 3000} for i in range(500)],
-    "sounds": [{"name": f"sound{i}", "seconds": 1, "rest_seconds": 0} for i in range(500)],
-}
 PLAYS = 30_000
 NOW = 15 * 86_400_000
 
@@ -31,7 +26,8 @@ def ignored_play(number):
 
 
 def save_worn_out_sounds():
-    with serving(FIELD):
+    set_up(field=large_airfield())
+    with serving():
         pass
     file = Path("data/state.json")
     saved = json.loads(file.read_text())
@@ -41,7 +37,7 @@ def save_worn_out_sounds():
 
 
 save_worn_out_sounds()
-with serving(FIELD, log=open("log", "w"), is_restart=True):
+with serving():
     sounds, speakers = ask("report").split("\n\n")
     assert sounds.count("worn out") == 500 and speakers.count("worn out") == 500
 

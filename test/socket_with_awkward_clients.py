@@ -1,15 +1,8 @@
 #!/usr/bin/env python3
 """Tests the built program's socket with awkward clients, on an airfield far larger than a real one."""
 import socket
-import time
-from concurrent.futures import ThreadPoolExecutor
 
-from harness import AIRFIELD, ask, connect, exchange, serving, wait_for
-
-
-def logged(text):
-    with open("log") as log:
-        return text in log.read()
+from harness import ask, connect, exchange, large_airfield, log_text, serving, set_up, wait_for
 
 
 def awkward_clients():
@@ -42,27 +35,7 @@ def awkward_clients():
     assert idle[-1].recv(1) == b""
 
 
-def crowded_airfield():
-    def sight(number):
-        ask({"sighting": [f"flock{number}", {"x": number * 2, "y": 300}]})
-
-    with ThreadPoolExecutor(16) as pool:
-        list(pool.map(sight, range(1000)))
-    assert ask("status").count("  seen ") == 1000
-    wait_for(lambda: logged(": finished"))
-    began = time.monotonic()
-    ask({"movement": "BA2"})
-    print(f"a hold took {time.monotonic() - began:.3f} s")
-    assert ask("report").count("too few results") == 1000
-
-
-large = {
-    **AIRFIELD,
-    "speakers": [{"name": f"speaker{i}", "at": {"x": i * 4, "y": 80}, "reach": 500} for i in range(500)],
-    "sounds": [{"name": f"sound{i}", "seconds": 1, "rest_seconds": 60} for i in range(500)],
-}
-
-with serving(large, player="true", log=open("log", "w")):
-    wait_for(lambda: logged("listening"))
+set_up(field=large_airfield(reach=500, rest=60))
+with serving():
+    wait_for(lambda: "listening" in log_text())
     awkward_clients()
-    crowded_airfield()

@@ -5,11 +5,13 @@ import os
 import signal
 import time
 
-from harness import PROCESSES, command, is_on, pids_of, switched_on, try_each, wait_for
+from harness import (
+    PROCESSES, command, is_silent, pids_of, running, set_up, start_play, try_each, wait_for,
+    write_script,
+)
 
 # It begins its switch-off at the first signal, and a second would end it at once.
-TOUCHY = """#!/usr/bin/env python3
-import os, signal, time
+TOUCHY = """import os, signal, time
 stops = {signal.SIGTERM, signal.SIGINT, signal.SIGHUP}
 for number in stops:
     signal.signal(number, signal.SIG_DFL)
@@ -23,13 +25,16 @@ os.remove("on")
 
 
 def check(order, number=signal.SIGTERM, interval=0, seconds=0.1, is_held=False):
-    with switched_on(TOUCHY.replace("SECONDS", str(seconds))) as daemon:
+    write_script("touchy", TOUCHY.replace("SECONDS", str(seconds)), "/usr/bin/env python3")
+    set_up("exec ./touchy\n")
+    with running() as daemon:
+        start_play()
         for pid in pids_of(daemon, *order):
             os.kill(pid, number)
             time.sleep(interval)
         if is_held:
-            assert command("movement", "X").returncode == 0 and not is_on(), "a false ok"
-        wait_for(lambda: not is_on(), 1, "the speaker was left on")
+            assert command("movement", "X").returncode == 0 and is_silent(), "a false ok"
+        wait_for(is_silent, 1, "the speaker was left on")
         assert "daemon" not in order or daemon.wait(1) == 0
 
 

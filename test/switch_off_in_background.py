@@ -2,43 +2,49 @@
 """Tests that what a player doesn't wait for is part of the built daemon's play."""
 import time
 
-from harness import ask, bang, command, is_on, switched_on, try_each, wait_for
+from harness import airfield, ask, command, is_silent, running, set_up, start_play, try_each, wait_for
 
-HASTY = """#!/bin/sh
-trap './off & exit' TERM
+HASTY = """trap './off & exit' TERM
 sleep $3 &
 : > on
 wait
 ./off &
 """
 
-WHOLE_JOB = """#!/bin/sh
-(trap './off; exit' TERM; sleep $3 & : > on; wait; ./off) &
+WHOLE_JOB = """(trap './off; exit' TERM; sleep $3 & : > on; wait; ./off) &
 """
 
 
 def hold_waits_for_switch_off(player):
-    with switched_on(player):
+    set_up(player)
+    with running():
+        start_play()
         assert "playing" in ask("status")
-        assert command("movement", "X").returncode == 0 and not is_on(), "a false ok"
+        assert command("movement", "X").returncode == 0 and is_silent(), "a false ok"
         assert "stopped early" in ask("status")
 
 
 def crash_leaves_time_to_switch_off():
-    with switched_on(HASTY) as daemon:
+    set_up(HASTY)
+    with running() as daemon:
+        start_play()
         daemon.kill()
-        wait_for(lambda: not is_on(), 1, "the speaker was left on")
+        wait_for(is_silent, 1, "the speaker was left on")
 
 
 def play_lasts_until_switched_off(player):
-    with switched_on(player, bang(seconds=2, rest=600)):
+    set_up(player, airfield(seconds=2, rest=600))
+    with running():
+        start_play()
         began = time.monotonic()
         wait_for(lambda: "playing" not in ask("status"))
-        assert not is_on() and time.monotonic() - began > 1.5 and "finished" in ask("status")
+        assert is_silent() and time.monotonic() - began > 1.5 and "finished" in ask("status")
 
 
 def failure_is_not_hidden(seconds):
-    with switched_on(f"#!/bin/sh\nsleep {seconds} &\n: > on\nexit 1\n", bang(seconds=1, rest=600)):
+    set_up(f"sleep {seconds} &\n: > on\nexit 1\n", airfield(seconds=1, rest=600))
+    with running():
+        start_play()
         wait_for(lambda: "playing" not in ask("status"), 5)
         assert "player failed" in ask("status")
 

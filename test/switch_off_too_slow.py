@@ -5,17 +5,22 @@ import signal
 import time
 from pathlib import Path
 
-from harness import PATIENT, ask, bang, command, is_on, running, send_signal, switched_on, try_each, wait_for
+from harness import (
+    POLITE, airfield, ask, command, is_silent, is_sounding, log_text, running, send_signal, set_up,
+    start_play, try_each, wait_for,
+)
 
 WARNING = "speaker n may still be on"
 
 
 def count_warnings():
-    return Path("log").read_text().count(WARNING)
+    return log_text().count(WARNING)
 
 
 def slow_switch_off(is_crashed):
-    with switched_on(PATIENT, switch_off=5) as daemon:
+    set_up(POLITE, switch_off=5)
+    with running() as daemon:
+        start_play()
         began = time.monotonic()
         hold = command("movement", "X")
         assert hold.returncode == 1 and WARNING in hold.stderr, "a false ok"
@@ -23,7 +28,7 @@ def slow_switch_off(is_crashed):
         if is_crashed:
             daemon.kill()
             daemon.wait()
-            with running(bang(), "./relay", open("log", "a"), is_restart=True):
+            with running():
                 carry_on()
         else:
             carry_on()
@@ -33,13 +38,15 @@ def carry_on():
     assert "aircraft X" in ask("status") and command("movement", "X").returncode == 0
     Path("on").unlink()
     ask({"clear": "X"})
-    wait_for(is_on)
+    wait_for(is_sounding)
     assert count_warnings() == 1
 
 
 def quick_switch_off():
-    with switched_on(PATIENT):
-        assert command("movement", "X").returncode == 0 and not is_on() and count_warnings() == 0
+    set_up(POLITE)
+    with running():
+        start_play()
+        assert command("movement", "X").returncode == 0 and is_silent() and count_warnings() == 0
 
 
 # Ways for a process of the play to outlast SIGTERM, other than its first.
@@ -52,7 +59,9 @@ LINGERERS = {
 
 def any_kill_is_told(lingerer, cause):
     job = f"({LINGERERS[lingerer]}\nsleep 20 & : > on; wait) &"
-    with switched_on(f"#!/bin/sh\n{job}\n", bang(rest=600), switch_off=5) as daemon:
+    set_up(f"{job}\n", airfield(rest=600), switch_off=5)
+    with running() as daemon:
+        start_play()
         if cause == "hold":
             assert command("movement", "X").returncode == 1, "a false ok"
         elif cause == "daemon stuck":

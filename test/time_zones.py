@@ -6,7 +6,7 @@ from datetime import datetime, timedelta
 from pathlib import Path
 from zoneinfo import ZoneInfo
 
-from harness import AIRFIELD, ask, serving
+from harness import airfield, ask, serving, set_up
 
 # All are hours away from UTC. On most days just one of the first two is on summer time.
 ZONES = ["America/New_York", "Pacific/Auckland", "Asia/Kathmandu"]
@@ -23,6 +23,7 @@ def period_around_now(zone):
 
 for zone in ZONES:
     local = period_around_now(zone)
-    with serving({**AIRFIELD, "quiet": [period_around_now("UTC"), local]}, TZ=zone):
+    set_up(field=airfield(quiet=[period_around_now("UTC"), local]))
+    with serving(TZ=zone):
         status = ask("status")
         assert status.count("daily quiet") == 1 and f"until {local['to']}" in status, (zone, status)
