@@ -124,7 +124,7 @@ pub fn run(setup: Setup) -> Exit {
 
   folder =
     file_details.metadata(setup.folder, follow: true) else fail io.error(setup.folder, :missing)
-  var daemon = Daemon.resume(setup)
+  var daemon = Daemon.start_up(setup)
   daemon.save()
   Log.line("listening")
   while daemon.has_socket and not tasks.is_canceled() {
@@ -184,18 +184,18 @@ spec fn is_lifted_only_as_asked(was: State, now: State) -> Bool {
     and (now.holds.quiet_until >= was.holds.quiet_until or was_asked(:resume))
     and (every name: Name {
       now.flocks.get(name) == was.flocks.get(name)
-        or was_asked(report_of(name, now))
-        or was_asked(full_report_of(name, now))
+        or was_asked(request_behind(name, now))
+        or was_asked(full_request_behind(name, now))
     })
 }
 
 // The request that would leave this flock as it is.
-spec fn report_of(name: Name, known: State) -> Request {
+spec fn request_behind(name: Name, known: State) -> Request {
   if known.flocks.get(name) is some(flock) { :sighting(name, flock.at) } else { :gone(name) }
 }
 
 // The same, with its species.
-spec fn full_report_of(name: Name, known: State) -> Request {
+spec fn full_request_behind(name: Name, known: State) -> Request {
   flock = known.flocks.get(name) else return :gone(name)
   :sighting_of(name, flock.at, flock.species)
 }
@@ -212,7 +212,7 @@ spec fn was_enforced(reply: Reply) -> Bool {
   any Daemon.enforce returned enforced { enforced == reply }
 }
 
-fn Daemon.resume(setup: Setup) -> Daemon {
+fn Daemon.start_up(setup: Setup) -> Daemon {
   // A restart lifts no hold, and moves no flock.
   claim if succeeds {
     last storage.load returned found
@@ -227,11 +227,11 @@ fn Daemon.resume(setup: Setup) -> Daemon {
     last storage.load returned found
       and if found is some(saved) {
         every sound: Name {
-          result.known.last_heard.get(sound)
+          result.known.last_ended.get(sound)
             == if saved.known.playing?.sound == sound and not result.player.is_running() {
               result.clock.steady
             } else {
-              saved.known.last_heard.get(sound)
+              saved.known.last_ended.get(sound)
             }
         }
       }
@@ -252,8 +252,8 @@ fn Daemon.resume(setup: Setup) -> Daemon {
   var rng = random.new(Random.below(Int.max_value()))
   turns = Turns.new(clock.steady, setup.field.gap, edit rng)
   board = Switchboard.listen(setup.socket)
-  speakers = Player.new(setup.player, setup.lock_file)
-  if speakers.is_running() and saved.known.playing is none {
+  player = Player.new(setup.player, setup.lock_file)
+  if player.is_running() and saved.known.playing is none {
     fail error.other("{setup.lock_file.display()} is locked by a player that isn't on record")
   }
 
@@ -264,7 +264,7 @@ fn Daemon.resume(setup: Setup) -> Daemon {
     turns,
     rng,
     board,
-    player: speakers,
+    player,
     deadline: clock.steady + (saved.known.playing?.length else 0s) + overrun,
   }
 
@@ -477,8 +477,8 @@ fn Daemon.carry_out(edit self, request: Request) -> Text {
   claim @known.holds.quiet_until >= old @known.holds.quiet_until or request is :resume
   claim every name: Name {
     @known.flocks.get(name) == (old @known).flocks.get(name)
-      or request == report_of(name, @known)
-      or request == full_report_of(name, @known)
+      or request == request_behind(name, @known)
+      or request == full_request_behind(name, @known)
   }
 
   // A hold or a sighting goes into the daemon's own state, and a quiet period runs from the
@@ -528,7 +528,7 @@ fn kill_warning(speaker: Name) -> Text {
 }
 
 // `killed` is only for a play that has just been objected to.
-type Supervision = in_order | wont_stop | killed(Name, state.Stop)
+type Supervision = in_order | wont_stop | killed(Name, state.Objection)
 
 // Ends the play if it's over, or mustn't go on.
 fn Daemon.supervise(edit self) -> Supervision {
@@ -560,7 +560,7 @@ fn Daemon.supervise(edit self) -> Supervision {
   if @player.is_running() { :wont_stop } else { :in_order }
 }
 
-fn log_objection(play: state.Playing, objection: state.Stop) {
+fn log_objection(play: state.Playing, objection: state.Objection) {
   match objection {
     :held => Log.line("play {play.number}: a hold has begun")
     :unsafe_for(flock) => Log.line("play {play.number}: it isn't safe with {flock} there")
@@ -633,7 +633,7 @@ fn Daemon.take_turn(edit self) {
       and identical(field, old @setup.field)
       and identical(known.holds, old @known.holds)
       and identical(known.flocks, old @known.flocks)
-      and identical(known.last_heard, old @known.last_heard)
+      and identical(known.last_ended, old @known.last_ended)
       and known.playing == old @known.playing
   }
 

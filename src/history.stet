@@ -239,7 +239,7 @@ pub fn Scorecard.effects(self, sound: Name, species: Name) -> List<Effect> {
   @find(sound, species)?.effects else []
 }
 
-// If the sound is worn out for that species, when it last failed.
+// If the sound is worn out for that species, when its last ignored play began.
 pub fn Scorecard.worn_out_at(self, sound: Name, species: Name) -> Instant? {
   score = try @find(sound, species)
   if wear.is_worn_out(score.effects) { score.latest } else { none }

@@ -45,7 +45,7 @@ test "only what the birds heard counts, whenever its result is given" (trials: L
     == heard.scorecard().worn_out_at("hawk", "gull")
 }
 
-test "a sound is worn out from its third failure in a row until it works" {
+test "a sound is worn out once it's ignored three times running, until it works" {
   var history = History.new()
   for minute in 1..=3 {
     expect history.scorecard().worn_out_at("hawk", "gull") is none
@@ -130,7 +130,7 @@ test "a long rest keeps old results for its own recording, and for no other" {
   expect history.scorecard().worn_out_at("hawk", "gull") == 2h
 }
 
-test "an old recording's failures don't make the new one's count for longer" {
+test "an old recording's ignored plays don't make the new one's count for longer" {
   var history = History.new()
   for time in [1m, 2m, 3m] { history.set_result(history.play("hawk", time), :ignored) }
   history.renew("hawk")

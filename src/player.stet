@@ -1,4 +1,5 @@
-// Runs the operator's speaker command, one play at a time, each under a watchdog of its own.
+// The daemon's handle on the player. It runs one play at a time, each under a watchdog of its own.
+// watchdog.stet lays out the processes.
 import cli
 import error
 import exec
@@ -9,7 +10,7 @@ import tasks
 import ./state { Playing }
 import ./watchdog { Report, pipe_bytes }
 
-// How long a watchdog may take to stop its command.
+// How long a watchdog may take to stop the player.
 const stop_time = watchdog.grace + 1s
 
 pub type Player {
@@ -41,7 +42,7 @@ pub fn Player.new(program: cli.Setting, lock_file: Path) -> Player {
 
 pub fn Player.is_running(self) -> Bool { @running is not none or @is_stray }
 
-// Returns false if the command couldn't be started.
+// Returns false if the player couldn't be started.
 pub fn Player.start(edit self, play: Playing) -> Bool {
   require not @is_running()
 
@@ -53,7 +54,7 @@ pub fn Player.start(edit self, play: Playing) -> Bool {
   }
 
   // In its own group, the watchdog is spared by a signal that pauses the daemon's. It outlives the
-  // daemon for as long as it takes to stop the command.
+  // daemon for as long as it takes to stop the player.
   options = exec.Start {
     argv0: watchdog.name,
     settings: watchdog.variables(@program, play, @lock_file),
@@ -83,7 +84,7 @@ pub fn Player.keep_alive(self) {
   if @running is some(running) { _ = Net.write_some(running.input, ".") }
 }
 
-// Logs what the command has printed so far, without waiting for more.
+// Logs what the player has printed so far, without waiting for more.
 pub fn Player.log_output(self) {
   if @running is some(running) { _ = running.log_output() }
 }
@@ -107,7 +108,7 @@ pub fn Player.collect(edit self) -> Report? {
   report
 }
 
-// Leaves the command time to act on a signal that it may have had along with the daemon.
+// Leaves the player time to act on a signal that it may have had along with the daemon.
 pub fn Player.forbear(self) {
   if @running is some(running) {
     _ = tasks.uncanceled(watchdog.forbearance, () => Exec.wait_without_reaping(running.child))

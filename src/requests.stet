@@ -92,7 +92,7 @@ pub fn apply(request: Request, edit known: State, field: Airfield, local: Zone, 
   }
 
   // No request begins a play, or cuts a sound's minimum rest short.
-  claim known.playing == (old known).playing and identical(known.last_heard, (old known).last_heard)
+  claim known.playing == (old known).playing and identical(known.last_ended, (old known).last_ended)
 
   // A renewal marks that sound's plays as an old recording's, and changes no other.
   claim if succeeds and request is :renew(sound) {

@@ -19,27 +19,27 @@ pub type State {
   pub flocks: Flocks,
   pub history: History,
   pub readonly playing: Playing?,
-  // When each sound last ended.
-  pub readonly last_heard: Map<Name, Instant>,
+  // When each sound's latest play ended, whether or not it was heard.
+  pub readonly last_ended: Map<Name, Instant>,
 }
-  claim every method except [end] { identical(@last_heard, old @last_heard) }
+  claim every method except [end] { identical(@last_ended, old @last_ended) }
 
-pub State is Json
+pub State is Json { last_ended as "last_heard" }
 
 pub data Playing { number: Int, speaker: Name, at: Point, sound: Name, length: time.Milliseconds }
 
 // Why a turn wasn't used.
-pub table Skip | reason: Str {
-  held         | "a hold is in force"
-  playing      | "the last play hasn't ended"
-  no_speaker   | "no speaker is both safe and in reach"
-  none_suits   | "no sound suits the birds in reach"
-  suited_rest  | "every sound for the birds in reach is resting"
-  no_sound     | "every sound is resting"
+pub table Skip   | reason: Str {
+  held           | "a hold is in force"
+  playing        | "the last play hasn't ended"
+  no_speaker     | "no speaker is both safe and in reach"
+  none_suits     | "no sound suits the birds in reach"
+  suited_resting | "every sound for the birds in reach is resting"
+  all_resting    | "every sound is resting"
 }
 
 // Why a play has to stop.
-pub type Stop = held | unsafe_for(Name)
+pub type Objection = held | unsafe_for(Name)
 
 pub fn State.new() -> State {
   State {
@@ -47,12 +47,12 @@ pub fn State.new() -> State {
     flocks: Map(),
     history: History.new(),
     playing: none,
-    last_heard: Map(),
+    last_ended: Map(),
   }
 }
 
 spec fn State.has_rested(self, sound: Sound, now: Instant) -> Bool {
-  if @last_heard.get(sound.name) is some(ended) { now - ended >= sound.rest } else { true }
+  if @last_ended.get(sound.name) is some(ended) { now - ended >= sound.rest } else { true }
 }
 
 spec fn is_listed(sound: Sound, species: Name) -> Bool {
@@ -63,7 +63,7 @@ spec fn is_listed(sound: Sound, species: Name) -> Bool {
 pub fn State.rest_left(self, sound: Sound, now: Instant) -> Duration? {
   claim (result is none) == @has_rested(sound, now)
 
-  time_left(try @last_heard.get(sound.name), sound.rest, now)
+  time_left(try @last_ended.get(sound.name), sound.rest, now)
 }
 
 pub fn long_rest_left(
@@ -127,7 +127,7 @@ pub fn State.begin(edit self, field: Airfield, now: Now, edit rng: Rng) -> Playi
       and field.sounds.any(sound => sound.name == result.sound and is_listed(sound, target.species))
   }
 
-  claim identical(@last_heard, old @last_heard)
+  claim identical(@last_ended, old @last_ended)
 
   if not @holds.in_force(field.quiet, now).is_empty() { fail Skip.held }
   if @playing is not none { fail Skip.playing }
@@ -184,11 +184,11 @@ fn why_nothing_is_ready(field: Airfield, in_reach: Set<Name>) -> Skip {
   if in_reach.is_empty() { return :no_speaker }
   suited = field.sounds.count(sound => in_reach.any(species => sound.suits(species)))
   if suited == 0 { return :none_suits }
-  if suited < field.sounds.size { :suited_rest } else { :no_sound }
+  if suited < field.sounds.size { :suited_resting } else { :all_resting }
 }
 
 // Why this play mustn't be heard now, if it mustn't.
-pub fn State.objection(self, play: Playing, field: Airfield, now: Now) -> Stop? {
+pub fn State.objection(self, play: Playing, field: Airfield, now: Now) -> Objection? {
   claim (result is none)
     == (not @holds.is_held(field.quiet, now) and flocks.is_safe(@flocks, field.runway, play.at))
 
@@ -200,12 +200,12 @@ pub fn State.objection(self, play: Playing, field: Airfield, now: Now) -> Stop? 
 pub fn State.end(edit self, ending: Ending, now: Instant) {
   claim @playing is none
   claim every sound: Name {
-    @last_heard.get(sound)
-      == if (old @playing)?.sound == sound { now } else { (old @last_heard).get(sound) }
+    @last_ended.get(sound)
+      == if (old @playing)?.sound == sound { now } else { (old @last_ended).get(sound) }
   }
 
   play = @playing.take() else return
-  @last_heard[play.sound] = now
+  @last_ended[play.sound] = now
   @history.end_latest(ending)
 }
 

@@ -41,14 +41,14 @@ test "a sound's rest is counted from when it ended" {
   var state = State.new()
   _ = state.turn(0s)
   state.end(each(Ending.all), 15s)
-  expect state.turn(5m + 14s) fails Skip.no_sound
+  expect state.turn(5m + 14s) fails Skip.all_resting
   expect state.turn(5m + 15s).sound == "falcon"
 }
 
-test "a worn-out sound gets a long rest, then a trial, and another rest if that fails" {
+test "a worn-out sound gets a long rest, then a trial, and another rest if that's ignored" {
   var state = State.new()
   for time in [0s, 10m, 20m, 6h + 20m] {
-    if time > 6h { expect state.turn(time - 1s) fails Skip.no_sound }
+    if time > 6h { expect state.turn(time - 1s) fails Skip.all_resting }
     state.history.set_result(state.turn(time).number, :ignored)
     state.end(:finished, time + 15s)
   }

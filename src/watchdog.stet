@@ -1,8 +1,14 @@
-// The process that runs the operator's speaker command for one play. It's another copy of this
-// program, so it can stop the play when the daemon can't.
+// The watchdog, which runs one play. A play takes four processes, and each starts the next:
 //
-// The daemon writes a byte to its input as it works. It stops the command when those cease, the
-// input ends or it's signaled, and its exit code says how the play ended.
+// 1. The daemon chooses the play, and decides when it has to stop. Its end of this is player.stet.
+// 2. The watchdog, `scare-watchdog`, is another copy of this program. It does the stopping, and
+//    does so unasked if the daemon dies or is stuck.
+// 3. The helper, `stet-exec`, is Stet's own. It keeps track of all that the player starts, even
+//    what leaves its process group, so that the play can be waited for and signaled as a whole.
+// 4. The player is the operator's program, which makes the sound.
+//
+// The daemon writes a byte to the watchdog's input as it works. The watchdog stops the play when
+// those cease, the input ends or it's signaled, and its exit code says how the play ended.
 import cli
 import error
 import exec { any_argument }
@@ -19,10 +25,10 @@ import ./state { Playing }
 // This program is a watchdog when it's started by this name.
 pub const name = "scare-watchdog"
 
-// How long the command has to switch its speaker off, between SIGTERM and SIGKILL.
+// How long the player has to switch its speaker off, between SIGTERM and SIGKILL.
 pub const grace = 300ms
 
-// Whoever signals the daemon or the watchdog may be signaling the command too, a little sooner or
+// Whoever signals the daemon or the watchdog may be signaling the player too, a little sooner or
 // later. A second signal could cut its switch-off short, so they first leave it alone for this
 // long.
 pub const forbearance = grace + 200ms
@@ -99,7 +105,7 @@ fn play(signals: sockets.SignalQueue) -> Report {
     return Report { ending: :withdrawn, was_killed: false }
   }
 
-  // This is the daemon's end of the pipe that this process and the command print to.
+  // This is the daemon's end of the pipe that this process and the player print to.
   unread: net.Conn? = if Exec.inherited("3") is :ok(pipe) { pipe } else { none }
   child = start(command, lock, unread)
   (outcome, _, signal) = tasks.race(
@@ -117,7 +123,7 @@ fn play(signals: sockets.SignalQueue) -> Report {
   ending: Ending = match outcome {
     :exited(0) => :finished
     _ if signal is not none => :stopped
-    // A command that had already failed isn't excused by what it left running.
+    // A player that had already failed isn't excused by what it left running.
     :timed_out if last is :exited(0) or not has_exited => :stopped
     else => :failed
   }
@@ -129,8 +135,8 @@ fn start(command: Command, lock: io.File, unread: net.Conn?) -> exec.Child {
   error.check(Exec.adopt_orphans() is :done, "the player's processes can't be tracked")
   :ok(held) = Exec.from_file(lock.handle, 0) else fail error.other("the lock can't be shared")
 
-  // A tree lasts until all that the command started has ended. It's stopped as a whole, as it is
-  // if this process dies. The command gets the lock twice, since a shell replaces a child's input,
+  // A tree lasts until all that the player started has ended. It's stopped as a whole, as it is
+  // if this process dies. The player gets the lock twice, since a shell replaces a child's input,
   // and others close all but that.
   var options = exec.Start {
     input: :conn(held.id()),
@@ -167,7 +173,7 @@ fn listen_to_daemon(time: Duration) -> Silence {
   }
 }
 
-// SIGHUP also comes when the daemon dies, and then nobody has signaled the command.
+// SIGHUP also comes when the daemon dies, and then nobody has signaled the player.
 fn forbear(child: exec.Child, signal: unix.SignalKind) {
   _ = tasks.race(
     () => tasks.limit_waits(forbearance, () => Exec.wait_without_reaping(child)),
@@ -176,7 +182,7 @@ fn forbear(child: exec.Child, signal: unix.SignalKind) {
 }
 
 // Returns once every process of the play has ended, even if one is stuck in a driver. It says how
-// the command ended, and whether any process had to be killed.
+// the player ended, and whether any process had to be killed.
 fn stop(child: exec.Child) -> (exec.StopResult, Bool) {
   if not Exec.has_ended(child) {
     _ = Exec.signal(child, :term, true)
@@ -188,7 +194,7 @@ fn stop(child: exec.Child) -> (exec.StopResult, Bool) {
   if is_late { _ = Exec.signal(child, :kill, true) }
   outcome = exec.wait_for_end(child)
 
-  // A tree also ends if its tracker is killed, or gives up on a process that it may not kill.
+  // A tree also ends if its helper is killed, or gives up on a process that it may not kill.
   (outcome, stop_orphans() or is_late)
 }
 
@@ -222,7 +228,7 @@ fn running_process(pid: Int) -> unix.ProcessInfo? {
 }
 
 // Keeps the output's pipe empty during `work`, since the daemon may not be reading it, and a
-// command that's waiting to print can't switch off. As much as fits is then put back for the log.
+// player that's waiting to print can't switch off. As much as fits is then put back for the log.
 fn keeping_room<R>(unread: net.Conn?, work: fn() -> R) -> R {
   pipe = unread?.id() else return work()
   (outcome, printed) = tasks.race(work, () => {

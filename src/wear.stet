@@ -9,7 +9,8 @@ pub table Verdict | label: Str {
   working         | "working"
 }
 
-// This many results make a verdict, and this many failures in a row wear a deterrent out.
+// This many results make a verdict, and a deterrent that's ignored this many times running is worn
+// out.
 const enough = 3
 
 // How many of the latest results count as recent.

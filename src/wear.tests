@@ -8,7 +8,7 @@ test "a recent result counts for more than an old one" {
   expect weight(effects("")) > weight(effects("++--"))
 }
 
-test "a success is always favored over a failure" (before: List<Effect>) {
+test "a play that worked is always favored over one that was ignored" (before: List<Effect>) {
   expect weight(before + [Effect.worked]) > weight(before + [Effect.ignored])
 }
 

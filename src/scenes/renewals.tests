@@ -36,7 +36,7 @@ test "a worn-out sound that's renewed plays again, and its speaker keeps the res
   })
 }
 
-test "a renewed sound takes three new failures to wear out, and can be renewed again" {
+test "a renewed sound takes three new ignored plays to wear out, and can be renewed again" {
   with_daemon(one_pair, _ => {
     wear_out_bang()
     _ = tell("renew bang")
