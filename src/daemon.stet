@@ -12,8 +12,9 @@ import unix
 import zone { Zone }
 import ./airfield { Airfield }
 import ./flocks
-import ./history { Ending, Target }
+import ./history { Target }
 import ./names { Name }
+import ./outcomes { Outcome, Reason }
 import ./player { Player }
 import ./requests { Refused, Reply, Request }
 import ./state { State }
@@ -21,7 +22,6 @@ import ./steady { Instant, Now, Reading }
 import ./storage { Saved }
 import ./switchboard { Caller, Switchboard }
 import ./turns { Turns }
-import ./watchdog { Report }
 
 part daemon/replies, daemon/saves, daemon/starts, daemon/stops
 
@@ -119,7 +119,7 @@ pub fn run(setup: Setup) -> Exit {
   }
 
   if tasks.is_canceled() { daemon.player.forbear() }
-  _ = daemon.stop_play(:stopped)
+  if daemon.known.playing is some(play) { _ = daemon.stop_play(play, :shutdown) }
   if not daemon.has_socket {
     Log.line("{setup.socket.display()} no longer leads to this daemon, so no hold can reach it")
   }
@@ -206,7 +206,7 @@ fn Daemon.start_up(setup: Setup) -> Daemon {
   }
 
   // A play that a crash interrupted may have been heard until just now.
-  if not daemon.player.is_running() { daemon.end_play(:stopped) }
+  if not daemon.player.is_running() { daemon.end_play(outcomes.lost_in_crash) }
   daemon
 }
 
@@ -268,7 +268,7 @@ fn Daemon.round(edit self) {
   // Requests come first, so that a hold that has arrived wins over a play that's due. The player
   // starts before anything is saved, since another hold could arrive during a save.
   owed = @hear_requests()
-  _ = @supervise()
+  @supervise()
   if all_heard is some(heard) { @start_player(heard) }
   @acknowledge(owed)
   @player.log_output()

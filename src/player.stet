@@ -7,8 +7,9 @@ import io
 import net
 import system
 import tasks
+import ./outcomes { Outcome, Reason }
 import ./state { Playing }
-import ./watchdog { Report, pipe_bytes }
+import ./watchdog { pipe_bytes }
 
 // How long a watchdog may take to stop the player.
 const stop_time = watchdog.grace + 1s
@@ -90,7 +91,7 @@ pub fn Player.log_output(self) {
 }
 
 // How the play ended, if it has just done so.
-pub fn Player.collect(edit self) -> Report? {
+pub fn Player.collect(edit self) -> Outcome? {
   claim if result is none { @is_running() == (old self).is_running() } else { was_lock_free() }
 
   if not @is_running() or @is_watched() { return none }
@@ -99,13 +100,13 @@ pub fn Player.collect(edit self) -> Report? {
     return none
   }
 
-  outcome = @finish()
-  report = watchdog.report_of(outcome)
-  if outcome is :exited(_) and report.ending is :stopped {
+  watchdog_exit = @finish()
+  outcome = Outcome.of(watchdog_exit, none)
+  if watchdog_exit is :exited(_) and outcome.ending is :stopped {
     Log.line("the watchdog has stopped the player")
   }
 
-  report
+  outcome
 }
 
 // Leaves the player time to act on a signal that it may have had along with the daemon.
@@ -115,22 +116,34 @@ pub fn Player.forbear(self) {
   }
 }
 
-// Returns how the watchdog saw the play end, or none if some process of it is still running, as
-// when it's stuck in a driver.
-pub fn Player.stop(edit self) -> Report? {
-  require @is_running()
+// Returns how the play ended, or none if some process of it is still running, as when it's stuck in
+// a driver. The play is then a stray.
+pub fn Player.stop(edit self, reason: Reason) -> Outcome? {
+  require @is_running() and not @is_stray
   claim (result is none) == @is_running()
   claim if result is not none { was_lock_free() }
 
+  @tell_to_stop()
+  if @falls_silent() { return Outcome.of(@finish(), reason) }
+  @note_stray()
+  none
+}
+
+// The same for a stray. It doesn't wait, since it may be asked in every round.
+pub fn Player.retry_stop(edit self, reason: Reason) -> Outcome? {
+  require @is_stray
+  claim (result is none) == @is_running()
+  claim if result is not none { was_lock_free() }
+
+  @tell_to_stop()
+  if @is_silent() { Outcome.of(@finish(), reason) } else { none }
+}
+
+fn Player.tell_to_stop(self) {
   if @running is some(running) {
     Net.close(running.input)
     _ = Exec.signal(running.child, :cont, false)  // It may have been paused along with the daemon.
   }
-
-  is_silent = if @is_stray { @is_silent() } else { @falls_silent() }
-  if is_silent { return watchdog.report_of(@finish()) }
-  @note_stray()
-  none
 }
 
 spec fn was_lock_free() -> Bool { io.File.lock returned _ }

@@ -8,7 +8,7 @@
 // 4. The player is the operator's program, which makes the sound.
 //
 // The daemon writes a byte to the watchdog's input as it works. The watchdog stops the play when
-// those cease, the input ends or it's signaled, and its exit code says how the play ended.
+// those cease, the input ends or it's signaled, and its exit code says what became of the player.
 import cli
 import error
 import exec { any_argument }
@@ -19,7 +19,7 @@ import sockets
 import system
 import tasks
 import unix
-import ./history { Ending }
+import ./outcomes { Fate, exit_code }
 import ./state { Playing }
 
 // This program is a watchdog when it's started by this name.
@@ -46,33 +46,12 @@ const start_time = 500ms
 // This is all that a pipe holds.
 pub const pipe_bytes = 1 << 16
 
-table exit_code(ending: Ending) -> u8 {
-  :finished  => 0
-  :failed    => 1
-  :stopped   => 3
-  :withdrawn => 4
-}
-
-// This is added to the exit code if a process had to be killed.
-const kill_code = 8
-
-// If a process of the play was killed, its speaker may still be on.
-pub data Report { ending: Ending, was_killed: Bool }
-
-// What became of the play, going by how its watchdog ended. If that was itself killed, it can't say
-// whether the rest ended in time.
-pub fn report_of(outcome: exec.StopResult) -> Report {
-  :exited(code) = outcome else return Report { ending: :stopped, was_killed: outcome is not :gone }
-  ending = Ending.all.first_where(each => exit_code(each) == code % kill_code)
-  Report { ending: ending else :failed, was_killed: code >= kill_code }
-}
-
 pub fn run() -> u8 {
-  report = sockets.receive_signals([:int, :term, :hup], play) catch e {
-    return io.report(exit_code(:failed), "{e}")
+  (fate, was_killed) = sockets.receive_signals([:int, :term, :hup], play) catch e {
+    return io.report(exit_code(:failed, was_killed: false), "{e}")
   }
 
-  exit_code(report.ending) + if report.was_killed { kill_code } else { 0 }
+  exit_code(fate, was_killed)
 }
 
 // Its orders come in variables, since the limits allow a program only one kind of command line.
@@ -93,7 +72,7 @@ fn orders() -> (Command, Path)? {
   (command, try settings.path("SCARE_WATCHDOG_LOCK"))
 }
 
-fn play(signals: sockets.SignalQueue) -> Report {
+fn play(signals: sockets.SignalQueue) -> (Fate, Bool) {
   (command, lock_file) = orders() else fail error.other("only the daemon starts a watchdog")
 
   // The lock comes first, so a daemon that finds it free knows that no old watchdog can yet play.
@@ -101,9 +80,7 @@ fn play(signals: sockets.SignalQueue) -> Report {
   lock = io.open_to_write(lock_file, durable: false)
   lock.lock(0s)
   is_called_off = listen_to_daemon(1ms) is :hung_up or signals.next(wait: 0s) is not none
-  if is_called_off or Clock.monotonic() - began > start_time {
-    return Report { ending: :withdrawn, was_killed: false }
-  }
+  if is_called_off or Clock.monotonic() - began > start_time { return (:called_off, false) }
 
   // This is the daemon's end of the pipe that this process and the player print to.
   unread: net.Conn? = if Exec.inherited("3") is :ok(pipe) { pipe } else { none }
@@ -120,15 +97,15 @@ fn play(signals: sockets.SignalQueue) -> Report {
     stop(child)
   })
 
-  ending: Ending = match outcome {
-    :exited(0) => :finished
-    _ if signal is not none => :stopped
+  fate: Fate = match outcome {
+    :exited(0) => :succeeded
+    _ if signal is not none => :cut_off
     // A player that had already failed isn't excused by what it left running.
-    :timed_out if last is :exited(0) or not has_exited => :stopped
+    :timed_out if last is :exited(0) or not has_exited => :cut_off
     else => :failed
   }
 
-  Report { ending, was_killed }
+  (fate, was_killed)
 }
 
 fn start(command: Command, lock: io.File, unread: net.Conn?) -> exec.Child {

@@ -119,7 +119,11 @@ fn Daemon.carry_out(edit self, request: Request) -> Text {
 // Acts on a change at once, without waiting for the disk.
 fn Daemon.enforce(edit self, change: Request, answer: Str) -> Reply {
   // No change is acknowledged while the player sounds in a hold, or with a flock in its way.
-  claim if result is :ok(_) { @is_in_order() } else { Player.stop returned none or has_killed() }
+  claim if result is :ok(_) {
+    @is_in_order()
+  } else {
+    has_failed_to_stop() or (State.objection returned some(_) and has_killed())
+  }
 
   // Nor is a hold that had to kill it.
   claim if result is :ok(_) and change is :movement(_) | :quiet(_) {
@@ -127,13 +131,24 @@ fn Daemon.enforce(edit self, change: Request, answer: Str) -> Reply {
   }
 
   @is_saved = false
-  outcome = @supervise()
+  warning = @supervise_after(change)
   Log.line("told {system.unquoted_line(change.words())}")
-  match outcome {
-    :in_order => :ok(answer)
-    :wont_stop => :error("noted, but the player won't stop, and may still be heard")
-    // A daily quiet period has just begun, which is no fault of this change's.
-    :killed(_, :held) if change is not :movement(_) | :quiet(_) => :ok(answer)
-    :killed(speaker, _) => :error("noted, but {kill_warning(speaker)}")
-  }
+  if warning is some(text) { :error("noted, but {text}") } else { :ok(answer) }
+}
+
+// Does what `supervise` does, and returns what to warn the sender of this change about.
+fn Daemon.supervise_after(edit self, change: Request) -> Text? {
+  play = try @known.playing
+  reason = try @check_play(play)
+  outcome = @stop_play(play, reason) else return "the player won't stop, and may still be heard"
+
+  if outcome.was_killed and answers_for(change, reason) { kill_warning(play.speaker) } else { none }
+}
+
+// Whether a change answers for a kill. A stop that only came due as it arrived, as for an overrun
+// or a daily quiet period, is no fault of its own.
+table answers_for(change: Request, reason: Reason) -> Bool {
+  :movement(_) or :quiet(_) | :objection(:held)          => true
+  _                         | :objection(:unsafe_for(_)) => true
+  _                         | _                          => false
 }

@@ -57,9 +57,9 @@ fn Daemon.save(edit self) {
 
 // Only returns when it's canceled.
 fn Daemon.silence_after(edit self, time: Duration) {
-  if tasks.sleep(time) is :woke and @player.is_running() {
+  if tasks.sleep(time) is :woke and @player.is_running() and @known.playing is some(play) {
     Log.line("the disk is slow, so the play has to stop")
-    _ = @stop_play(:stopped)
+    _ = @stop_play(play, :slow_disk)
   }
 
   _ = tasks.sleep(forever)

@@ -83,5 +83,5 @@ fn Daemon.start_player(edit self, socket_read: Instant) {
   is_cued = not @is_disk_failing and now.steady < @deadline and not @player.is_running()
   if not is_cued or @known.objection(play, @setup.field, now) is not none { return }
   @deadline = now.steady + play.length + overrun
-  if not @player.start(play) { @end_play(:failed) }
+  if not @player.start(play) { @end_play(outcomes.failed_to_start) }
 }

@@ -14,44 +14,64 @@ spec fn Daemon.is_in_order(self) -> Bool {
 }
 
 spec fn has_killed() -> Bool {
-  any Player.stop returned some(report) { report.was_killed }
+  (any Player.stop returned some(outcome) { outcome.was_killed })
+    or (any Player.retry_stop returned some(outcome) { outcome.was_killed })
 }
 
-fn kill_warning(speaker: Name) -> Text {
-  "a process of the play was killed, so speaker {speaker} may still be on"
+spec fn has_failed_to_stop() -> Bool {
+  Player.stop returned none or Player.retry_stop returned none
 }
-
-// `killed` is only for a play that has just been objected to.
-type Supervision = in_order | wont_stop | killed(Name, state.Objection)
 
 // Ends the play if it's over, or mustn't go on.
-fn Daemon.supervise(edit self) -> Supervision {
-  claim if result is :wont_stop { Player.stop returned none } else { @is_in_order() }
-  claim if result is not :wont_stop and State.objection returned some(_) {
+fn Daemon.supervise(edit self) {
+  claim has_failed_to_stop() or @is_in_order()
+  claim if State.objection returned some(_) and not has_failed_to_stop() {
     not @player.is_running()
   }
 
-  claim (result is :killed(_, _)) == (State.objection returned some(_) and has_killed())
+  play = @known.playing else return
+  reason = @check_play(play) else return
+  _ = @stop_play(play, reason)
+}
 
-  play = @known.playing else return :in_order
+// Records the play's end if it's over. Otherwise returns why it has to be stopped, if it does.
+fn Daemon.check_play(edit self, play: state.Playing) -> Reason? {
+  proved require @known.playing == play
+  claim if result is none { @is_in_order() } else { @known.playing == play }
+  claim (result is some(:objection(_))) == (State.objection returned some(_))
+
   now = @now()
-  if @player.collect() is some(report) {
-    @end_reported_play(report)
-    return :in_order
+  if @player.collect() is some(outcome) {
+    @end_play(outcome)
+    return none
   }
 
-  if @known.objection(play, @setup.field, now) is some(objection) {
-    is_retry = @player.is_stray
-    was_killed = @stop_play(:stopped)
-    if not is_retry { log_objection(play, objection) }
-    if was_killed { return :killed(play.speaker, objection) }
-  } else if now.steady >= @deadline {
-    _ = @stop_play(:finished)
-  } else {
-    return :in_order
-  }
+  if @known.objection(play, @setup.field, now) is some(objection) { return :objection(objection) }
+  if now.steady >= @deadline { :overrun } else { none }
+}
 
-  if @player.is_running() { :wont_stop } else { :in_order }
+// Returns how the play ended, or none if its player won't stop. It then stays on, so no other
+// begins, and the next round tries again.
+fn Daemon.stop_play(edit self, play: state.Playing, reason: Reason) -> Outcome? {
+  proved require @known.playing == play
+  claim (result is some(outcome) and outcome.was_killed) == has_killed()
+  claim (result is none) == has_failed_to_stop()
+  claim if result is none { @player.is_running() } else { @known.playing is none }
+
+  if @player.is_stray { return @retry_stop(reason) }
+  outcome = if @player.is_running() { @player.stop(reason) } else { outcomes.withdrawn }
+  if outcome is some(ended) { @end_play(ended) }
+  if reason is :objection(objection) { log_objection(play, objection) }
+  outcome
+}
+
+// A stray is beyond stopping, so this changes nothing until it has fallen silent.
+fn Daemon.retry_stop(edit self, reason: Reason) -> Outcome? {
+  require @player.is_stray
+
+  outcome = try @player.retry_stop(reason)
+  @end_play(outcome)
+  outcome
 }
 
 fn log_objection(play: state.Playing, objection: state.Objection) {
@@ -61,49 +81,24 @@ fn log_objection(play: state.Playing, objection: state.Objection) {
   }
 }
 
-// Returns whether it ended with a kill. A play whose player won't stop stays on, so no other
-// begins, and the next round tries again.
-fn Daemon.stop_play(edit self, ending: Ending) -> Bool {
-  claim result == has_killed()
-  claim if @player.is_running() {
-    Player.stop returned none and not result
-  } else {
-    @known.playing is none
-  }
-
-  if not @player.is_running() {
-    @end_play(:withdrawn)
-    return false
-  }
-
-  var report = @player.stop() else return false
-
-  // A player that failed hasn't finished, just because it left something running until the end.
-  if not (ending is :finished and report.ending is :failed) { report.ending = ending }
-  @end_reported_play(report)
-  report.was_killed
-}
-
-fn Daemon.end_reported_play(edit self, report: Report) {
-  proved require not @player.is_running()
-  claim not @player.is_running() and @known.playing is none
-
-  if report.was_killed and @known.playing is some(play) {
-    Log.line("play {play.number}: {system.unquoted_line(kill_warning(play.speaker))}")
-  }
-
-  @end_play(report.ending)
-}
-
-fn Daemon.end_play(edit self, ending: Ending) {
+fn Daemon.end_play(edit self, outcome: Outcome) {
   // A rest runs from a time when the player had already ended.
   proved require not @player.is_running()
   claim before State.end(_, _, ended) { last Daemon.now returned now and ended == now.steady }
+  claim not @player.is_running() and @known.playing is none
 
-  number = @known.playing?.number else return
+  play = @known.playing else return
+  if outcome.was_killed {
+    Log.line("play {play.number}: {system.unquoted_line(kill_warning(play.speaker))}")
+  }
+
   now = @now()
-  @known.end(ending, now.steady)
+  @known.end(outcome.ending, now.steady)
   @last_play_ended = now.steady
   @is_saved = false
-  Log.line("play {number}: {system.unquoted_line(ending.label)}")
+  Log.line("play {play.number}: {system.unquoted_line(outcome.ending.label)}")
+}
+
+fn kill_warning(speaker: Name) -> Text {
+  "a process of the play was killed, so speaker {speaker} may still be on"
 }
