@@ -47,14 +47,32 @@ const start_time = 500ms
 pub const pipe_bytes = 1 << 16
 
 pub fn run() -> u8 {
-  (fate, was_killed) = sockets.receive_signals([:int, :term, :hup], play) catch e {
-    return io.report(exit_code(:failed, was_killed: false), "{e}")
+  sockets.receive_signals([:int, :term, :hup], run_play) catch e {
+    io.report(exit_code(:failed, was_killed: false), "{e}")
   }
-
-  exit_code(fate, was_killed)
 }
 
-// Its orders come in variables, since the limits allow a program only one kind of command line.
+// Returns the exit code.
+fn run_play(signals: sockets.SignalQueue) -> u8 {
+  orders = read_orders() else fail error.other("only the daemon starts a watchdog")
+  lock = lock_unless_called_off(orders.lock_file, signals)
+    else return exit_code(:called_off, was_killed: false)
+
+  // This is the daemon's end of the pipe that this process and the player print to.
+  unread: net.Conn? = if Exec.inherited("3") is :ok(pipe) { pipe } else { none }
+  child = start(orders.command, lock, unread)
+  seen = watch(child, signals)
+  (exit_at_stop, was_killed) = keeping_room(unread, () => {
+    if seen.signal is some(kind) { forbear(child, kind) }
+    stop(child)
+  })
+
+  exit_code(fate(seen, exit_at_stop), was_killed)
+}
+
+data Orders { command: Command, lock_file: Path }
+
+// The orders come in variables, since the limits allow a program only one kind of command line.
 pub fn variables(program: cli.Setting, play: Playing, lock_file: Path) -> List<exec.EnvVar> {
   seconds = play.length.round_up(1s).seconds()
   [
@@ -64,48 +82,21 @@ pub fn variables(program: cli.Setting, play: Playing, lock_file: Path) -> List<e
   ]
 }
 
-fn orders() -> (Command, Path)? {
+fn read_orders() -> Orders? {
   program = try settings.text("SCARE_WATCHDOG_PLAYER")
   lines = try Env.get("SCARE_WATCHDOG_ARGUMENTS")
   arguments: List<Text> = lines.lines().map(line => copy line)
   command: Command = "{program} {any_argument(arguments)}"
-  (command, try settings.path("SCARE_WATCHDOG_LOCK"))
+  Orders { command, lock_file: try settings.path("SCARE_WATCHDOG_LOCK") }
 }
 
-fn play(signals: sockets.SignalQueue) -> (Fate, Bool) {
-  (command, lock_file) = orders() else fail error.other("only the daemon starts a watchdog")
-
-  // The lock comes first, so a daemon that finds it free knows that no old watchdog can yet play.
+// The lock comes first, so a daemon that finds it free knows that no old watchdog can yet play.
+fn lock_unless_called_off(lock_file: Path, signals: sockets.SignalQueue) -> io.File? {
   began = Clock.monotonic()
   lock = io.open_to_write(lock_file, durable: false)
   lock.lock(0s)
   is_called_off = listen_to_daemon(1ms) is :hung_up or signals.next(wait: 0s) is not none
-  if is_called_off or Clock.monotonic() - began > start_time { return (:called_off, false) }
-
-  // This is the daemon's end of the pipe that this process and the player print to.
-  unread: net.Conn? = if Exec.inherited("3") is :ok(pipe) { pipe } else { none }
-  child = start(command, lock, unread)
-  (outcome, _, signal) = tasks.race(
-    () => exec.wait_for_end(child),
-    () => listen_to_daemon(patience),
-    () => signals.next(),
-  )
-
-  has_exited = running_process(Exec.pid(child)) is none
-  (last, was_killed) = keeping_room(unread, () => {
-    if signal is some(kind) { forbear(child, kind) }
-    stop(child)
-  })
-
-  fate: Fate = match outcome {
-    :exited(0) => :succeeded
-    _ if signal is not none => :cut_off
-    // A player that had already failed isn't excused by what it left running.
-    :timed_out if last is :exited(0) or not has_exited => :cut_off
-    else => :failed
-  }
-
-  (fate, was_killed)
+  if is_called_off or Clock.monotonic() - began > start_time { none } else { lock }
 }
 
 fn start(command: Command, lock: io.File, unread: net.Conn?) -> exec.Child {
@@ -135,6 +126,40 @@ fn start(command: Command, lock: io.File, unread: net.Conn?) -> exec.Child {
     :not_runnable => fail error.other("the player isn't a program")
     :failed(cause) => fail error.other("the player didn't start: {cause}")
   }
+}
+
+// How things stood before the watchdog stopped anything.
+data Seen {
+  // The player's exit, if the whole play had ended by itself.
+  natural_exit: exec.StopResult?,
+  // The player may also have exited and left others running.
+  has_player_exited: Bool,
+  signal: unix.SignalKind?,
+}
+
+// Waits until the play ends by itself, the daemon falls silent or a signal comes.
+fn watch(child: exec.Child, signals: sockets.SignalQueue) -> Seen {
+  (exit, _, signal) = tasks.race(
+    () => exec.wait_for_end(child),
+    () => listen_to_daemon(patience),
+    () => signals.next(),
+  )
+
+  Seen {
+    natural_exit: if exit is :timed_out { none } else { exit },
+    has_player_exited: running_process(Exec.pid(child)) is none,
+    signal,
+  }
+}
+
+// `exit_at_stop` is the player's exit as `stop` found it, if the play didn't end by itself.
+fn fate(seen: Seen, exit_at_stop: exec.StopResult) -> Fate {
+  if seen.natural_exit is some(:exited(0)) { return :succeeded }
+  if seen.signal is not none { return :cut_off }
+  if seen.natural_exit is not none { return :failed }
+
+  // A player that had already failed isn't excused by what it left running.
+  if seen.has_player_exited and exit_at_stop is not :exited(0) { :failed } else { :cut_off }
 }
 
 type Silence = hung_up | said_nothing
@@ -169,10 +194,10 @@ fn stop(child: exec.Child) -> (exec.StopResult, Bool) {
 
   is_late = not Exec.has_ended(child)
   if is_late { _ = Exec.signal(child, :kill, true) }
-  outcome = exec.wait_for_end(child)
+  exit = exec.wait_for_end(child)
 
   // A tree also ends if its helper is killed, or gives up on a process that it may not kill.
-  (outcome, stop_orphans() or is_late)
+  (exit, stop_orphans() or is_late)
 }
 
 // Returns whether any had to be killed. Unlike exec.stop_adopted, this spares a switch-off that's
@@ -208,12 +233,12 @@ fn running_process(pid: Int) -> unix.ProcessInfo? {
 // player that's waiting to print can't switch off. As much as fits is then put back for the log.
 fn keeping_room<R>(unread: net.Conn?, work: fn() -> R) -> R {
   pipe = unread?.id() else return work()
-  (outcome, printed) = tasks.race(work, () => {
+  (answer, printed) = tasks.race(work, () => {
     var kept = List<u8>()
     while Net.read(pipe, edit kept, pipe_bytes) is :ok(_) { kept.truncate(pipe_bytes) }
     kept
   })
 
   if Exec.standard_stream(:output) is :ok(output) { _ = Net.write_some(output, printed) }
-  outcome
+  answer
 }
