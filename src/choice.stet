@@ -3,6 +3,7 @@ import random { Rng }
 import ./airfield { Gap, Sound, Speaker }
 import ./history { History, Play }
 import ./names { Name }
+import ./scoring { Scorecard }
 import ./wear
 
 pub data Deterrent { speaker: Speaker, sound: Sound }
@@ -65,11 +66,11 @@ data Rating { standing: Standing, weight: Int }
 
 // A rating for each sound on the first speaker, then for each on the second, and so on.
 fn rate_pairs(speakers: [Speaker], sounds: [Sound], species: Name, past: History) -> List<Rating> {
-  (lately, scores) = (Lately.of(past), past.scorecard())
+  (lately, scores) = (Lately.of(past), Scorecard.of(past))
   sound_weights = sounds.map(sound => wear.weight(scores.effects(sound.name, species)))
   var ratings = List<Rating>()
   for speaker in speakers {
-    speaker_weight = wear.weight(past.of_speaker(speaker.name))
+    speaker_weight = wear.weight(scoring.of_speaker(past, speaker.name))
     for at, sound in sounds {
       is_repeat = lately.heard?.speaker == speaker.name or lately.heard?.sound == sound.name
       variety = if is_repeat { 1 } else { 2 }

@@ -107,7 +107,7 @@ test "a renewed sound has a new sound's favor, but its plays still count as repe
   past.end_latest(:failed)
   past.renew("falcon")
 
-  speaker_weight = wear.weight(past.of_speaker("north-west"))
+  speaker_weight = wear.weight(scoring.of_speaker(past, "north-west"))
   expect speaker_weight != 55
   expect rate_pairs(field.speakers[..2], field.sounds[2..], "gull", past) == [
     Rating { standing: :heard_last, weight: speaker_weight * 55 },

@@ -1,4 +1,5 @@
-// The plays so far, and the officer's results for them.
+// The record of the plays so far, and of the officer's results for them. scoring.stet works out
+// what those count for.
 import json { Json }
 import ./names { Name, unknown_species }
 import ./steady { Instant, Now }
@@ -31,14 +32,9 @@ pub data Play {
   replaced_after: Int? = none,
 }
 
-fn Play.species(self) -> Name { @target?.species else unknown_species }
+pub fn Play.species(self) -> Name { @target?.species else unknown_species }
 
-fn Play.was_silent(self) -> Bool { @ending is some(ending) and not ending.was_heard }
-
-// A result may be given before a play has ended, and it doesn't count if that then wasn't heard.
-fn Play.counted_effect(self) -> Effect? {
-  if @was_silent() { none } else { @effect }
-}
+pub fn Play.was_silent(self) -> Bool { @ending is some(ending) and not ending.was_heard }
 
 pub type History { pub readonly plays: List<Play> = [], count: Size = 0 }
   // A play keeps the sound, the flock and the species that it was chosen with, and one of a
@@ -121,20 +117,12 @@ pub fn History.renew(edit self, sound: Name) {
   }
 }
 
-// Forgets the plays from before `oldest`, so that old results stop counting. A sound that wore out
-// for a species after `rested` keeps those plays, since they're the only record of its long rest.
-// It keeps them even if it has been renewed, since they still count for their speakers.
-pub fn History.forget(edit self, oldest: Instant, rested: Instant) {
-  // This runs for every request, and there's seldom an old play to look up.
-  scores = if @plays.any(play => play.began < oldest) { @scores_by_recording() } else { Map() }
+// Forgets each play that has ended, and either isn't current or has missed its chance of a result.
+pub fn History.forget(edit self, is_current: fn(Play) -> Bool) {
   last_closed = @count - open_for_results
   @plays.retain(play => {
     is_wanted = play.effect is not none or play.number > last_closed
-    is_current = play.began >= oldest
-      or (scores.get(play.replaced_after) is some(own)
-        and own.worn_out_at(play.sound, play.species()) is some(worn)
-        and worn > rested)
-    play.ending is none or (is_wanted and is_current)
+    play.ending is none or (is_wanted and is_current(play))
   })
 }
 
@@ -143,104 +131,4 @@ pub fn History.last_heard(self) -> Play? { @plays.last_where(play => not play.wa
 pub fn History.failures_since_heard(self) -> List<Play> {
   heard = @last_heard()?.number else 0
   @plays.filter(play => play.number > heard and play.ending is some(:failed))
-}
-
-pub fn History.of_speaker(self, speaker: Str) -> List<Effect> {
-  @plays.filter_map(play => if play.speaker == speaker { play.counted_effect() } else { none })
-}
-
-// The results by sound and then by species, since a turn may ask about every such pair.
-pub type Scorecard { by_sound: Map<Name, Map<Name, Score>> = Map() }
-
-// `latest` is when the last of those plays began.
-data Score { effects: List<Effect>, latest: Instant }
-
-// The plays of this sound's present recording for this species that have a result, and weren't
-// silent.
-spec fn judged(plays: [Play], sound: Name, species: Name) -> [Play] {
-  plays.filter(play => {
-    play.sound == sound
-      and play.replaced_after is none
-      and (play.target?.species else "unknown") == species
-      and play.effect is not none
-      and play.ending is not some(:withdrawn | :failed)
-  })
-}
-
-spec fn Scorecard.sums_up(self, plays: [Play], sound: Name, species: Name) -> Bool {
-  own = judged(plays, sound, species)
-  score = @find(sound, species) else return own.is_empty()
-  own.last()?.began == score.latest
-    and score.effects.size == own.size
-    and every i in 0..own.size { own[i].effect == score.effects[i] }
-}
-
-pub fn History.scorecard(self) -> Scorecard {
-  // A sound's score with a species has the results of its plays for that species since it was last
-  // renewed, and no others.
-  claim every sound: Name, species: Name { result.sums_up(@plays, sound, species) }
-
-  var scores = Scorecard {}
-  for at, play in @plays {
-    invariant every sound: Name, species: Name { scores.sums_up(@plays[..at], sound, species) }
-
-    if play.replaced_after is none and play.counted_effect() is some(effect) {
-      scores.add(play, effect)
-    }
-  }
-
-  scores
-}
-
-// What the officer relies on, in terms of the results that the choices and the reports go by.
-pub proof fn only_its_own_results_go(was: History, now: History, renewed: Name) {
-  require now.is_renewal_of(was, renewed)
-
-  claim every species: Name { now.scorecard().find(renewed, species) is none }
-  claim every sound: Name, species: Name {
-    if sound != renewed {
-      now.scorecard().find(sound, species) == was.scorecard().find(sound, species)
-    }
-  }
-
-  claim every speaker: Name { now.of_speaker(speaker) == was.of_speaker(speaker) }
-}
-
-// A scorecard for each value of `replaced_after`, so that no two recordings of a sound share one.
-fn History.scores_by_recording(self) -> Map<Int?, Scorecard> {
-  var scores = Map<Int?, Scorecard>()
-  for play in @plays {
-    effect = play.counted_effect() else continue
-    scores.get_or_insert(play.replaced_after, Scorecard {}).add(play, effect)
-  }
-
-  scores
-}
-
-fn Scorecard.add(edit self, play: Play, effect: Effect) {
-  edit by_species = @by_sound.get_or_insert(play.sound, Map())
-  edit score = by_species.get_or_insert(play.species(), Score { effects: [], latest: play.began })
-  score.effects.push(effect)
-  score.latest = play.began
-}
-
-fn Scorecard.find(self, sound: Name, species: Name) -> read Score? {
-  from self
-
-  (try @by_sound.get(sound)).get(species)
-}
-
-// The species for which the sound has results, in order of name.
-pub fn Scorecard.species_of(self, sound: Name) -> List<Name> {
-  if @by_sound.get(sound) is some(by_species) { by_species.keys().sorted() } else { [] }
-}
-
-pub fn Scorecard.effects(self, sound: Name, species: Name) -> List<Effect> {
-  @find(sound, species)?.effects else []
-}
-
-// If the sound is worn out for that species, when its last ignored play began.
-pub fn Scorecard.worn_out_at(self, sound: Name, species: Name) -> Instant? {
-  score = try @find(sound, species)
-  if wear.is_worn_out(score.effects) { score.latest } else { none }
 }

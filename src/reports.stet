@@ -4,9 +4,10 @@ import unicode
 import zone { Zone }
 import ./airfield { Airfield, Sound }
 import ./flocks
-import ./history { Play, Scorecard }
+import ./history { Play }
 import ./holds { Hold }
 import ./names { Name }
+import ./scoring { Scorecard }
 import ./state { State }
 import ./steady { Now }
 import ./wear { Effect }
@@ -31,7 +32,7 @@ pub fn status(known: State, field: Airfield, local: Zone, now: Now) -> Text {
     ])
   })
 
-  scores = known.history.scorecard()
+  scores = Scorecard.of(known.history)
   sounds = field.sounds.map(sound => {
     parts = [sound_summary(known, sound, now)] + long_rests(scores, field, sound, now)
     row([sound.name, parts.join(", ")])
@@ -84,10 +85,11 @@ type Entry = (List<Text>, List<Effect>)
 
 // The worst come first.
 pub fn wear_report(known: State, field: Airfield) -> Text {
-  scores = known.history.scorecard()
+  scores = Scorecard.of(known.history)
   sounds = field.sounds.flat_map(sound => sound_entries(scores, sound.name))
-  speakers =
-    field.speakers.map(speaker => (row([speaker.name]), known.history.of_speaker(speaker.name)))
+  speakers = field.speakers.map(
+    speaker => (row([speaker.name]), scoring.of_speaker(known.history, speaker.name))
+  )
   wear_table(["Sound", "Species"], sounds) + "\n" + wear_table(["Speaker"], speakers)
 }
 

@@ -8,6 +8,7 @@ import ./flocks { Flock }
 import ./geometry { Point }
 import ./names { Name, unknown_species }
 import ./reports
+import ./scoring { Scorecard }
 import ./state { State }
 import ./steady { Now }
 import ./wear { Effect }
@@ -193,7 +194,7 @@ fn speakers_for(flock: Point, known: State, field: Airfield, now: Now) -> Text {
 }
 
 fn sounds_for(species: Name, known: State, field: Airfield, now: Now) -> Text {
-  ready = known.ready_sounds(known.history.scorecard(), field, species, now.steady)
+  ready = known.ready_sounds(Scorecard.of(known.history), field, species, now.steady)
   if ready.is_empty() { return "no sound is ready for {species}\n" }
   "sounds ready for {species}: {ready.map(sound => sound.name).join(", ")}\n"
 }

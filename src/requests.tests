@@ -165,7 +165,7 @@ fn Model.renew(edit self, edit known: State, edit rng: Rng) {
 }
 
 fn Model.compare_results(self, known: State) {
-  scores = known.history.scorecard()
+  scores = Scorecard.of(known.history)
   for sound in @field.sounds {
     for species in ["unknown", "gull", "tern", "rook"] {
       expect scores.effects(sound.name, Name(species))
@@ -175,7 +175,7 @@ fn Model.compare_results(self, known: State) {
 
   for speaker in @field.speakers {
     own = @trials.filter(trial => trial.speaker == speaker.name)
-    expect known.history.of_speaker(speaker.name) == own.filter_map(trial => trial.effect)
+    expect scoring.of_speaker(known.history, speaker.name) == own.filter_map(trial => trial.effect)
   }
 }
 

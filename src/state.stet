@@ -6,9 +6,10 @@ import ./airfield { Airfield, Sound, Speaker }
 import ./choice { Lately, Standing }
 import ./flocks { Flocks }
 import ./geometry { Point }
-import ./history { Ending, History, Scorecard, Target }
+import ./history { Ending, History, Target }
 import ./holds { Holds }
 import ./names { Name }
+import ./scoring { Scorecard }
 import ./steady { Instant, Now }
 
 // How long a result counts for.
@@ -131,7 +132,7 @@ pub fn State.begin(edit self, field: Airfield, now: Now, edit rng: Rng) -> Playi
 
   if not @holds.in_force(field.quiet, now).is_empty() { fail Skip.held }
   if @playing is not none { fail Skip.playing }
-  (safe, scores) = (flocks.safe_speakers(@flocks, field), @history.scorecard())
+  (safe, scores) = (flocks.safe_speakers(@flocks, field), Scorecard.of(@history))
   name = @choose_flock(scores, field, safe, now)
   flock = @flocks[name]
   speakers = safe.filter(speaker => flock.is_in_reach(speaker))
@@ -210,7 +211,11 @@ pub fn State.end(edit self, ending: Ending, now: Instant) {
 }
 
 pub fn State.forget_old_plays(edit self, field: Airfield, now: Instant) {
-  @history.forget(oldest: now - max(memory, field.worn_rest), rested: now - field.worn_rest)
+  scoring.expire(
+    edit @history,
+    oldest: now - max(memory, field.worn_rest),
+    rested: now - field.worn_rest,
+  )
 }
 
 // Rule 3 in the spec's own words, for a speaker that `begin` chose or that `objection` let pass.

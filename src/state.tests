@@ -17,7 +17,7 @@ fn only_falcon() -> Airfield {
 }
 
 fn State.long_rest(self, field: Airfield, now: Instant) -> Duration? {
-  long_rest_left(@history.scorecard(), field, field.sounds[0], "unknown", now)
+  long_rest_left(Scorecard.of(@history), field, field.sounds[0], "unknown", now)
 }
 
 // Sees the gulls again, and takes a turn.
