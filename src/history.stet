@@ -18,6 +18,12 @@ pub table Ending | label: Str      | was_heard: Bool {
 // The flock that a play was chosen for, and what its species was then.
 pub data Target { flock: Name, species: Name }
 
+// The identity of a recording that has been replaced. Two of a sound's plays have the same one only
+// if they were of the same recording.
+pub type OldRecording = distinct Int
+
+pub OldRecording is Json
+
 pub data Play {
   number: Int,
   speaker: Name,
@@ -27,10 +33,11 @@ pub data Play {
   date: Moment,
   ending: Ending? = none,
   effect: Effect? = none,
-  // If its recording has been replaced, how many plays there had been by then. So two plays of a
-  // sound have the same value here only if they were of the same recording.
-  replaced_after: Int? = none,
+  // This is none until its sound is renewed.
+  old_recording: OldRecording? = none,
 }
+
+pub Play is Json { old_recording as "replaced_after" }
 
 pub fn Play.species(self) -> Name { @target?.species else unknown_species }
 
@@ -50,7 +57,7 @@ spec fn is_same_choice(a: Play, b: Play) -> Bool {
 }
 
 spec fn stays_replaced(was: Play, now: Play) -> Bool {
-  was.replaced_after is none or now.replaced_after == was.replaced_after
+  was.old_recording is none or now.old_recording == was.old_recording
 }
 
 pub History is Json
@@ -65,7 +72,7 @@ pub fn History.new() -> History { History {} }
 // Returns the new play's number.
 pub fn History.add(edit self, speaker: Name, sound: Name, target: Target, now: Now) -> Int {
   claim @plays.size == old @plays.size + 1 and @plays[..old @plays.size] == old @plays
-  claim @plays.last() is some(play) and play.replaced_after is none
+  claim @plays.last() is some(play) and play.old_recording is none
 
   @count += 1
   @plays.push(Play { number: @count, speaker, sound, target, began: now.steady, date: now.wall })
@@ -100,8 +107,8 @@ pub fn History.set_result(edit self, number: Int, effect: Effect) {
 pub spec fn History.is_renewal_of(self, was: History, sound: Name) -> Bool {
   @plays.size == was.plays.size and every i in 0..@plays.size {
     if was.plays[i].sound == sound {
-      @plays[i].replaced_after is not none
-        and @plays[i] == Play { ..was.plays[i], replaced_after: @plays[i].replaced_after }
+      @plays[i].old_recording is not none
+        and @plays[i] == Play { ..was.plays[i], old_recording: @plays[i].old_recording }
     } else {
       @plays[i] == was.plays[i]
     }
@@ -112,8 +119,10 @@ pub spec fn History.is_renewal_of(self, was: History, sound: Name) -> Bool {
 pub fn History.renew(edit self, sound: Name) {
   claim @is_renewal_of(old self, sound)
 
+  // The count of plays makes a new identity, since a play of the next recording will raise it.
+  replaced = OldRecording(@count)
   for edit play in @plays {
-    if play.sound == sound and play.replaced_after is none { play.replaced_after = @count }
+    if play.sound == sound and play.old_recording is none { play.old_recording = replaced }
   }
 }
 

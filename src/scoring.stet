@@ -1,5 +1,5 @@
 // Which results count for each speaker, and for each sound with each species, and for how long.
-import ./history { History, Play }
+import ./history { History, OldRecording, Play }
 import ./names { Name }
 import ./steady { Instant }
 import ./wear { Effect }
@@ -28,7 +28,7 @@ data Score { effects: List<Effect>, latest: Instant }
 spec fn judged(plays: [Play], sound: Name, species: Name) -> [Play] {
   plays.filter(play => {
     play.sound == sound
-      and play.replaced_after is none
+      and play.old_recording is none
       and (play.target?.species else "unknown") == species
       and play.effect is not none
       and play.ending is not some(:withdrawn | :failed)
@@ -48,18 +48,36 @@ pub fn Scorecard.of(history: History) -> Scorecard {
   // renewed, and no others.
   claim every sound: Name, species: Name { result.sums_up(history.plays, sound, species) }
 
-  var scores = Scorecard {}
-  for at, play in history.plays {
+  tally(history.plays, with_old: false).present
+}
+
+// No two recordings of a sound share a scorecard.
+data Tally { present: Scorecard = Scorecard {}, replaced: Map<OldRecording, Scorecard> = Map() }
+
+// Only `expire` needs the old recordings, so a turn or a reply doesn't spend time on them.
+fn tally(plays: [Play], with_old: Bool) -> Tally {
+  var cards = Tally {}
+  for at, play in plays {
     invariant every sound: Name, species: Name {
-      scores.sums_up(history.plays[..at], sound, species)
+      cards.present.sums_up(plays[..at], sound, species)
     }
 
-    if play.replaced_after is none and counted_effect(play) is some(effect) {
-      scores.add(play, effect)
+    effect = counted_effect(play) else continue
+    match play.old_recording {
+      none => cards.present.add(play, effect)
+      some(recording) => if with_old {
+        cards.replaced.get_or_insert(recording, Scorecard {}).add(play, effect)
+      }
     }
   }
 
-  scores
+  cards
+}
+
+// If this play's own recording is worn out for its species, when its last ignored play began.
+fn Tally.worn_out_at(self, play: Play) -> Instant? {
+  recording = play.old_recording else return @present.worn_out_at(play.sound, play.species())
+  (try @replaced.get(recording)).worn_out_at(play.sound, play.species())
 }
 
 // What the officer relies on, in terms of the results that the choices and the reports go by.
@@ -74,17 +92,6 @@ pub proof fn only_its_own_results_go(was: History, now: History, renewed: Name) 
   }
 
   claim every speaker: Name { of_speaker(now, speaker) == of_speaker(was, speaker) }
-}
-
-// A scorecard for each value of `replaced_after`, so that no two recordings of a sound share one.
-fn scores_by_recording(history: History) -> Map<Int?, Scorecard> {
-  var scores = Map<Int?, Scorecard>()
-  for play in history.plays {
-    effect = counted_effect(play) else continue
-    scores.get_or_insert(play.replaced_after, Scorecard {}).add(play, effect)
-  }
-
-  scores
 }
 
 fn Scorecard.add(edit self, play: Play, effect: Effect) {
@@ -121,11 +128,8 @@ pub fn Scorecard.worn_out_at(self, sound: Name, species: Name) -> Instant? {
 pub fn expire(edit history: History, oldest: Instant, rested: Instant) {
   // This runs for every request, and there's seldom an old play to look up.
   has_old = history.plays.any(play => play.began < oldest)
-  scores = if has_old { scores_by_recording(history) } else { Map() }
+  cards = if has_old { tally(history.plays, with_old: true) } else { Tally {} }
   history.forget(play => {
-    play.began >= oldest
-      or (scores.get(play.replaced_after) is some(own)
-        and own.worn_out_at(play.sound, play.species()) is some(worn)
-        and worn > rested)
+    play.began >= oldest or (cards.worn_out_at(play) is some(worn) and worn > rested)
   })
 }
