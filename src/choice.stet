@@ -21,7 +21,7 @@ pub fn draw(
   speakers: [Speaker],
   sounds: [Sound],
   species: Name,
-  past: History,
+  past: Past,
   edit rng: Rng,
 ) -> Deterrent? {
   claim (result is none) == (speakers.is_empty() or sounds.is_empty())
@@ -38,25 +38,31 @@ pub fn draw(
 // A pair is only drawn if no other has an earlier standing, for any flock.
 pub type Standing = fresh | heard_last | failed_since
 
-// The play that the birds heard last, and the sounds that have failed on each speaker since.
-pub type Lately { heard: Play?, failed: Map<Name, Set<Name>> }
+// What the choices go by. A turn works it out once.
+pub type Past {
+  history: read History,
+  pub readonly scores: Scorecard,
+  // The play that the birds heard last, and the sounds that have failed on each speaker since.
+  heard: Play?,
+  failed: Map<Name, Set<Name>>,
+}
 
-pub fn Lately.of(past: History) -> Lately {
+pub fn Past.of(history: History) -> Past {
   var failed = Map<Name, Set<Name>>()
-  for play in past.failures_since_heard() {
+  for play in history.failures_since_heard() {
     failed.get_or_insert(play.speaker, Set()).add(play.sound)
   }
 
-  Lately { heard: past.last_heard(), failed }
+  Past { history, scores: Scorecard.of(history), heard: history.last_heard(), failed }
 }
 
-fn Lately.standing(self, speaker: Name, sound: Name) -> Standing {
+fn Past.standing(self, speaker: Name, sound: Name) -> Standing {
   if @failed.get(speaker) is some(sounds) and sounds.has(sound) { return :failed_since }
   if @heard?.speaker == speaker and @heard?.sound == sound { :heard_last } else { :fresh }
 }
 
 // The standing of the pair that `draw` would take from these, if they make any.
-pub fn Lately.best_standing(self, speakers: [Speaker], sounds: [Sound]) -> Standing? {
+pub fn Past.best_standing(self, speakers: [Speaker], sounds: [Sound]) -> Standing? {
   Standing.all.first_where(standing => {
     speakers.any(speaker => sounds.any(sound => @standing(speaker.name, sound.name) == standing))
   })
@@ -65,17 +71,16 @@ pub fn Lately.best_standing(self, speakers: [Speaker], sounds: [Sound]) -> Stand
 data Rating { standing: Standing, weight: Int }
 
 // A rating for each sound on the first speaker, then for each on the second, and so on.
-fn rate_pairs(speakers: [Speaker], sounds: [Sound], species: Name, past: History) -> List<Rating> {
-  (lately, scores) = (Lately.of(past), Scorecard.of(past))
-  sound_weights = sounds.map(sound => wear.weight(scores.effects(sound.name, species)))
+fn rate_pairs(speakers: [Speaker], sounds: [Sound], species: Name, past: Past) -> List<Rating> {
+  sound_weights = sounds.map(sound => wear.weight(past.scores.effects(sound.name, species)))
   var ratings = List<Rating>()
   for speaker in speakers {
-    speaker_weight = wear.weight(scoring.of_speaker(past, speaker.name))
+    speaker_weight = wear.weight(scoring.of_speaker(past.history, speaker.name))
     for at, sound in sounds {
-      is_repeat = lately.heard?.speaker == speaker.name or lately.heard?.sound == sound.name
+      is_repeat = past.heard?.speaker == speaker.name or past.heard?.sound == sound.name
       variety = if is_repeat { 1 } else { 2 }
       ratings.push(Rating {
-        standing: lately.standing(speaker.name, sound.name),
+        standing: past.standing(speaker.name, sound.name),
         weight: speaker_weight * sound_weights[at] * variety,
       })
     }

@@ -14,7 +14,7 @@ test "a pair is repeated only if there's no other" {
   (speakers, sounds) = (field.speakers[..each(1, 2)], field.sounds[..each(1, 3)])
   var rng = random.new(2), past = History.new(), pairs = List<Text>()
   for _ in 0..100 {
-    chosen = draw(speakers, sounds, "gull", past, edit rng) else panic("there's a choice")
+    chosen = draw(speakers, sounds, "gull", Past.of(past), edit rng) else panic("there's a choice")
     _ = past.add(chosen.speaker.name, chosen.sound.name, gulls, after(0s))
     pairs.push("{chosen.speaker.name} {chosen.sound.name}")
   }
@@ -34,8 +34,8 @@ test "a play that wasn't heard doesn't count as a change from the one before" {
   _ = past.add("north-east", "bang", gulls, after(1m))
   past.end_latest(each(history.Ending.failed, :withdrawn))
   for _ in 0..100 {
-    chosen =
-      draw(field.speakers, field.sounds, "gull", past, edit rng) else panic("there's a choice")
+    chosen = draw(field.speakers, field.sounds, "gull", Past.of(past), edit rng)
+      else panic("there's a choice")
     expect chosen.speaker.name != "north-west" or chosen.sound.name != "falcon"
   }
 }
@@ -46,7 +46,7 @@ test "whatever fails or is withdrawn, the birds are still scared, and in a new w
   speakers = field.speakers[..working + broken]
   var rng = random.new(5), past = History.new(), heard = List<Deterrent>()
   for _ in 0..200 {
-    chosen = draw(speakers, sounds, "gull", past, edit rng) else panic("there's a choice")
+    chosen = draw(speakers, sounds, "gull", Past.of(past), edit rng) else panic("there's a choice")
     _ = past.add(chosen.speaker.name, chosen.sound.name, gulls, after(0s))
     if rng.below(4) == 0 {
       past.end_latest(:withdrawn)
@@ -74,8 +74,8 @@ test "what worked is favored, and what didn't still gets a chance" {
 
   _ = past.add("north-fence", "gull-distress", gulls, after(0s))
   for _ in 0..3000 {
-    chosen =
-      draw(field.speakers, field.sounds, "gull", past, edit rng) else panic("there's a choice")
+    chosen = draw(field.speakers, field.sounds, "gull", Past.of(past), edit rng)
+      else panic("there's a choice")
     counts.increment(chosen.speaker.name)
     counts.increment(chosen.sound.name)
   }
@@ -94,7 +94,7 @@ test "a sound is favored for what it did with this species, and a speaker for al
 
   // Each result has moved a weight of 55 by 15. Each rating is doubled, since none is a repeat.
   (species, falcon_weight, bang_weight) = each(("rook", 70, 55), ("gull", 55, 40), ("tern", 55, 55))
-  ratings = rate_pairs(field.speakers[..2], field.sounds[2..], Name(species), past)
+  ratings = rate_pairs(field.speakers[..2], field.sounds[2..], Name(species), Past.of(past))
   expect ratings.map(rating => rating.weight / 2)
     == [70 * falcon_weight, 70 * bang_weight, 40 * falcon_weight, 40 * bang_weight]
 }
@@ -109,7 +109,7 @@ test "a renewed sound has a new sound's favor, but its plays still count as repe
 
   speaker_weight = wear.weight(scoring.of_speaker(past, "north-west"))
   expect speaker_weight != 55
-  expect rate_pairs(field.speakers[..2], field.sounds[2..], "gull", past) == [
+  expect rate_pairs(field.speakers[..2], field.sounds[2..], "gull", Past.of(past)) == [
     Rating { standing: :heard_last, weight: speaker_weight * 55 },
     Rating { standing: :fresh, weight: speaker_weight * 55 },
     Rating { standing: :failed_since, weight: 55 * 55 },

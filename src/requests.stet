@@ -172,7 +172,7 @@ pub fn apply(request: Request, edit known: State, field: Airfield, local: Zone, 
 
 fn sight(name: Name, flock: Flock, edit known: State, field: Airfield, now: Now) -> Text {
   known.flocks[name] = flock
-  speakers_for(flock.at, known, field, now) + sounds_for(flock.species, known, field, now)
+  speakers_for(flock, known, field, now) + sounds_for(flock.species, known, field, now)
 }
 
 fn holds_left(known: State, field: Airfield, now: Now) -> Text {
@@ -180,9 +180,9 @@ fn holds_left(known: State, field: Airfield, now: Now) -> Text {
   if holds.is_empty() { "no holds\n" } else { "holding: {holds.join(", ")}\n" }
 }
 
-fn speakers_for(flock: Point, known: State, field: Airfield, now: Now) -> Text {
+fn speakers_for(flock: Flock, known: State, field: Airfield, now: Now) -> Text {
   ready = field.speakers.filter(speaker => {
-    flock.is_within(speaker.reach, of: speaker.at)
+    flock.is_in_reach(speaker)
       and flocks.speaker_state(known.flocks, field, speaker, now.wall) is :ready
   })
 

@@ -3,7 +3,7 @@ import json { Json }
 import random { Rng }
 import time
 import ./airfield { Airfield, Sound, Speaker }
-import ./choice { Lately, Standing }
+import ./choice { Past, Standing }
 import ./flocks { Flocks }
 import ./geometry { Point }
 import ./history { Ending, History, Target }
@@ -132,20 +132,16 @@ pub fn State.begin(edit self, field: Airfield, now: Now, edit rng: Rng) -> Playi
 
   if not @holds.in_force(field.quiet, now).is_empty() { fail Skip.held }
   if @playing is not none { fail Skip.playing }
-  (safe, scores) = (flocks.safe_speakers(@flocks, field), Scorecard.of(@history))
-  name = @choose_flock(scores, field, safe, now)
-  flock = @flocks[name]
-  speakers = safe.filter(speaker => flock.is_in_reach(speaker))
-  sounds = @ready_sounds(scores, field, flock.species, now.steady)
+  past = Past.of(@history)
+  Ready { target, speakers, sounds } = @choose_flock(past, field, now)
   choice.Deterrent { speaker, sound } = choice.draw(
     speakers,
     sounds,
-    flock.species,
-    @history,
+    target.species,
+    past,
     edit rng,
   ) else panic("the flock has a pair ready")
 
-  target = Target { flock: name, species: flock.species }
   number = @history.add(speaker.name, sound.name, target, now)
   play = Playing {
     number,
@@ -159,25 +155,43 @@ pub fn State.begin(edit self, field: Airfield, now: Now, edit rng: Rng) -> Playi
   play
 }
 
+// A flock, and the speakers and sounds that are ready for it.
+data Ready { target: Target, speakers: List<Speaker>, sounds: List<Sound> }
+
 // The most urgent of the flocks that have a pair of the best standing.
-fn State.choose_flock(self, scores: Scorecard, field: Airfield, safe: [Speaker], now: Now) -> Name {
-  lately = Lately.of(@history)
-  var in_reach = Set<Name>(), fallbacks = List<(Standing, Name)>()
+fn State.choose_flock(self, past: Past, field: Airfield, now: Now) -> Ready {
+  claim if succeeds { @allows(result, field, now.steady) }
+
+  safe = flocks.safe_speakers(@flocks, field)
+  var in_reach = Set<Name>(), best: (Standing, Ready)? = none
   for name in flocks.by_urgency(@flocks, field, now.wall) {
+    invariant if best is some((_, ready)) { @allows(ready, field, now.steady) }
+
     flock = @flocks[name]
     speakers = safe.filter(speaker => flock.is_in_reach(speaker))
     if speakers.is_empty() { continue }
     in_reach.add(flock.species)
-    sounds = @ready_sounds(scores, field, flock.species, now.steady)
-    standing = lately.best_standing(speakers, sounds) else continue
-    if standing is :fresh { return name }
-    fallbacks.push((standing, name))
+    sounds = @ready_sounds(past.scores, field, flock.species, now.steady)
+    standing = past.best_standing(speakers, sounds) else continue
+    if best is some((to_beat, _)) and Int(standing) >= Int(to_beat) { continue }
+    best =
+      (standing, Ready { target: Target { flock: name, species: flock.species }, speakers, sounds })
+    if standing is :fresh { break }
   }
 
-  (_, name) = fallbacks.min_by(((standing, _)) => Int(standing))
-    else fail why_nothing_is_ready(field, in_reach)
+  (_, ready) = best else fail why_nothing_is_ready(field, in_reach)
+  ready
+}
 
-  name
+// Whether any pair of these would meet what `begin` claims.
+spec fn State.allows(self, ready: Ready, field: Airfield, now: Instant) -> Bool {
+  @flocks.get(ready.target.flock)?.species == ready.target.species
+    and (every speaker in ready.speakers {
+      field.speakers.has(speaker) and flocks.is_safe(@flocks, field.runway, speaker.at)
+    })
+    and (every sound in ready.sounds {
+      field.sounds.has(sound) and @has_rested(sound, now) and is_listed(sound, ready.target.species)
+    })
 }
 
 // `in_reach` has the species of each flock that a safe speaker reaches.
