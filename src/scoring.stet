@@ -10,10 +10,8 @@ fn counted_effect(play: Play) -> Effect? {
 }
 
 pub fn of_speaker(history: History, speaker: Str) -> List<Effect> {
-  history.plays.filter_map(play => if play.speaker == speaker {
-    counted_effect(play)
-  } else {
-    none
+  history.plays.filter_map(play => {
+    if play.speaker == speaker { counted_effect(play) } else { none }
   })
 }
 
@@ -51,49 +49,6 @@ pub fn Scorecard.of(history: History) -> Scorecard {
   tally(history.plays, with_old: false).present
 }
 
-// No two recordings of a sound share a scorecard.
-data Tally { present: Scorecard = Scorecard {}, replaced: Map<OldRecording, Scorecard> = Map() }
-
-// Only `expire` needs the old recordings, so a turn or a reply doesn't spend time on them.
-fn tally(plays: [Play], with_old: Bool) -> Tally {
-  var cards = Tally {}
-  for at, play in plays {
-    invariant every sound: Name, species: Name {
-      cards.present.sums_up(plays[..at], sound, species)
-    }
-
-    effect = counted_effect(play) else continue
-    match play.old_recording {
-      none => cards.present.add(play, effect)
-      some(recording) => if with_old {
-        cards.replaced.get_or_insert(recording, Scorecard {}).add(play, effect)
-      }
-    }
-  }
-
-  cards
-}
-
-// If this play's own recording is worn out for its species, when its last ignored play began.
-fn Tally.worn_out_at(self, play: Play) -> Instant? {
-  recording = play.old_recording else return @present.worn_out_at(play.sound, play.species())
-  (try @replaced.get(recording)).worn_out_at(play.sound, play.species())
-}
-
-// What the officer relies on, in terms of the results that the choices and the reports go by.
-pub proof fn only_its_own_results_go(was: History, now: History, renewed: Name) {
-  require now.is_renewal_of(was, renewed)
-
-  claim every species: Name { Scorecard.of(now).find(renewed, species) is none }
-  claim every sound: Name, species: Name {
-    if sound != renewed {
-      Scorecard.of(now).find(sound, species) == Scorecard.of(was).find(sound, species)
-    }
-  }
-
-  claim every speaker: Name { of_speaker(now, speaker) == of_speaker(was, speaker) }
-}
-
 fn Scorecard.add(edit self, play: Play, effect: Effect) {
   edit by_species = @by_sound.get_or_insert(play.sound, Map())
   edit score = by_species.get_or_insert(play.species(), Score { effects: [], latest: play.began })
@@ -122,6 +77,37 @@ pub fn Scorecard.worn_out_at(self, sound: Name, species: Name) -> Instant? {
   if wear.is_worn_out(score.effects) { score.latest } else { none }
 }
 
+// No two recordings of a sound share a scorecard.
+data Tally { present: Scorecard = Scorecard {}, replaced: Map<OldRecording, Scorecard> = Map() }
+
+// Only `expire` needs the old recordings, so a turn or a reply doesn't spend time on them.
+fn tally(plays: [Play], with_old: Bool) -> Tally {
+  claim every sound: Name, species: Name { result.present.sums_up(plays, sound, species) }
+
+  var cards = Tally {}
+  for at, play in plays {
+    invariant every sound: Name, species: Name {
+      cards.present.sums_up(plays[..at], sound, species)
+    }
+
+    effect = counted_effect(play) else continue
+    match play.old_recording {
+      none => cards.present.add(play, effect)
+      some(recording) => if with_old {
+        cards.replaced.get_or_insert(recording, Scorecard {}).add(play, effect)
+      }
+    }
+  }
+
+  cards
+}
+
+// If this play's own recording is worn out for its species, when its last ignored play began.
+fn Tally.worn_out_at(self, play: Play) -> Instant? {
+  recording = play.old_recording else return @present.worn_out_at(play.sound, play.species())
+  (try @replaced.get(recording)).worn_out_at(play.sound, play.species())
+}
+
 // Forgets the plays from before `oldest`, so that old results stop counting. A sound that wore out
 // for a species after `rested` keeps those plays, since they're the only record of its long rest.
 // It keeps them even if it has been renewed, since they still count for their speakers.
@@ -132,4 +118,31 @@ pub fn expire(edit history: History, oldest: Instant, rested: Instant) {
   history.forget(play => {
     play.began >= oldest or (cards.worn_out_at(play) is some(worn) and worn > rested)
   })
+}
+
+// What the officer relies on, in terms of the results that the choices and the reports go by.
+pub proof fn only_its_own_results_go(was: History, now: History, renewed: Name) {
+  require now.is_renewal_of(was, renewed)
+
+  claim every species: Name { Scorecard.of(now).find(renewed, species) is none }
+  claim every sound: Name, species: Name {
+    if sound != renewed {
+      Scorecard.of(now).find(sound, species) == Scorecard.of(was).find(sound, species)
+    }
+  }
+
+  claim every speaker: Name { of_speaker(now, speaker) == of_speaker(was, speaker) }
+
+  // Every other sound's scores sum up the same plays as before.
+  prove every sound: Name, species: Name {
+    if sound != renewed {
+      judged(now.plays, sound, species) == judged(was.plays, sound, species)
+    }
+  }
+
+  // Each play counts for the same speaker as before, and in the same way.
+  prove every i in 0..now.plays.size {
+    now.plays[i].speaker == was.plays[i].speaker
+      and counted_effect(now.plays[i]) == counted_effect(was.plays[i])
+  }
 }
