@@ -130,6 +130,11 @@ fn Daemon.enforce(edit self, change: Request, answer: Str) -> Reply {
     not (State.objection returned some(_) and has_killed())
   }
 
+  // Nor is a change that had to kill it for a flock in its way.
+  claim if result is :ok(_) {
+    not (State.objection returned some(:unsafe_for(_)) and has_killed())
+  }
+
   @is_saved = false
   warning = @supervise_after(change)
   Log.line("told {system.unquoted_line(change.words())}")
