@@ -232,7 +232,8 @@ pub fn State.forget_old_plays(edit self, field: Airfield, now: Instant) {
   )
 }
 
-// Rule 3 in the spec's own words, for a speaker that `begin` chose or that `objection` let pass.
+// The runway's rule in the spec's own words, for a speaker that `begin` chose or that `objection`
+// let pass.
 pub proof fn no_flock_lies_between(state: State, field: Airfield, speaker: Point, name: Name) {
   require flocks.is_safe(state.flocks, field.runway, speaker)
   claim if state.flocks.get(name) is some(flock) {
