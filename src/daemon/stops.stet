@@ -39,6 +39,8 @@ fn Daemon.check_play(edit self, play: state.Playing) -> Reason? {
   proved require @known.playing == play
   claim if result is none { @is_in_order() } else { @known.playing == play }
   claim (result is some(:objection(_))) == (State.objection returned some(_))
+  claim (result is some(:objection(:unsafe_for(_))))
+    == (State.objection returned some(:unsafe_for(_)))
 
   now = @now()
   if @player.collect() is some(outcome) {
